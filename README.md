@@ -1,0 +1,3 @@
+# rectangles
+
+Cuts a right-angled polygon with holes into the fewest possible rectangles.
