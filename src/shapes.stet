@@ -1,0 +1,23 @@
+// The shapes that callers pass in and get back.
+
+pub data Point { x: Int, y: Int }
+
+pub Point is Ordered
+
+// A ring is a closed path, given by its points in either direction. The outline is one ring, and so
+// is each hole.
+pub data Polygon { outline: List<Point>, holes: List<List<Point>> = [] }
+
+// Builds a polygon from (x, y) pairs.
+pub fn Polygon.of(outline: [(Int, Int)], holes: [List<(Int, Int)>] = []) -> Polygon {
+  Polygon { outline: points_of(outline), holes: holes.map(hole => points_of(hole)) }
+}
+
+fn points_of(pairs: [(Int, Int)]) -> List<Point> { pairs.map(((x, y)) => Point { x, y }) }
+
+// Returns the point at which a ring's edge ends. The edge starts at `ring[index]`.
+pub fn edge_end(ring: [Point], index: Int) -> Point {
+  require 0 <= index < ring.size
+
+  ring[if index + 1 == ring.size { 0 } else { index + 1 }]
+}
