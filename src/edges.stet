@@ -1,6 +1,7 @@
 // Finds the faults in a polygon's edges, as the caller numbered them.
 
-import ./problems { EdgeId }
+import ./overlap { Patch, find_overlap }
+import ./problems { EdgeId, Problem, RingId }
 import ./shapes { Point, Polygon, edge_end }
 
 // Returns the first edge that is neither horizontal nor vertical. The outline is searched first.
@@ -20,4 +21,40 @@ fn first_slanted(ring: [Point]) -> Size? {
   }
 
   none
+}
+
+// The grid points of an edge, apart from the one where the next edge starts. A polygon's edges
+// touch exactly if two of these overlap.
+type Footprint { edge: EdgeId, points: Patch }
+
+// Fails unless each ring goes around some area, and touches neither itself nor another. No edge may
+// be slanted.
+pub fn check_simple(polygon: Polygon) {
+  var footprints = footprints_of(polygon.outline, :outline)
+  for hole, ring in polygon.holes { footprints.append(footprints_of(ring, :hole(hole))) }
+
+  if find_overlap(footprints.map(footprint => footprint.points)) is some((first, second)) {
+    fail Problem.edges_touch(footprints[first].edge, footprints[second].edge)
+  }
+}
+
+fn footprints_of(ring: [Point], id: RingId) -> List<Footprint> {
+  var footprints = List<Footprint>()
+  for index, start in ring {
+    end = edge_end(ring, index)
+    if start == end { continue }
+
+    last = Point { x: step_toward(end.x, start.x), y: step_toward(end.y, start.y) }
+    footprints.push(Footprint {
+      edge: EdgeId { ring: id, index },
+      points: Patch.between(start, last),
+    })
+  }
+
+  if footprints.size < 4 { fail Problem.too_few_edges(id) }
+  footprints
+}
+
+fn step_toward(from: Int, to: Int) -> Int {
+  if from < to { from + 1 } else if from > to { from - 1 } else { from }
 }

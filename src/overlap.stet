@@ -2,10 +2,16 @@
 // rectangles can all be seen as patches.
 
 import sorted { SortedMap }
+import ./shapes { Point }
 
 // The pairs of whole numbers between the given bounds, which are all included.
 pub data Patch { min_x: Int, min_y: Int, max_x: Int, max_y: Int }
   where min_x <= max_x and min_y <= max_y
+
+// Returns the patch that has these points as opposite corners.
+pub fn Patch.between(a: Point, b: Point) -> Patch {
+  Patch { min_x: min(a.x, b.x), min_y: min(a.y, b.y), max_x: max(a.x, b.x), max_y: max(a.y, b.y) }
+}
 
 // Returns the indexes of two patches that overlap, lower index first, if there are any.
 pub fn find_overlap(patches: [Patch]) -> (Size, Size)? {

@@ -5,7 +5,13 @@ pub type RingId = outline | hole(Size)
 // The edge from a ring's point `index` to the next. The last edge leads back to the first point.
 pub data EdgeId { ring: RingId, index: Size }
 
-pub type Problem = slanted_edge(EdgeId)
+pub type Problem =
+  // The edge is neither horizontal nor vertical.
+  | slanted_edge(EdgeId)
+  // The ring has fewer than four edges, not counting those between repeats of a point.
+  | too_few_edges(RingId)
+  // The edges cross or touch, other than where one leads into the next.
+  | edges_touch(EdgeId, EdgeId)
 
 RingId is Shown {
   fn text(self) -> LogLine {
@@ -24,6 +30,8 @@ Problem is Shown {
   fn text(self) -> LogLine {
     match self {
       :slanted_edge(edge) => "{edge} is slanted"
+      :too_few_edges(ring) => "{ring} has fewer than four edges"
+      :edges_touch(first, second) => "{first} touches {second}"
     }
   }
 }
