@@ -1,3 +1,5 @@
+import /tests/samples { box }
+
 const square: List<(Int, Int)> = [(0, 0), (9, 0), (9, 9), (0, 9)]
 
 expect find_slanted(Polygon.of(square)) is none
@@ -15,10 +17,6 @@ test "the edge that closes a ring can be slanted" {
 test "a hole's edges are numbered as they were given, with any repeated points" {
   polygon = Polygon.of(square, [[(1, 1), (2, 1), (2, 2), (1, 2)], [(4, 4), (4, 4), (6, 4), (4, 6)]])
   expect find_slanted(polygon) == EdgeId { ring: :hole(1), index: 2 }
-}
-
-fn box(x: Int, y: Int, side: Int) -> List<(Int, Int)> {
-  [(x, y), (x + side, y), (x + side, y + side), (x, y + side)]
 }
 
 test "repeated points, points along an edge and rings one step apart are all accepted" {

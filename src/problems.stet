@@ -12,6 +12,10 @@ pub type Problem =
   | too_few_edges(RingId)
   // The edges cross or touch, other than where one leads into the next.
   | edges_touch(EdgeId, EdgeId)
+  // The hole isn't inside the outline.
+  | hole_outside(Size)
+  // The first hole is inside the second.
+  | hole_in_hole(Size, Size)
 
 RingId is Shown {
   fn text(self) -> LogLine {
@@ -32,6 +36,8 @@ Problem is Shown {
       :slanted_edge(edge) => "{edge} is slanted"
       :too_few_edges(ring) => "{ring} has fewer than four edges"
       :edges_touch(first, second) => "{first} touches {second}"
+      :hole_outside(hole) => "hole {hole} isn't inside the outline"
+      :hole_in_hole(inner, outer) => "hole {inner} is inside hole {outer}"
     }
   }
 }
