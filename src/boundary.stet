@@ -41,6 +41,11 @@ pub fn Boundary.inward_corners(self) -> List<InwardCorner> {
   corners
 }
 
+// Returns the boundary with x and y swapped. That mirrors the rings, so each is reversed too.
+pub fn Boundary.transposed(self) -> Boundary {
+  Boundary { rings: @rings.map(ring => ring.map(point => point.transposed()).reversed()) }
+}
+
 fn counterclockwise_corners(ring: [Point]) -> List<Point> {
   var points = List<Point>(), corners = List<Point>(), total_turn = 0
   for index, point in ring {

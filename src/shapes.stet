@@ -8,12 +8,20 @@ pub Point is Ordered
 // is each hole.
 pub data Polygon { outline: List<Point>, holes: List<List<Point>> = [] }
 
+// A straight cut through a polygon's inside, from one inward corner to another. It runs toward
+// greater x or greater y.
+pub data Chord { from: Point, to: Point }
+  where (from.x < to.x and from.y == to.y) or (from.x == to.x and from.y < to.y)
+
 // Builds a polygon from (x, y) pairs.
 pub fn Polygon.of(outline: [(Int, Int)], holes: [List<(Int, Int)>] = []) -> Polygon {
   Polygon { outline: points_of(outline), holes: holes.map(hole => points_of(hole)) }
 }
 
 fn points_of(pairs: [(Int, Int)]) -> List<Point> { pairs.map(((x, y)) => Point { x, y }) }
+
+// Returns the point with x and y swapped.
+internal fn Point.transposed(self) -> Point { Point { x: @y, y: @x } }
 
 // Returns the point at which a ring's edge ends. The edge starts at `ring[index]`.
 pub fn edge_end(ring: [Point], index: Int) -> Point {

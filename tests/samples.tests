@@ -1,8 +1,33 @@
 // Shapes that several test files use.
 
+import /src/shapes { Chord, Point }
+
 pub const ell: List<(Int, Int)> = [(0, 0), (4, 0), (4, 2), (2, 2), (2, 4), (0, 4)]
+
+pub const plus: List<(Int, Int)> = [
+  (1, 0),
+  (2, 0),
+  (2, 1),
+  (3, 1),
+  (3, 2),
+  (2, 2),
+  (2, 3),
+  (1, 3),
+  (1, 2),
+  (0, 2),
+  (0, 1),
+  (1, 1),
+]
 
 // Returns a square, counterclockwise from its lower left corner.
 pub fn box(x: Int, y: Int, side: Int) -> List<(Int, Int)> {
   [(x, y), (x + side, y), (x + side, y + side), (x, y + side)]
+}
+
+pub fn horizontal(y: Int, min_x: Int, max_x: Int) -> Chord {
+  Chord { from: Point { x: min_x, y }, to: Point { x: max_x, y } }
+}
+
+pub fn vertical(x: Int, min_y: Int, max_y: Int) -> Chord {
+  Chord { from: Point { x, y: min_y }, to: Point { x, y: max_y } }
 }
