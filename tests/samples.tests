@@ -1,5 +1,6 @@
 // Shapes that several test files use.
 
+import random { Rng }
 import /src/shapes { Chord, Point }
 
 pub const ell: List<(Int, Int)> = [(0, 0), (4, 0), (4, 2), (2, 2), (2, 4), (0, 4)]
@@ -30,4 +31,21 @@ pub fn horizontal(y: Int, min_x: Int, max_x: Int) -> Chord {
 
 pub fn vertical(x: Int, min_y: Int, max_y: Int) -> Chord {
   Chord { from: Point { x, y: min_y }, to: Point { x, y: max_y } }
+}
+
+// Returns up to `count` chords in a small space, no two of which meet. `make` is `horizontal` or
+// `vertical`.
+pub fn parallel_chords(edit rng: Rng, count: Int, make: fn(Int, Int, Int) -> Chord) -> List<Chord> {
+  var chords = List<Chord>()
+  for _ in 0..count {
+    start = rng.below(count)
+    chord = make(rng.below(count), start, start + 1 + rng.below(count))
+    if not chords.any(other => share_a_point(chord, other)) { chords.push(chord) }
+  }
+
+  chords
+}
+
+pub fn share_a_point(a: Chord, b: Chord) -> Bool {
+  max(a.from.x, b.from.x) <= min(a.to.x, b.to.x) and max(a.from.y, b.from.y) <= min(a.to.y, b.to.y)
 }
