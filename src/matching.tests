@@ -1,0 +1,55 @@
+import graph
+import random
+import /tests/samples { horizontal, parallel_chords, share_a_point, vertical }
+
+expect select([], []).chosen.is_empty()
+
+test "of two chords that share an endpoint, only one is chosen" {
+  expect select([horizontal(0, 0, 2)], [vertical(2, 0, 2)]).chosen.size == 1
+}
+
+test "a chord gives way to two that cross it" {
+  across = [horizontal(1, 0, 3), horizontal(2, 0, 3)]
+  upright = [vertical(1, 0, 3), vertical(2, 0, 3)]
+  expect Set.of(select(across, upright[..1]).chosen) == Set.of(across)
+  expect Set.of(select(across[..1], upright).chosen) == Set.of(upright)
+}
+
+// Each step first takes the riser on its left, so the last one in the list has to move them all.
+test "a path can run the whole length of a long staircase" {
+  steps = List.filled_by(2_000, i => horizontal(i, i - 1, i)).reversed()
+  risers = List.filled_by(2_000, i => vertical(i, i, i + 1))
+  selection = select(steps, risers)
+  expect selection.chosen.size == 2_000
+  expect selection.partners.all(partner => partner is not none)
+}
+
+// This lists every pair that meets, and uses the graph library's own method.
+fn largest_matching_size(horizontals: [Chord], verticals: [Chord]) -> Int {
+  var pairs = List<(Int, Int)>()
+  for i, across in horizontals {
+    for j, upright in verticals {
+      if share_a_point(across, upright) { pairs.push((i, horizontals.size + j)) }
+    }
+  }
+
+  node_count = horizontals.size + verticals.size
+  network = graph.Network.undirected(node_count, pairs) else panic("the nodes are in range")
+  network.maximum_matching().count(partner => partner is not none) / 2
+}
+
+test "the chosen chords don't meet, and each pair of a largest matching loses one" (seed: u32) {
+  var rng = random.new(seed)
+  count = rng.below(40)
+  horizontals = parallel_chords(edit rng, count, horizontal)
+  verticals = parallel_chords(edit rng, count, vertical)
+  selection = select(horizontals, verticals)
+
+  pair_count = largest_matching_size(horizontals, verticals)
+  expect selection.partners.count(partner => partner is not none) == pair_count
+  expect selection.chosen.size == horizontals.size + verticals.size - pair_count
+  for index, chord in selection.chosen {
+    expect horizontals.has(chord) or verticals.has(chord)
+    expect not selection.chosen[..index].any(other => share_a_point(chord, other))
+  }
+}
