@@ -8,6 +8,9 @@ pub Point is Ordered
 // is each hole.
 pub data Polygon { outline: List<Point>, holes: List<List<Point>> = [] }
 
+pub data Rectangle { min_x: Int, min_y: Int, max_x: Int, max_y: Int }
+  where min_x < max_x and min_y < max_y
+
 // A straight cut through a polygon's inside, from one inward corner to another. It runs toward
 // greater x or greater y.
 pub data Chord { from: Point, to: Point }

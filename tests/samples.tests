@@ -1,7 +1,7 @@
 // Shapes that several test files use.
 
 import random { Rng }
-import /src/shapes { Chord, Point }
+import /src/shapes { Chord, Point, Rectangle }
 
 pub const ell: List<(Int, Int)> = [(0, 0), (4, 0), (4, 2), (2, 2), (2, 4), (0, 4)]
 
@@ -23,6 +23,10 @@ pub const plus: List<(Int, Int)> = [
 // Returns a square, counterclockwise from its lower left corner.
 pub fn box(x: Int, y: Int, side: Int) -> List<(Int, Int)> {
   [(x, y), (x + side, y), (x + side, y + side), (x, y + side)]
+}
+
+pub fn rectangle(min_x: Int, min_y: Int, max_x: Int, max_y: Int) -> Rectangle {
+  Rectangle { min_x, min_y, max_x, max_y }
 }
 
 pub fn horizontal(y: Int, min_x: Int, max_x: Int) -> Chord {
