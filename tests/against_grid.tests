@@ -1,0 +1,93 @@
+import random { Rng }
+import rectangles { Counts, Point, Polygon, partition }
+import ./grid { Grid }
+import ./samples { share_a_point }
+
+fn expect_best_partition(shape: Grid, polygon: Polygon) {
+  cut = partition(polygon)
+  expect cut.rectangles.size == shape.fewest_rectangles()
+
+  var uncovered = shape
+  for rectangle in cut.rectangles {
+    for x in rectangle.min_x..rectangle.max_x {
+      for y in rectangle.min_y..rectangle.max_y {
+        expect uncovered.has(x, y)
+        uncovered.cells ^= shape.bit(x, y)
+      }
+    }
+  }
+
+  expect uncovered.cells == 0
+
+  chords = shape.chords()
+  for index, chord in cut.chords {
+    expect chords.has(chord)
+    expect not cut.chords[..index].any(other => share_a_point(chord, other))
+
+    // A chosen chord is really cut, so it doesn't pass through any rectangle.
+    expect not cut.rectangles.any(piece => {
+      chord.from.x < piece.max_x
+        and piece.min_x < chord.to.x
+        and chord.from.y < piece.max_y
+        and piece.min_y < chord.to.y
+    })
+  }
+
+  counts = Counts {
+    inward_corners: shape.inward_corners().size,
+    holes: polygon.holes.size,
+    horizontal_chords: chords.count(chord => chord.from.y == chord.to.y),
+    vertical_chords: chords.count(chord => chord.from.x == chord.to.x),
+    matched_pairs: chords.size - cut.chords.size,
+    chosen_chords: cut.chords.size,
+  }
+
+  expect cut.counts == counts
+  expect cut.rectangles.size == counts.inward_corners - counts.chosen_chords - counts.holes + 1
+}
+
+test "every polygon on a 4 by 4 grid gets a best partition" {
+  set_time_limit(120s)
+
+  var tried = 0
+  for cells in 0..1 << 16 {
+    shape = Grid { side: 4, cells: u64(cells) }
+    polygon = shape.polygon() else continue
+    expect_best_partition(shape, polygon)
+    tried += 1
+  }
+
+  expect tried == 9_870
+}
+
+// Flips random cells of a full grid, as long as what's left is still a polygon.
+fn eroded_grid(edit rng: Rng) -> Grid {
+  var shape = Grid { side: 8, cells: ~u64(0) }
+  for _ in 0..5 + rng.below(50) {
+    flipped = Grid { side: 8, cells: shape.cells ^ shape.bit(rng.below(8), rng.below(8)) }
+    if flipped.polygon() is not none { shape = flipped }
+  }
+
+  shape
+}
+
+// Returns the same ring with another start, a repeated point, and perhaps the other direction.
+fn rewritten(ring: [Point], edit rng: Rng) -> List<Point> {
+  (start, repeated) = (rng.below(ring.size), rng.below(ring.size))
+  var points = ring[start..] + ring[..start]
+  points.insert(repeated, points[repeated])
+  if rng.below(2) == 0 { points.reverse() }
+  points
+}
+
+test "a polygon on an 8 by 8 grid gets a best partition, however it's written" (seed: u32) {
+  set_time_limit(120s)
+
+  var rng = random.new(seed)
+  shape = eroded_grid(edit rng)
+  var polygon = shape.polygon() else panic("erosion leaves a polygon")
+  polygon.outline = rewritten(polygon.outline, edit rng)
+  for edit hole in polygon.holes { hole = rewritten(hole, edit rng) }
+  rng.shuffle(edit polygon.holes)
+  expect_best_partition(shape, polygon)
+}

@@ -1,0 +1,112 @@
+// A slow, plain model of the package, on shapes that are made of unit cells. It's written from the
+// spec, and shares only types with the real code.
+
+import rectangles { Chord, Point, Polygon }
+
+// Bit `y * side + x` is set if the cell whose lower left corner is (x, y) is in the shape.
+pub data Grid { side: Int, cells: u64 } where 1 <= side <= 8
+
+pub fn Grid.bit(self, x: Int, y: Int) -> u64 { u64(1) << (y * @side + x) }
+
+pub fn Grid.has(self, x: Int, y: Int) -> Bool {
+  0 <= x < @side and 0 <= y < @side and (@cells & @bit(x, y)) != 0
+}
+
+// Returns the shape's rings, with a point at every unit step. Returns none unless the shape is in
+// one piece, and its boundary never touches itself.
+pub fn Grid.polygon(self) -> Polygon? {
+  var next = Map<Point, Point>()
+  for y in 0..@side {
+    for x in 0..@side {
+      if not @has(x, y) { continue }
+
+      corners =
+        [(x, y), (x + 1, y), (x + 1, y + 1), (x, y + 1)].map(at => Point { x: at.0, y: at.1 })
+      for edge, (dx, dy) in [(0, -1), (1, 0), (0, 1), (-1, 0)] {
+        if @has(x + dx, y + dy) { continue }
+        if next.put(corners[edge], corners[(edge + 1) % 4]) is not none { return none }
+      }
+    }
+  }
+
+  var outlines = List<List<Point>>(), holes = List<List<Point>>()
+  while next.keys().min() is some(start) {
+    var ring = List<Point>(), point = start
+    while next.swap_remove(point) is some(after) {
+      ring.push(point)
+      point = after
+    }
+
+    if @has(start.x, start.y) { outlines.push(ring) } else { holes.push(ring) }
+  }
+
+  [outline] = outlines else return none
+  Polygon { outline, holes }
+}
+
+pub fn Grid.inward_corners(self) -> List<Point> {
+  var corners = List<Point>()
+  for y in 0..@side {
+    for x in 0..@side {
+      around = [@has(x, y), @has(x - 1, y), @has(x, y - 1), @has(x - 1, y - 1)]
+      if around.count(is_inside => is_inside) == 3 { corners.push(Point { x, y }) }
+    }
+  }
+
+  corners
+}
+
+// Returns each straight line between two inward corners that has the shape on both sides.
+pub fn Grid.chords(self) -> List<Chord> {
+  corners = @inward_corners()
+  var chords = List<Chord>()
+  for from in corners {
+    for (dx, dy) in [(1, 0), (0, 1)] {
+      var to = from
+      while @has(to.x, to.y) and @has(to.x - dy, to.y - dx) {
+        to = Point { x: to.x + dx, y: to.y + dy }
+        if corners.has(to) { chords.push(Chord { from, to }) }
+      }
+    }
+  }
+
+  chords
+}
+
+// Tries every way to cut the shape along grid lines. It knows nothing of chords.
+pub fn Grid.fewest_rectangles(self) -> Int {
+  var remainders = Set.of([@cells]), seen = Set<u64>(), count = 0
+  while not remainders.has(0) {
+    var smaller = Set<u64>()
+    for cells in remainders {
+      smaller.extend(Grid { side: @side, cells }.after_first_rectangle())
+    }
+
+    remainders = smaller.difference(seen)
+    seen.add_all(remainders)
+    count += 1
+  }
+
+  count
+}
+
+// The first cell has to be some rectangle's lower left one. Returns what each such rectangle
+// leaves.
+fn Grid.after_first_rectangle(self) -> List<u64> {
+  first = Int(@cells.trailing_zeros())
+  var x = first % @side, row = u64(0), remainders = List<u64>()
+  while @has(x, first / @side) {
+    row |= @bit(x, 0)
+    var left = @cells
+    for y in first / @side..@side {
+      strip = row << (y * @side)
+      if (left & strip) != strip { break }
+      left ^= strip
+      remainders.push(left)
+    }
+
+    x += 1
+  }
+
+  remainders
+}
