@@ -21,7 +21,7 @@ pub fn select(horizontals: [Chord], verticals: [Chord]) -> Selection {
   }
 
   loop {
-    layers = matching.reach(all_verticals)
+    layers = matching.reach(copy all_verticals)
     if not matching.grow(layers) {
       return Selection { chosen: matching.independent_chords(layers), partners: matching.partners }
     }
