@@ -11,6 +11,7 @@ import ./src/matching
 import ./src/problems
 import ./src/shapes
 import ./src/slicing
+import ./src/terms { is_slanted }
 
 pub type Point = shapes.Point
 pub type Polygon = shapes.Polygon
@@ -47,6 +48,13 @@ pub data Counts {
 
 // Returns the fewest rectangles that cover the polygon exactly, with no overlap.
 pub fn partition(polygon: Polygon) -> Partition fails Problem {
+  // A polygon with a slanted edge is refused for that reason, and the edge that's named is slanted.
+  claim every edge: EdgeId {
+    if is_slanted(polygon, edge) { fails :slanted_edge(_) }
+  }
+
+  claim if fails :slanted_edge(named) { is_slanted(polygon, named) }
+
   boundary = Boundary.of(polygon)
   horizontals = chords.find_horizontal(boundary)
   verticals = chords.find_vertical(boundary)

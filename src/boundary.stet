@@ -2,8 +2,9 @@
 // and y grows upward.
 
 import ./edges
-import ./problems { Problem }
+import ./problems { EdgeId, Problem }
 import ./shapes { Point, Polygon, edge_end }
+import ./terms { is_slanted }
 import ./walls { Side, Wall, cast_left }
 
 // The outline comes first, and then the holes. A ring has only its corners, and runs so that the
@@ -15,6 +16,12 @@ pub type Boundary { rings: List<List<Point>> }
 pub data InwardCorner { point: Point, open_side: Side }
 
 pub fn Boundary.of(polygon: Polygon) -> Boundary {
+  claim every edge: EdgeId {
+    if is_slanted(polygon, edge) { fails :slanted_edge(_) }
+  }
+
+  claim if fails :slanted_edge(named) { is_slanted(polygon, named) }
+
   if edges.find_slanted(polygon) is some(edge) { fail Problem.slanted_edge(edge) }
   edges.check_simple(polygon)
 

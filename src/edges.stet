@@ -3,9 +3,15 @@
 import ./overlap { Patch, find_overlap }
 import ./problems { EdgeId, Problem, RingId }
 import ./shapes { Point, Polygon, edge_end }
+import ./terms { is_slanted, is_slanted_at }
 
 // Returns the first edge that is neither horizontal nor vertical. The outline is searched first.
 pub fn find_slanted(polygon: Polygon) -> EdgeId? {
+  claim if result is some(found) { is_slanted(polygon, found) }
+  claim if result is none {
+    every edge: EdgeId { not is_slanted(polygon, edge) }
+  }
+
   if first_slanted(polygon.outline) is some(index) { return EdgeId { ring: :outline, index } }
   for hole, ring in polygon.holes {
     if first_slanted(ring) is some(index) { return EdgeId { ring: :hole(hole), index } }
@@ -15,6 +21,9 @@ pub fn find_slanted(polygon: Polygon) -> EdgeId? {
 }
 
 fn first_slanted(ring: [Point]) -> Size? {
+  claim if result is some(found) { is_slanted_at(ring, found) }
+  claim every earlier in 0..(result else ring.size) { not is_slanted_at(ring, earlier) }
+
   for index, start in ring {
     end = edge_end(ring, index)
     if start.x != end.x and start.y != end.y { return index }
