@@ -7,11 +7,12 @@ pub module
 
 import ./src/boundary { Boundary }
 import ./src/chords
+import ./src/cover
 import ./src/matching
 import ./src/problems
 import ./src/shapes
 import ./src/slicing
-import ./src/terms { is_slanted }
+import ./src/terms { covers_exactly, is_slanted }
 
 pub type Point = shapes.Point
 pub type Polygon = shapes.Polygon
@@ -48,6 +49,8 @@ pub data Counts {
 
 // Returns the fewest rectangles that cover the polygon exactly, with no overlap.
 pub fn partition(polygon: Polygon) -> Partition fails Problem {
+  claim if succeeds { covers_exactly(result.rectangles, polygon) }
+
   // A polygon with a slanted edge is refused for that reason, and the edge that's named is slanted.
   claim every edge: EdgeId {
     if is_slanted(polygon, edge) { fails :slanted_edge(_) }
@@ -60,6 +63,10 @@ pub fn partition(polygon: Polygon) -> Partition fails Problem {
   verticals = chords.find_vertical(boundary)
   selection = matching.select(horizontals, verticals)
   chosen = selection.chosen.sorted_by(chord => (chord.from.y, chord.from.x))
+  rectangles = slicing.slice(boundary, chosen)
+  if not cover.is_exact(rectangles, polygon) {
+    panic("the rectangles don't cover the polygon exactly")
+  }
 
   counts = Counts {
     inward_corners: boundary.inward_corners().size,
@@ -70,5 +77,5 @@ pub fn partition(polygon: Polygon) -> Partition fails Problem {
     chosen_chords: chosen.size,
   }
 
-  Partition { rectangles: slicing.slice(boundary, chosen), chords: chosen, counts }
+  Partition { rectangles, chords: chosen, counts }
 }

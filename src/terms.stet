@@ -1,7 +1,7 @@
 // The terms in which the package's claims are stated. They use none of its code.
 
 import ./problems { EdgeId }
-import ./shapes { Point, Polygon }
+import ./shapes { Point, Polygon, Rectangle }
 
 // The point that follows `ring[index]`.
 pub spec fn next_point(ring: [Point], index: Int) -> Point { ring[(index + 1) % ring.size] }
@@ -17,5 +17,31 @@ pub spec fn is_slanted(polygon: Polygon, edge: EdgeId) -> Bool {
   match edge.ring {
     :outline => is_slanted_at(polygon.outline, edge.index)
     :hole(hole) => hole < polygon.holes.size and is_slanted_at(polygon.holes[hole], edge.index)
+  }
+}
+
+// A cell is a unit square, named by its lower left corner.
+pub spec fn covers(rectangle: Rectangle, cell: Point) -> Bool {
+  rectangle.min_x <= cell.x < rectangle.max_x and rectangle.min_y <= cell.y < rectangle.max_y
+}
+
+// Whether a ray that goes left from the middle of the cell crosses the edge from `a` to `b`.
+pub spec fn is_crossed(a: Point, b: Point, cell: Point) -> Bool {
+  a.x == b.x and a.x <= cell.x and min(a.y, b.y) <= cell.y < max(a.y, b.y)
+}
+
+pub spec fn crossings(ring: [Point], cell: Point) -> Int {
+  range_list(0, ring.size).count(index => is_crossed(ring[index], next_point(ring, index), cell))
+}
+
+// This is the even-odd rule.
+pub spec fn is_inside(polygon: Polygon, cell: Point) -> Bool {
+  (crossings(polygon.outline, cell) + polygon.holes.sum(hole => crossings(hole, cell))) % 2 == 1
+}
+
+// Each cell of the polygon is in one rectangle, and every other cell is in none.
+pub spec fn covers_exactly(rectangles: [Rectangle], polygon: Polygon) -> Bool {
+  every cell: Point {
+    rectangles.count(rectangle => covers(rectangle, cell)) == Int(is_inside(polygon, cell))
   }
 }

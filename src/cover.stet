@@ -1,0 +1,116 @@
+// Checks that rectangles cover a polygon exactly, in O(n log n) time however large its area is.
+//
+// A rectangle covers a cell exactly if an odd number of its corners are below and to the left of
+// the cell's middle, and the same goes for a polygon. So if all the corners pair off, the
+// rectangles cover just the polygon's cells an odd number of times. If they don't overlap, that's
+// once.
+
+import ./overlap { Patch, find_overlap }
+import ./shapes { Point, Polygon, Rectangle, edge_end }
+import ./terms { covers, covers_exactly, crossings, is_crossed, is_inside, next_point }
+
+pub fn is_exact(rectangles: [Rectangle], polygon: Polygon) -> Bool {
+  claim if result { covers_exactly(rectangles, polygon) }
+
+  are_disjoint(rectangles) and pair_off(rectangle_corners(rectangles) + polygon_corners(polygon))
+}
+
+// Whether an odd number of the points are below and to the left of the cell's middle.
+spec fn is_odd_at(points: [Point], cell: Point) -> Bool {
+  points.count(point => point.x <= cell.x and point.y <= cell.y) % 2 == 1
+}
+
+fn are_disjoint(rectangles: [Rectangle]) -> Bool {
+  claim if result {
+    every cell: Point { rectangles.count(rectangle => covers(rectangle, cell)) <= 1 }
+  }
+
+  find_overlap(rectangles.map(rectangle => cells_of(rectangle))) is none
+}
+
+fn cells_of(rectangle: Rectangle) -> Patch {
+  Rectangle { min_x, min_y, max_x, max_y } = rectangle
+  Patch { min_x, min_y, max_x: max_x - 1, max_y: max_y - 1 }
+}
+
+fn rectangle_corners(rectangles: [Rectangle]) -> List<Point> {
+  claim every cell: Point {
+    is_odd_at(result, cell) == (rectangles.count(rectangle => covers(rectangle, cell)) % 2 == 1)
+  }
+
+  var corners = List<Point>()
+  for index, piece in rectangles {
+    invariant every cell: Point {
+      is_odd_at(corners, cell)
+        == (rectangles[..index].count(rectangle => covers(rectangle, cell)) % 2 == 1)
+    }
+
+    corners.push(Point { x: piece.min_x, y: piece.min_y })
+    corners.push(Point { x: piece.min_x, y: piece.max_y })
+    corners.push(Point { x: piece.max_x, y: piece.min_y })
+    corners.push(Point { x: piece.max_x, y: piece.max_y })
+  }
+
+  corners
+}
+
+fn polygon_corners(polygon: Polygon) -> List<Point> {
+  claim every cell: Point { is_odd_at(result, cell) == is_inside(polygon, cell) }
+
+  var corners = ring_corners(polygon.outline)
+  for index, ring in polygon.holes {
+    invariant every cell: Point {
+      is_odd_at(corners, cell)
+        == ((
+          crossings(polygon.outline, cell)
+            + polygon.holes[..index].sum(hole => crossings(hole, cell))
+        ) % 2 == 1)
+    }
+
+    corners.append(ring_corners(ring))
+  }
+
+  corners
+}
+
+// Returns both ends of each vertical edge. A point that isn't a corner comes an even number of
+// times.
+fn ring_corners(ring: [Point]) -> List<Point> {
+  claim every cell: Point { is_odd_at(result, cell) == (crossings(ring, cell) % 2 == 1) }
+
+  var corners = List<Point>()
+  for edge, start in ring {
+    invariant every cell: Point {
+      is_odd_at(corners, cell)
+        == (range_list(0, edge)
+              .count(index => is_crossed(ring[index], next_point(ring, index), cell))
+            % 2
+          == 1)
+    }
+
+    end = edge_end(ring, edge)
+    if start.x == end.x { corners.extend([start, end]) }
+  }
+
+  corners
+}
+
+// Whether each point comes an even number of times.
+fn pair_off(take points: List<Point>) -> Bool {
+  claim if result {
+    every cell: Point { not is_odd_at(old points, cell) }
+  }
+
+  points.sort_by_int(point => point.y)
+  points.sort_by_int(point => point.x)
+
+  var paired = 0
+  while paired + 1 < points.size and points[paired] == points[paired + 1] {
+    invariant 0 <= paired <= points.size
+    invariant every cell: Point { not is_odd_at(points[..paired], cell) }
+
+    paired += 2
+  }
+
+  paired == points.size
+}
