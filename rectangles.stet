@@ -6,13 +6,14 @@
 pub module
 
 import ./src/boundary { Boundary }
+import ./src/choice
 import ./src/chords
 import ./src/cover
 import ./src/matching
 import ./src/problems
 import ./src/shapes
 import ./src/slicing
-import ./src/terms { covers_exactly, is_slanted }
+import ./src/terms { allow_at_most, covers_exactly, is_slanted, never_meet }
 
 pub type Point = shapes.Point
 pub type Polygon = shapes.Polygon
@@ -51,6 +52,15 @@ pub data Counts {
 pub fn partition(polygon: Polygon) -> Partition fails Problem {
   claim if succeeds { covers_exactly(result.rectangles, polygon) }
 
+  // The chosen chords don't meet, and no more could have been chosen from those that were found.
+  claim if succeeds { never_meet(result.chords) }
+  claim if succeeds and Boundary.of(polygon) returns checked {
+    allow_at_most(
+      chords.find_horizontal(checked) + chords.find_vertical(checked),
+      result.chords.size,
+    )
+  }
+
   // A polygon with a slanted edge is refused for that reason, and the edge that's named is slanted.
   claim every edge: EdgeId {
     if is_slanted(polygon, edge) { fails :slanted_edge(_) }
@@ -63,6 +73,11 @@ pub fn partition(polygon: Polygon) -> Partition fails Problem {
   verticals = chords.find_vertical(boundary)
   selection = matching.select(horizontals, verticals)
   chosen = selection.chosen.sorted_by(chord => (chord.from.y, chord.from.x))
+  if not choice.are_apart(chosen) { panic("two chosen chords meet") }
+  if chosen.size != choice.upper_bound(horizontals, verticals, selection.partners) {
+    panic("the chosen chords aren't a largest set")
+  }
+
   rectangles = slicing.slice(boundary, chosen)
   if not cover.is_exact(rectangles, polygon) {
     panic("the rectangles don't cover the polygon exactly")

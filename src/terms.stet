@@ -1,7 +1,7 @@
 // The terms in which the package's claims are stated. They use none of its code.
 
 import ./problems { EdgeId }
-import ./shapes { Point, Polygon, Rectangle }
+import ./shapes { Chord, Point, Polygon, Rectangle }
 
 // The point that follows `ring[index]`.
 pub spec fn next_point(ring: [Point], index: Int) -> Point { ring[(index + 1) % ring.size] }
@@ -43,5 +43,27 @@ pub spec fn is_inside(polygon: Polygon, cell: Point) -> Bool {
 pub spec fn covers_exactly(rectangles: [Rectangle], polygon: Polygon) -> Bool {
   every cell: Point {
     rectangles.count(rectangle => covers(rectangle, cell)) == Int(is_inside(polygon, cell))
+  }
+}
+
+// A chord includes both of its ends.
+pub spec fn is_on(point: Point, chord: Chord) -> Bool {
+  chord.from.x <= point.x <= chord.to.x and chord.from.y <= point.y <= chord.to.y
+}
+
+pub spec fn never_meet(chords: [Chord]) -> Bool {
+  every j in 0..chords.size {
+    every i in 0..j {
+      every point: Point { not (is_on(point, chords[i]) and is_on(point, chords[j])) }
+    }
+  }
+}
+
+// Whenever more than `limit` of the candidates are chosen, two of them meet.
+pub spec fn allow_at_most(candidates: [Chord], limit: Int) -> Bool {
+  every choice: List<Chord> {
+    if never_meet(choice) and (every chord in choice { candidates.has(chord) }) {
+      choice.size <= limit
+    }
   }
 }

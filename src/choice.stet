@@ -1,0 +1,79 @@
+// Checks a choice of chords, without trusting the matching that led to it.
+
+import ./overlap { Patch, find_overlap }
+import ./shapes { Chord, Point }
+import ./terms { allow_at_most, is_on, never_meet }
+
+pub fn are_apart(chords: [Chord]) -> Bool {
+  claim if result { never_meet(chords) }
+
+  find_overlap(chords.map(chord => Patch.between(chord.from, chord.to))) is none
+}
+
+// Returns a limit on how many chords can be chosen. It puts a pin through every chord, and one pin
+// does for both chords of a matched pair. Chords that don't meet need a pin each.
+pub fn upper_bound(horizontals: [Chord], verticals: [Chord], partners: [Int?]) -> Size {
+  require partners.size == verticals.size
+
+  claim allow_at_most(horizontals + verticals, result)
+
+  var pins = List<Point>(), is_pinned = List.filled(horizontals.size, false)
+  for index, vertical in verticals {
+    invariant is_pinned.size == horizontals.size
+    invariant every done in 0..index { has_pin(verticals[done], pins) }
+    invariant every at, chord in horizontals {
+      if is_pinned[at] { has_pin(chord, pins) }
+    }
+
+    if partners[index] is some(partner)
+        and meeting_point(horizontals[partner], vertical) is some(pin) {
+      pins.push(pin)
+      is_pinned[partner] = true
+    } else {
+      pins.push(vertical.from)
+    }
+  }
+
+  for index, horizontal in horizontals {
+    invariant every chord in verticals { has_pin(chord, pins) }
+    invariant every at, chord in horizontals {
+      if at < index or is_pinned[at] { has_pin(chord, pins) }
+    }
+
+    if not is_pinned[index] { pins.push(horizontal.from) }
+  }
+
+  proof pins_limit_every_choice(horizontals + verticals, pins)
+  pins.size
+}
+
+fn meeting_point(a: Chord, b: Chord) -> Point? {
+  claim if result is some(found) { is_on(found, a) and is_on(found, b) }
+
+  point = Point { x: max(a.from.x, b.from.x), y: max(a.from.y, b.from.y) }
+  if point.x <= min(a.to.x, b.to.x) and point.y <= min(a.to.y, b.to.y) { point } else { none }
+}
+
+spec fn has_pin(chord: Chord, pins: [Point]) -> Bool {
+  any pin in pins { is_on(pin, chord) }
+}
+
+spec fn first_pin(chord: Chord, pins: [Point]) -> Int {
+  claim if has_pin(chord, pins) { 0 <= result < pins.size and is_on(pins[result], chord) }
+
+  pins.find_where(pin => is_on(pin, chord)) else pins.size
+}
+
+proof fn pins_limit_every_choice(candidates: [Chord], pins: [Point]) {
+  require every chord in candidates { has_pin(chord, pins) }
+
+  claim allow_at_most(candidates, pins.size)
+
+  prove every choice: List<Chord> {
+    if never_meet(choice) and (every chord in choice { candidates.has(chord) }) {
+      choice.size <= pins.size
+    }
+  } by {
+    pigeonhole_in_range(choice, chord => first_pin(chord, pins), 0, pins.size)
+  }
+}
