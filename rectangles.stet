@@ -48,7 +48,8 @@ pub data Counts {
   chosen_chords: Size,
 }
 
-// Returns the fewest rectangles that cover the polygon exactly, with no overlap.
+// Returns the fewest rectangles that cover the polygon exactly, with no overlap. It checks its own
+// answer, and panics if a bug in this package has made it wrong.
 pub fn partition(polygon: Polygon) -> Partition fails Problem {
   claim if succeeds { covers_exactly(result.rectangles, polygon) }
 
@@ -59,6 +60,10 @@ pub fn partition(polygon: Polygon) -> Partition fails Problem {
       chords.find_horizontal(checked) + chords.find_vertical(checked),
       result.chords.size,
     )
+  }
+
+  claim if succeeds {
+    result.is_explained() and result.counts.holes == polygon.holes.size
   }
 
   // A polygon with a slanted edge is refused for that reason, and the edge that's named is slanted.
@@ -92,5 +97,17 @@ pub fn partition(polygon: Polygon) -> Partition fails Problem {
     chosen_chords: chosen.size,
   }
 
+  if not counts.add_up_to(rectangles.size) { panic("the counts don't explain the rectangles") }
   Partition { rectangles, chords: chosen, counts }
+}
+
+fn Counts.add_up_to(self, rectangle_count: Size) -> Bool {
+  @chosen_chords + @matched_pairs == @horizontal_chords + @vertical_chords
+    and rectangle_count + @chosen_chords + @holes == @inward_corners + 1
+}
+
+pub spec fn Partition.is_explained(self) -> Bool {
+  @rectangles.size == @counts.inward_corners - @counts.chosen_chords - @counts.holes + 1
+    and @chords.size == @counts.chosen_chords
+    and @chords.size == @counts.horizontal_chords + @counts.vertical_chords - @counts.matched_pairs
 }
