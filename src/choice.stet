@@ -19,8 +19,9 @@ pub fn upper_bound(horizontals: [Chord], verticals: [Chord], partners: [Int?]) -
 
   var pins = List<Point>(), is_pinned = List.filled(horizontals.size, false)
   for index, vertical in verticals {
-    invariant is_pinned.size == horizontals.size
     invariant every done in 0..index { has_pin(verticals[done], pins) }
+
+    // A horizontal chord is only marked once it has a pin.
     invariant every at, chord in horizontals {
       if is_pinned[at] { has_pin(chord, pins) }
     }

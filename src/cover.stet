@@ -106,7 +106,6 @@ fn pair_off(take points: List<Point>) -> Bool {
 
   var paired = 0
   while paired + 1 < points.size and points[paired] == points[paired + 1] {
-    invariant 0 <= paired <= points.size
     invariant every cell: Point { not is_odd_at(points[..paired], cell) }
 
     paired += 2
