@@ -1,16 +1,16 @@
 import random { Rng }
 import rectangles { Counts, Point, Polygon, partition }
 import ./grid { Grid }
-import ./samples { share_a_point }
+import ./samples { rectangle, share_a_point }
 
 fn expect_best_partition(shape: Grid, polygon: Polygon) {
   cut = partition(polygon)
   expect cut.rectangles.size == shape.fewest_rectangles()
 
   var uncovered = shape
-  for rectangle in cut.rectangles {
-    for x in rectangle.min_x..rectangle.max_x {
-      for y in rectangle.min_y..rectangle.max_y {
+  for piece in cut.rectangles {
+    for x in piece.min_x..piece.max_x {
+      for y in piece.min_y..piece.max_y {
         expect uncovered.has(x, y)
         uncovered.cells ^= shape.bit(x, y)
       }
@@ -90,4 +90,21 @@ test "a polygon on an 8 by 8 grid gets a best partition, however it's written" (
   for edit hole in polygon.holes { hole = rewritten(hole, edit rng) }
   rng.shuffle(edit polygon.holes)
   expect_best_partition(shape, polygon)
+}
+
+test "spacing the grid's lines unevenly only stretches the rectangles" (seed: u32) {
+  var rng = random.new(seed)
+  polygon = eroded_grid(edit rng).polygon() else panic("erosion leaves a polygon")
+  xs = List.filled_by(9, line => (line - 4) * 1_000_000_000_000 + rng.below(1_000_000))
+  ys = List.filled_by(9, line => (line - 4) * 3 + rng.below(3))
+  stretched = Polygon.of(
+    polygon.outline.map(point => (xs[point.x], ys[point.y])),
+    polygon.holes.map(hole => hole.map(point => (xs[point.x], ys[point.y]))),
+  )
+
+  expected = partition(polygon).rectangles.map(piece => {
+    rectangle(xs[piece.min_x], ys[piece.min_y], xs[piece.max_x], ys[piece.max_y])
+  })
+
+  expect partition(stretched).rectangles == expected
 }
