@@ -14,3 +14,11 @@
 4. If an edge is slanted, I'm told which one.
 5. A plain rectangle comes back as itself.
 6. A sound polygon is never refused, and I never get rectangles for one that isn't sound.
+
+## Other rules
+- Where several partitions have the fewest rectangles, vertical chords are preferred to horizontal
+  ones, and the remaining inward corners are cut horizontally.
+- Rectangles come back in order of their least y, and then their least x. So do chords.
+- Only one problem is reported. Slanted edges are looked for first, then short rings, then edges that
+  touch, and then misplaced holes. Of several slanted edges, the first is named, and the outline's
+  come before the holes'.
