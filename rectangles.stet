@@ -13,7 +13,7 @@ import ./src/matching
 import ./src/problems
 import ./src/shapes
 import ./src/slicing
-import ./src/terms { allow_at_most, covers_exactly, is_slanted, never_meet }
+import ./src/terms { allow_at_most, covers_exactly, is_ascending, is_slanted, never_meet }
 
 pub type Point = shapes.Point
 pub type Polygon = shapes.Polygon
@@ -60,6 +60,12 @@ pub fn partition(polygon: Polygon) -> Partition fails Problem {
       chords.find_horizontal(checked) + chords.find_vertical(checked),
       result.chords.size,
     )
+  }
+
+  // The rectangles and the chords are each in order of their least y, and then their least x.
+  claim if succeeds {
+    is_ascending(result.rectangles.map(piece => (piece.min_y, piece.min_x)))
+      and is_ascending(result.chords.map(chord => (chord.from.y, chord.from.x)))
   }
 
   claim if succeeds {

@@ -8,6 +8,7 @@
 import sorted { SortedMap }
 import ./boundary { Boundary }
 import ./shapes { Chord, Rectangle }
+import ./terms { is_ascending }
 import ./walls { Wall }
 
 // Where a wall crosses the sweep. At a chord, one span of the inside ends and then the next starts.
@@ -23,6 +24,8 @@ type Span { start: Face, end: Face, min_y: Int }
 
 // Returns the rectangles in order of min_y, and then of min_x. No two of the chords may meet.
 pub fn slice(boundary: Boundary, chords: [Chord]) -> List<Rectangle> {
+  claim is_ascending(result.map(piece => (piece.min_y, piece.min_x)))
+
   var spans = SortedMap<Face, Span>.new(), rectangles = List<Rectangle>()
   ends = wall_ends(boundary.walls() + chords.flat_map(chord => walls_along(chord)))
   for row in ends.chunks_by(end => end.y) {

@@ -67,3 +67,9 @@ pub spec fn allow_at_most(candidates: [Chord], limit: Int) -> Bool {
     }
   }
 }
+
+pub spec fn is_ascending(keys: [(Int, Int)]) -> Bool {
+  every j in 0..keys.size {
+    every i in 0..j { keys[i] <= keys[j] }
+  }
+}
