@@ -13,7 +13,10 @@ import ./src/matching
 import ./src/problems
 import ./src/shapes
 import ./src/slicing
-import ./src/terms { allow_at_most, covers_exactly, is_ascending, is_slanted, never_meet }
+import ./src/terms {
+  allow_at_most, comes_before, covers_exactly, is_ascending, is_short, is_slanted, never_meet,
+  touch,
+}
 
 pub type Point = shapes.Point
 pub type Polygon = shapes.Polygon
@@ -78,6 +81,24 @@ pub fn partition(polygon: Polygon) -> Partition fails Problem {
   }
 
   claim if fails :slanted_edge(named) { is_slanted(polygon, named) }
+  claim every edge: EdgeId {
+    if fails :slanted_edge(named) and comes_before(edge, named) { not is_slanted(polygon, edge) }
+  }
+
+  // Short rings are looked for next, and then edges that touch.
+  claim if fails :too_few_edges(named) { is_short(polygon, named) }
+  claim every ring: RingId {
+    if is_short(polygon, ring) { fails :slanted_edge(_) or fails :too_few_edges(_) }
+  }
+
+  claim if fails :edges_touch(first, second) { touch(polygon, first, second) }
+  claim every a: EdgeId {
+    every b: EdgeId {
+      if touch(polygon, a, b) {
+        fails :slanted_edge(_) or fails :too_few_edges(_) or fails :edges_touch(_, _)
+      }
+    }
+  }
 
   boundary = Boundary.of(polygon)
   horizontals = chords.find_horizontal(boundary)

@@ -2,9 +2,9 @@
 // and y grows upward.
 
 import ./edges
-import ./problems { EdgeId, Problem }
+import ./problems { EdgeId, Problem, RingId }
 import ./shapes { Point, Polygon, edge_end }
-import ./terms { is_slanted }
+import ./terms { comes_before, is_short, is_slanted, touch }
 import ./walls { Side, Wall, cast_left }
 
 // The outline comes first, and then the holes. A ring has only its corners, and runs so that the
@@ -21,6 +21,24 @@ pub fn Boundary.of(polygon: Polygon) -> Boundary {
   }
 
   claim if fails :slanted_edge(named) { is_slanted(polygon, named) }
+  claim every edge: EdgeId {
+    if fails :slanted_edge(named) and comes_before(edge, named) { not is_slanted(polygon, edge) }
+  }
+
+  // Short rings are looked for next, and then edges that touch.
+  claim if fails :too_few_edges(named) { is_short(polygon, named) }
+  claim every ring: RingId {
+    if is_short(polygon, ring) { fails :slanted_edge(_) or fails :too_few_edges(_) }
+  }
+
+  claim if fails :edges_touch(first, second) { touch(polygon, first, second) }
+  claim every a: EdgeId {
+    every b: EdgeId {
+      if touch(polygon, a, b) {
+        fails :slanted_edge(_) or fails :too_few_edges(_) or fails :edges_touch(_, _)
+      }
+    }
+  }
 
   if edges.find_slanted(polygon) is some(edge) { fail Problem.slanted_edge(edge) }
   edges.check_simple(polygon)

@@ -1,6 +1,6 @@
 // The terms in which the package's claims are stated. They use none of its code.
 
-import ./problems { EdgeId }
+import ./problems { EdgeId, RingId }
 import ./shapes { Chord, Point, Polygon, Rectangle }
 
 // The point that follows `ring[index]`.
@@ -18,6 +18,57 @@ pub spec fn is_slanted(polygon: Polygon, edge: EdgeId) -> Bool {
     :outline => is_slanted_at(polygon.outline, edge.index)
     :hole(hole) => hole < polygon.holes.size and is_slanted_at(polygon.holes[hole], edge.index)
   }
+}
+
+pub spec fn has_ring(polygon: Polygon, id: RingId) -> Bool {
+  id is not :hole(hole) or hole < polygon.holes.size
+}
+
+// This is empty if the polygon has no such ring.
+pub spec fn ring_of(polygon: Polygon, id: RingId) -> [Point] {
+  match id {
+    :outline => polygon.outline
+    :hole(hole) => if hole < polygon.holes.size { polygon.holes[hole] } else { [] }
+  }
+}
+
+// The outline's edges come first, and then each hole's.
+pub spec fn comes_before(a: EdgeId, b: EdgeId) -> Bool {
+  ring_number(a.ring) < ring_number(b.ring) or (a.ring == b.ring and a.index < b.index)
+}
+
+pub spec fn ring_number(id: RingId) -> Int {
+  if id is :hole(hole) { hole + 1 } else { 0 }
+}
+
+// A repeated point doesn't make an edge.
+pub spec fn edge_count(ring: [Point]) -> Int {
+  range_list(0, ring.size).count(index => ring[index] != next_point(ring, index))
+}
+
+pub spec fn is_short(polygon: Polygon, id: RingId) -> Bool {
+  has_ring(polygon, id) and edge_count(ring_of(polygon, id)) < 4
+}
+
+// Whether (x, y) is on the ring's edge, which isn't slanted. The edge's end is left to the next
+// one.
+pub spec fn passes(ring: [Point], index: Int, x: Int, y: Int) -> Bool {
+  if not 0 <= index < ring.size { return false }
+
+  (start, end) = (ring[index], next_point(ring, index))
+  min(start.x, end.x) <= x <= max(start.x, end.x)
+    and min(start.y, end.y) <= y <= max(start.y, end.y)
+    and (x != end.x or y != end.y)
+}
+
+pub spec fn touch_at(polygon: Polygon, a: EdgeId, b: EdgeId, point: Point) -> Bool {
+  a != b
+    and passes(ring_of(polygon, a.ring), a.index, point.x, point.y)
+    and passes(ring_of(polygon, b.ring), b.index, point.x, point.y)
+}
+
+pub spec fn touch(polygon: Polygon, a: EdgeId, b: EdgeId) -> Bool {
+  any point: Point { touch_at(polygon, a, b, point) }
 }
 
 // A cell is a unit square, named by its lower left corner.
