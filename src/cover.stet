@@ -55,15 +55,17 @@ fn rectangle_corners(rectangles: [Rectangle]) -> List<Point> {
 }
 
 fn polygon_corners(polygon: Polygon) -> List<Point> {
-  claim every cell: Point { is_odd_at(result, cell) == is_inside(polygon, cell) }
+  claim every cell: Point {
+    is_odd_at(result, cell) == is_inside(polygon, cell.x, cell.y)
+  }
 
   var corners = ring_corners(polygon.outline)
   for index, ring in polygon.holes {
     invariant every cell: Point {
       is_odd_at(corners, cell)
         == ((
-          crossings(polygon.outline, cell)
-            + polygon.holes[..index].sum(hole => crossings(hole, cell))
+          crossings(polygon.outline, cell.x, cell.y)
+            + polygon.holes[..index].sum(hole => crossings(hole, cell.x, cell.y))
         ) % 2 == 1)
     }
 
@@ -76,14 +78,16 @@ fn polygon_corners(polygon: Polygon) -> List<Point> {
 // Returns both ends of each vertical edge. A point that isn't a corner comes an even number of
 // times.
 fn ring_corners(ring: [Point]) -> List<Point> {
-  claim every cell: Point { is_odd_at(result, cell) == (crossings(ring, cell) % 2 == 1) }
+  claim every cell: Point {
+    is_odd_at(result, cell) == (crossings(ring, cell.x, cell.y) % 2 == 1)
+  }
 
   var corners = List<Point>()
   for edge, start in ring {
     invariant every cell: Point {
       is_odd_at(corners, cell)
         == (range_list(0, edge)
-              .count(index => is_crossed(ring[index], next_point(ring, index), cell))
+              .count(index => is_crossed(ring[index], next_point(ring, index), cell.x, cell.y))
             % 2
           == 1)
     }

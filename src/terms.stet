@@ -76,24 +76,32 @@ pub spec fn covers(rectangle: Rectangle, cell: Point) -> Bool {
   rectangle.min_x <= cell.x < rectangle.max_x and rectangle.min_y <= cell.y < rectangle.max_y
 }
 
-// Whether a ray that goes left from the middle of the cell crosses the edge from `a` to `b`.
-pub spec fn is_crossed(a: Point, b: Point, cell: Point) -> Bool {
-  a.x == b.x and a.x <= cell.x and min(a.y, b.y) <= cell.y < max(a.y, b.y)
+// Whether a ray that goes left from the middle of the cell (x, y) crosses the edge from `a` to `b`.
+pub spec fn is_crossed(a: Point, b: Point, x: Int, y: Int) -> Bool {
+  a.x == b.x and a.x <= x and min(a.y, b.y) <= y < max(a.y, b.y)
 }
 
-pub spec fn crossings(ring: [Point], cell: Point) -> Int {
-  range_list(0, ring.size).count(index => is_crossed(ring[index], next_point(ring, index), cell))
+pub spec fn crossings(ring: [Point], x: Int, y: Int) -> Int {
+  range_list(0, ring.size).count(index => is_crossed(ring[index], next_point(ring, index), x, y))
 }
 
-// This is the even-odd rule.
-pub spec fn is_inside(polygon: Polygon, cell: Point) -> Bool {
-  (crossings(polygon.outline, cell) + polygon.holes.sum(hole => crossings(hole, cell))) % 2 == 1
+// Whether the ring goes around the cell (x, y).
+pub spec fn surrounds(ring: [Point], x: Int, y: Int) -> Bool {
+  opaque
+  crossings(ring, x, y) % 2 == 1
+}
+
+// Whether the polygon has the cell (x, y), by the even-odd rule.
+pub spec fn is_inside(polygon: Polygon, x: Int, y: Int) -> Bool {
+  opaque
+  (crossings(polygon.outline, x, y) + polygon.holes.sum(hole => crossings(hole, x, y))) % 2 == 1
 }
 
 // Each cell of the polygon is in one rectangle, and every other cell is in none.
 pub spec fn covers_exactly(rectangles: [Rectangle], polygon: Polygon) -> Bool {
   every cell: Point {
-    rectangles.count(rectangle => covers(rectangle, cell)) == Int(is_inside(polygon, cell))
+    rectangles.count(rectangle => covers(rectangle, cell))
+      == Int(is_inside(polygon, cell.x, cell.y))
   }
 }
 
