@@ -1,0 +1,172 @@
+// Joins a ring's edges into straight runs, which go from one corner to the next.
+
+import ./jordan {
+  is_counterclockwise, is_simple, keeps_inside_on_one_hand, leaves_its_start, look_around,
+}
+import ./shapes { Point, edge_end }
+import ./steps { Heading, has_step, heading_of, is_upright, steps, steps_in }
+import ./terms { crossings, edge_count, next_point, surrounds }
+
+pub data Run { from: Point, to: Point } where (from.x == to.x) != (from.y == to.y)
+
+pub fn Run.heading(self) -> Heading { heading_of(@from, @to) }
+
+pub spec data Step { x: Int, y: Int, heading: Heading }
+
+pub spec fn Run.has(self, step: Step) -> Bool { has_step(@from, @to, step.x, step.y, step.heading) }
+
+pub spec fn turns_into(run: Run, next: Run) -> Bool {
+  run.to == next.from and run.heading() != next.heading()
+}
+
+// The runs take the same steps as the ring.
+pub spec fn retrace(runs: [Run], ring: [Point]) -> Bool {
+  every step: Step {
+    runs.count(run => run.has(step)) == steps(ring, step.x, step.y, step.heading)
+  }
+}
+
+// Returns the runs in the ring's own direction, from its least point. So the first one heads east
+// if the ring is counterclockwise, and north if it isn't.
+pub fn runs_of(ring: [Point]) -> List<Run> {
+  proved require is_simple(ring)
+
+  claim retrace(result, ring)
+  claim result.size > 0 and turns_into(result[result.size - 1], result[0])
+  claim every index in 1..result.size { turns_into(result[index - 1], result[index]) }
+  claim (result[0].heading() is :east) == is_counterclockwise(ring)
+
+  prove is_upright(ring) and edge_count(ring) >= 4 by { unfold is_simple(ring) }
+  start = ring.find_min_by(point => (point.x, point.y)) else panic("a checked ring has points")
+  spec least = ring[start]
+
+  var runs = List<Run>()
+  add_edges(edit runs, ring, start, ring.size, proof_only(least))
+  add_edges(edit runs, ring, 0, start, proof_only(least))
+
+  prove every step: Step {
+    runs.count(run => run.has(step)) == steps(ring, step.x, step.y, step.heading)
+  } by {
+    unfold steps(ring, step.x, step.y, step.heading)
+    range_list_join(0, start, ring.size)
+  }
+
+  proof {
+    has_runs(runs, ring)
+    nothing_is_before(ring, least)
+    look_around(ring, least.x, least.y)
+    takes_its_steps(runs, ring, 0)
+    takes_its_steps(runs, ring, runs.size - 1)
+    keeps_inside_on_one_hand(ring, least.x, least.y, runs[0].heading())
+  }
+
+  runs
+}
+
+// The runs lead from `first` to `last`, and turn wherever one meets the next.
+spec fn is_path(runs: [Run], first: Point, last: Point) -> Bool {
+  if runs.is_empty() { return first == last }
+  runs[0].from == first
+    and runs[runs.size - 1].to == last
+    and every index in 1..runs.size { turns_into(runs[index - 1], runs[index]) }
+}
+
+spec fn point_at(ring: [Point], index: Int) -> Point {
+  require 0 <= index <= ring.size, ring.size > 0
+
+  ring[if index == ring.size { 0 } else { index }]
+}
+
+fn add_edges(edit runs: List<Run>, ring: [Point], from: Int, to: Int, first: ProofOnly<Point>) {
+  proved require is_upright(ring) and ring.size > 0 and 0 <= from <= to <= ring.size
+  proved require is_path(runs, first, point_at(ring, from))
+
+  claim is_path(runs, first, point_at(ring, to))
+  claim every step: Step {
+    runs.count(run => run.has(step))
+      == (old runs).count(run => run.has(step))
+        + steps_in(ring, from, to, step.x, step.y, step.heading)
+  }
+
+  for index in from..to {
+    invariant is_path(runs, first, point_at(ring, index))
+    invariant every step: Step {
+      runs.count(run => run.has(step))
+        == (old runs).count(run => run.has(step))
+          + steps_in(ring, from, index, step.x, step.y, step.heading)
+    }
+
+    (start, end) = (ring[index], edge_end(ring, index))
+    if start != end { add_edge(edit runs, Run { from: start, to: end }, first) }
+  }
+}
+
+fn add_edge(edit runs: List<Run>, edge: Run, first: ProofOnly<Point>) {
+  proved require is_path(runs, first, edge.from)
+
+  claim is_path(runs, first, edge.to)
+  claim every step: Step {
+    runs.count(run => run.has(step)) == (old runs).count(run => run.has(step)) + Int(edge.has(step))
+  }
+
+  if runs.last() is some(last) and last.heading() == edge.heading() {
+    runs[runs.size - 1] = Run { from: last.from, to: edge.to }
+  } else {
+    runs.push(edge)
+  }
+}
+
+proof fn has_runs(runs: [Run], ring: [Point]) {
+  require retrace(runs, ring), is_upright(ring), edge_count(ring) >= 4
+
+  claim runs.size > 0
+
+  if range_list(0, ring.size).first_where(index => ring[index] != next_point(ring, index))
+      is some(index) {
+    leaves_its_start(ring, index)
+    prove every heading: Heading {
+      runs.size > 0 or steps(ring, ring[index].x, ring[index].y, heading) == 0
+    } by {
+      step = Step { x: ring[index].x, y: ring[index].y, heading }
+      prove runs.count(run => run.has(step)) == steps(ring, step.x, step.y, step.heading)
+    }
+  }
+}
+
+pub proof fn takes_step(runs: [Run], ring: [Point], index: Int, step: Step) {
+  require retrace(runs, ring), 0 <= index < runs.size, runs[index].has(step)
+
+  claim steps(ring, step.x, step.y, step.heading) > 0
+}
+
+// The ring takes a run's first step and its last.
+pub proof fn takes_its_steps(runs: [Run], ring: [Point], index: Int) {
+  require retrace(runs, ring), 0 <= index < runs.size
+
+  spec (from, to) = (runs[index].from, runs[index].to)
+  spec heading = runs[index].heading()
+
+  claim steps(ring, from.x, from.y, heading) > 0
+  claim steps(ring, to.x - heading.dx, to.y - heading.dy, heading) > 0
+
+  takes_step(runs, ring, index, Step { x: from.x, y: from.y, heading })
+  takes_step(runs, ring, index, Step { x: to.x - heading.dx, y: to.y - heading.dy, heading })
+}
+
+pub spec fn is_least(least: Point, ring: [Point]) -> Bool {
+  every point in ring {
+    least.x < point.x or (least.x == point.x and least.y <= point.y)
+  }
+}
+
+pub proof fn nothing_is_before(ring: [Point], least: Point) {
+  require is_least(least, ring)
+
+  claim not surrounds(ring, least.x - 1, least.y)
+  claim not surrounds(ring, least.x - 1, least.y - 1)
+  claim not surrounds(ring, least.x, least.y - 1)
+
+  prove crossings(ring, least.x - 1, least.y) == 0
+  prove crossings(ring, least.x - 1, least.y - 1) == 0
+  prove crossings(ring, least.x, least.y - 1) == 0
+}
