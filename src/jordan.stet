@@ -96,6 +96,34 @@ pub proof fn leaves_its_start(ring: [Point], index: Int) {
   prove range_list(0, ring.size)[index] == index
 }
 
+// The ring leaves each of its points, even one that's repeated.
+pub proof fn leaves_each_point(ring: [Point], index: Int) {
+  require is_simple(ring), 0 <= index < ring.size
+
+  spec point = ring[index]
+
+  claim departures(ring, point.x, point.y) > 0
+
+  unfold is_simple(ring)
+  if departures(ring, point.x, point.y) == 0 {
+    prove ring[0] == point by { stays_put(ring, index, ring.size - 1) }
+    prove every at in 0..ring.size { ring[at] == next_point(ring, at) } by {
+      stays_put(ring, 0, at)
+    }
+  }
+}
+
+proof fn stays_put(ring: [Point], from: Int, to: Int) {
+  require is_upright(ring), 0 <= from <= to < ring.size
+  require departures(ring, ring[from].x, ring[from].y) == 0
+  decreases to - from
+
+  claim ring[to] == ring[from] and next_point(ring, to) == ring[from]
+
+  if from < to { stays_put(ring, from, to - 1) }
+  leaves_its_start(ring, to)
+}
+
 // A simple ring steps once along each side of a cell at which its inside ends, and along no other.
 pub proof fn steps_part_cells(ring: [Point], x: Int, y: Int) {
   require is_simple(ring)

@@ -97,6 +97,33 @@ pub spec fn is_inside(polygon: Polygon, x: Int, y: Int) -> Bool {
   (crossings(polygon.outline, x, y) + polygon.holes.sum(hole => crossings(hole, x, y))) % 2 == 1
 }
 
+// Whether one ring is inside another. If they don't touch, any point of it would do.
+pub spec fn lies_in(polygon: Polygon, inner: RingId, outer: RingId) -> Bool {
+  ring_of(polygon, inner).first() is some(point)
+    and surrounds(ring_of(polygon, outer), point.x, point.y)
+}
+
+// No edge is slanted, no ring is short, and no two edges touch.
+pub spec fn has_sound_edges(polygon: Polygon) -> Bool {
+  opaque
+  (every edge: EdgeId { not is_slanted(polygon, edge) })
+    and (every id: RingId { not is_short(polygon, id) })
+    and every a: EdgeId {
+      every b: EdgeId { not touch(polygon, a, b) }
+    }
+}
+
+// The hole is inside the outline, and outside every other hole.
+pub spec fn is_in_place(polygon: Polygon, hole: Size) -> Bool {
+  lies_in(polygon, :hole(hole), :outline) and every other in 0..polygon.holes.size {
+    other == hole or not lies_in(polygon, :hole(hole), :hole(other))
+  }
+}
+
+pub spec fn is_sound(polygon: Polygon) -> Bool {
+  has_sound_edges(polygon) and every hole in 0..polygon.holes.size { is_in_place(polygon, hole) }
+}
+
 // Each cell of the polygon is in one rectangle, and every other cell is in none.
 pub spec fn covers_exactly(rectangles: [Rectangle], polygon: Polygon) -> Bool {
   every cell: Point {
