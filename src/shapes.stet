@@ -26,6 +26,13 @@ fn points_of(pairs: [(Int, Int)]) -> List<Point> { pairs.map(((x, y)) => Point {
 // Returns the point with x and y swapped.
 internal fn Point.transposed(self) -> Point { Point { x: @y, y: @x } }
 
+internal fn Polygon.transposed(self) -> Polygon {
+  Polygon {
+    outline: @outline.map(point => point.transposed()),
+    holes: @holes.map(hole => hole.map(point => point.transposed())),
+  }
+}
+
 // Returns the point at which a ring's edge ends. The edge starts at `ring[index]`.
 pub fn edge_end(ring: [Point], index: Int) -> Point {
   require 0 <= index < ring.size
