@@ -1,0 +1,170 @@
+// Finds a polygon's vertical edges, and which side of each the inside is on.
+
+import ./jordan {
+  is_counterclockwise, is_simple, keeps_inside_on_one_hand, look_around, steps_part_cells,
+}
+import ./nesting {
+  all_steps_beside, has_wall_beside, is_allowed_by, ring_is_simple, steps_make_walls,
+}
+import ./problems { RingId }
+import ./runs { Run, Step, retrace, runs_of, takes_its_steps, takes_step, turns_into }
+import ./shapes { Point, Polygon }
+import ./steps { steps_beside }
+import ./terms { has_ring, has_sound_edges, ring_of }
+import ./walls { Side, Wall }
+
+// A vertical edge from one corner to the next. A corner is inward if the inside spans 270 degrees.
+pub data Edge { wall: Wall, ring: RingId, is_bottom_inward: Bool, is_top_inward: Bool }
+
+// Whether the wall runs along the left side of the cell (x, y).
+pub spec fn is_beside(wall: Wall, x: Int, y: Int) -> Bool {
+  wall.x == x and wall.min_y <= y < wall.max_y
+}
+
+// The edge describes the cells that `has` picks: those along it, and the two beyond each end.
+pub spec fn describes(edge: Edge, has: fn(Int, Int) -> Bool) -> Bool {
+  Wall { x, min_y, max_y, inside } = edge.wall
+  has(x - 1, min_y - 1) == edge.is_bottom_inward
+    and has(x, min_y - 1) == edge.is_bottom_inward
+    and has(x - 1, max_y) == edge.is_top_inward
+    and has(x, max_y) == edge.is_top_inward
+    and every y in min_y..max_y {
+      has(x - 1, y) == (inside is :left) and has(x, y) == (inside is :right)
+    }
+}
+
+pub spec fn is_edge_of(edge: Edge, ring: [Point]) -> Bool {
+  opaque
+  describes(edge, (x, y) => is_allowed_by(ring, edge.ring, x, y))
+}
+
+// Each unit of wall is on exactly one of the edges, and no edge is anywhere else.
+pub spec fn line_the_walls(edges: [Edge], polygon: Polygon) -> Bool {
+  opaque
+  every cell: Point {
+    edges.count(edge => is_beside(edge.wall, cell.x, cell.y))
+      == Int(has_wall_beside(polygon, cell.x, cell.y))
+  }
+}
+
+// Each edge's `inside` is the side that its own ring allows, wherever the other rings are.
+pub fn trace_edges(polygon: Polygon) -> List<Edge> {
+  proved require has_sound_edges(polygon)
+
+  claim line_the_walls(result, polygon)
+  claim every edge in result {
+    has_ring(polygon, edge.ring) and is_edge_of(edge, ring_of(polygon, edge.ring))
+  }
+
+  proof ring_is_simple(polygon, :outline)
+  var edges = trace_ring(polygon.outline, :outline)
+  for hole, ring in polygon.holes {
+    invariant every cell: Point {
+      edges.count(edge => is_beside(edge.wall, cell.x, cell.y))
+        == all_steps_beside(polygon, hole, cell.x, cell.y)
+    }
+
+    invariant every edge in edges {
+      has_ring(polygon, edge.ring) and is_edge_of(edge, ring_of(polygon, edge.ring))
+    }
+
+    proof ring_is_simple(polygon, :hole(hole))
+    edges.append(trace_ring(ring, :hole(hole)))
+  }
+
+  prove every cell: Point {
+    edges.count(edge => is_beside(edge.wall, cell.x, cell.y))
+      == Int(has_wall_beside(polygon, cell.x, cell.y))
+  } by {
+    steps_make_walls(polygon, cell.x, cell.y)
+  }
+
+  edges
+}
+
+fn trace_ring(ring: [Point], id: RingId) -> List<Edge> {
+  proved require is_simple(ring)
+
+  claim every edge in result { edge.ring == id and is_edge_of(edge, ring) }
+  claim every cell: Point {
+    result.count(edge => is_beside(edge.wall, cell.x, cell.y)) == steps_beside(ring, cell.x, cell.y)
+  }
+
+  runs = runs_of(ring)
+  is_inside_on_left = (runs[0].heading() is :east) == (id is :outline)
+
+  var edges = List<Edge>()
+  for index, run in runs {
+    invariant every edge in edges { edge.ring == id and is_edge_of(edge, ring) }
+    invariant every cell: Point {
+      edges.count(edge => is_beside(edge.wall, cell.x, cell.y))
+        == runs[..index].count(each => each.has(Step { x: cell.x, y: cell.y, heading: :north }))
+          + runs[..index].count(each => each.has(Step {
+            x: cell.x,
+            y: cell.y + 1,
+            heading: :south,
+          }))
+    }
+
+    if run.from.x != run.to.x { continue }
+
+    before = if index == 0 { runs.size - 1 } else { index - 1 }
+    after = if index + 1 == runs.size { 0 } else { index + 1 }
+    edge = edge_between(runs[before], run, runs[after], id, is_inside_on_left)
+    proof run_is_edge(runs, ring, before, index, after, edge)
+    edges.push(edge)
+  }
+
+  edges
+}
+
+fn edge_between(before: Run, run: Run, after: Run, ring: RingId, is_inside_on_left: Bool) -> Edge {
+  require run.from.x == run.to.x
+
+  is_rising = run.from.y < run.to.y
+  inside: Side = if is_rising == is_inside_on_left { :left } else { :right }
+  (bottom, top) = if is_rising { (run.from, run.to) } else { (run.to, run.from) }
+  (bottom_far, top_far) = if is_rising { (before.from, after.to) } else { (after.to, before.from) }
+
+  // At an inward corner, the horizontal edge leads away from the inside.
+  Edge {
+    wall: Wall { x: bottom.x, min_y: bottom.y, max_y: top.y, inside },
+    ring,
+    is_bottom_inward: (bottom_far.x < bottom.x) == (inside is :right),
+    is_top_inward: (top_far.x < top.x) == (inside is :right),
+  }
+}
+
+proof fn run_is_edge(runs: [Run], ring: [Point], before: Int, index: Int, after: Int, edge: Edge) {
+  require is_simple(ring), retrace(runs, ring)
+  require 0 <= before < runs.size, 0 <= index < runs.size, 0 <= after < runs.size
+  require turns_into(runs[before], runs[index]), turns_into(runs[index], runs[after])
+  require runs[index].from.x == runs[index].to.x
+  require edge == edge_between(
+    runs[before],
+    runs[index],
+    runs[after],
+    edge.ring,
+    is_counterclockwise(ring) == (edge.ring is :outline),
+  )
+
+  claim is_edge_of(edge, ring)
+
+  (from, to, heading) = (runs[index].from, runs[index].to, runs[index].heading())
+  prove every y in edge.wall.min_y..edge.wall.max_y {
+    is_allowed_by(ring, edge.ring, from.x - 1, y) == (edge.wall.inside is :left)
+      and is_allowed_by(ring, edge.ring, from.x, y) == (edge.wall.inside is :right)
+  } by {
+    step = Step { x: from.x, y: if heading is :north { y } else { y + 1 }, heading }
+    takes_step(runs, ring, index, step)
+    keeps_inside_on_one_hand(ring, step.x, step.y, heading)
+    steps_part_cells(ring, from.x, y)
+  }
+
+  takes_its_steps(runs, ring, before)
+  takes_its_steps(runs, ring, index)
+  takes_its_steps(runs, ring, after)
+  look_around(ring, from.x, from.y)
+  look_around(ring, to.x, to.y)
+  unfold is_edge_of(edge, ring)
+}
