@@ -14,8 +14,7 @@ import ./src/problems
 import ./src/shapes
 import ./src/slicing
 import ./src/terms {
-  allow_at_most, comes_before, covers_exactly, is_ascending, is_short, is_slanted, never_meet,
-  touch,
+  allow_at_most, covers_exactly, is_ascending, is_first_problem, is_slanted, is_sound, never_meet,
 }
 
 pub type Point = shapes.Point
@@ -81,24 +80,11 @@ pub fn partition(polygon: Polygon) -> Partition fails Problem {
   }
 
   claim if fails :slanted_edge(named) { is_slanted(polygon, named) }
-  claim every edge: EdgeId {
-    if fails :slanted_edge(named) and comes_before(edge, named) { not is_slanted(polygon, edge) }
-  }
 
-  // Short rings are looked for next, and then edges that touch.
-  claim if fails :too_few_edges(named) { is_short(polygon, named) }
-  claim every ring: RingId {
-    if is_short(polygon, ring) { fails :slanted_edge(_) or fails :too_few_edges(_) }
-  }
-
-  claim if fails :edges_touch(first, second) { touch(polygon, first, second) }
-  claim every a: EdgeId {
-    every b: EdgeId {
-      if touch(polygon, a, b) {
-        fails :slanted_edge(_) or fails :too_few_edges(_) or fails :edges_touch(_, _)
-      }
-    }
-  }
+  // A sound polygon is never refused, and any other is. The reason that's given is true, and is the
+  // first in NOTES.md's order.
+  claim succeeds == is_sound(polygon)
+  claim if fails problem { is_first_problem(problem, polygon) }
 
   boundary = Boundary.of(polygon)
   horizontals = chords.find_horizontal(boundary)

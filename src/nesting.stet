@@ -271,3 +271,13 @@ pub proof fn ring_decides(polygon: Polygon, id: RingId, x: Int, y: Int, cell_x: 
   unfold is_inside(polygon, cell_x, cell_y)
   unfold surrounds(polygon.outline, cell_x, cell_y)
 }
+
+pub proof fn nothing_is_off_grid(polygon: Polygon, x: Int, y: Int) {
+  claim if x < Int.min_value() or y < Int.min_value() { not is_inside(polygon, x, y) }
+
+  if x < Int.min_value() or y < Int.min_value() {
+    prove crossings(polygon.outline, x, y) == 0
+    prove every hole in polygon.holes { crossings(hole, x, y) == 0 }
+    unfold is_inside(polygon, x, y)
+  }
+}

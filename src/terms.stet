@@ -1,6 +1,6 @@
 // The terms in which the package's claims are stated. They use none of its code.
 
-import ./problems { EdgeId, RingId }
+import ./problems { EdgeId, Problem, RingId }
 import ./shapes { Chord, Point, Polygon, Rectangle }
 
 // The point that follows `ring[index]`.
@@ -122,6 +122,40 @@ pub spec fn is_in_place(polygon: Polygon, hole: Size) -> Bool {
 
 pub spec fn is_sound(polygon: Polygon) -> Bool {
   has_sound_edges(polygon) and every hole in 0..polygon.holes.size { is_in_place(polygon, hole) }
+}
+
+pub spec fn is_true_of(problem: Problem, polygon: Polygon) -> Bool {
+  match problem {
+    :slanted_edge(edge) => is_slanted(polygon, edge)
+    :too_few_edges(id) => is_short(polygon, id)
+    :edges_touch(a, b) => touch(polygon, a, b)
+    :hole_outside(hole) => hole < polygon.holes.size and not lies_in(polygon, :hole(hole), :outline)
+    :hole_in_hole(inner, outer) => inner != outer
+      and max(inner, outer) < polygon.holes.size
+      and lies_in(polygon, :hole(inner), :hole(outer))
+  }
+}
+
+// Slanted edges are looked for first, in order. Then come short rings, edges that touch, and
+// misplaced holes.
+pub spec fn is_sought_before(a: Problem, b: Problem) -> Bool {
+  stage(a) < stage(b)
+    or (a is :slanted_edge(first) and b is :slanted_edge(second) and comes_before(first, second))
+}
+
+pub spec fn stage(problem: Problem) -> Int {
+  match problem {
+    :slanted_edge(_) => 1
+    :too_few_edges(_) => 2
+    :edges_touch(_, _) => 3
+    :hole_outside(_) | :hole_in_hole(_, _) => 4
+  }
+}
+
+pub spec fn is_first_problem(problem: Problem, polygon: Polygon) -> Bool {
+  is_true_of(problem, polygon) and every other: Problem {
+    if is_sought_before(other, problem) { not is_true_of(other, polygon) }
+  }
 }
 
 // Each cell of the polygon is in one rectangle, and every other cell is in none.

@@ -4,14 +4,15 @@ import ./jordan {
   is_counterclockwise, is_simple, keeps_inside_on_one_hand, look_around, steps_part_cells,
 }
 import ./nesting {
-  all_steps_beside, has_wall_beside, is_allowed_by, ring_is_simple, steps_make_walls,
+  all_steps_beside, has_wall_beside, is_allowed_by, nothing_is_off_grid, ring_is_simple,
+  steps_make_walls,
 }
 import ./problems { RingId }
 import ./runs { Run, Step, retrace, runs_of, takes_its_steps, takes_step, turns_into }
 import ./shapes { Point, Polygon }
 import ./steps { steps_beside }
 import ./terms { has_ring, has_sound_edges, ring_of }
-import ./walls { Side, Wall }
+import ./walls { Side, Wall, is_first_hit, is_in_line, never_overlap }
 
 // A vertical edge from one corner to the next. A corner is inward if the inside spans 270 degrees.
 pub data Edge { wall: Wall, ring: RingId, is_bottom_inward: Bool, is_top_inward: Bool }
@@ -167,4 +168,55 @@ proof fn run_is_edge(runs: [Run], ring: [Point], before: Int, index: Int, after:
   look_around(ring, from.x, from.y)
   look_around(ring, to.x, to.y)
   unfold is_edge_of(edge, ring)
+}
+
+pub proof fn count_edges_beside(edges: [Edge], polygon: Polygon, x: Int, y: Int) {
+  require line_the_walls(edges, polygon), x <= Int.max_value(), y <= Int.max_value()
+
+  claim edges.count(edge => is_beside(edge.wall, x, y)) == Int(has_wall_beside(polygon, x, y))
+
+  unfold line_the_walls(edges, polygon)
+  nothing_is_off_grid(polygon, x, y)
+  nothing_is_off_grid(polygon, x - 1, y)
+  if x >= Int.min_value() and y >= Int.min_value() {
+    cell = Point { x, y }
+    prove edges.count(edge => is_beside(edge.wall, cell.x, cell.y))
+      == Int(has_wall_beside(polygon, cell.x, cell.y))
+  }
+}
+
+pub proof fn edges_never_overlap(edges: [Edge], polygon: Polygon) {
+  require line_the_walls(edges, polygon)
+
+  claim never_overlap(edges.map(edge => edge.wall))
+
+  prove every i, a in edges {
+    every j, b in edges {
+      i == j or a.wall.x != b.wall.x or a.wall.max_y <= b.wall.min_y or b.wall.max_y <= a.wall.min_y
+    }
+  } by {
+    count_edges_beside(edges, polygon, a.wall.x, max(a.wall.min_y, b.wall.min_y))
+  }
+}
+
+// A ray passes no wall before the one that it hits, in the row of cells above it or the one below.
+pub proof fn ray_is_clear(
+  edges: [Edge],
+  polygon: Polygon,
+  origin: Point,
+  hit: Size?,
+  x: Int,
+  y: Int,
+) {
+  require line_the_walls(edges, polygon), is_first_hit(edges.map(edge => edge.wall), origin, hit)
+  require hit is not some(index) or edges[index].wall.x < x,
+    x < origin.x,
+    origin.y - 1 <= y <= origin.y
+
+  claim not has_wall_beside(polygon, x, y)
+
+  count_edges_beside(edges, polygon, x, y)
+  prove every at, edge in edges { not is_beside(edge.wall, x, y) } by {
+    prove edges.map(each => each.wall)[at] == edge.wall
+  }
 }
