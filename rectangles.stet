@@ -14,7 +14,8 @@ import ./src/problems
 import ./src/shapes
 import ./src/slicing
 import ./src/terms {
-  allow_at_most, covers_exactly, is_ascending, is_first_problem, is_slanted, is_sound, never_meet,
+  can_be_chosen, covers_exactly, is_ascending, is_first_problem, is_slanted, is_sound, lists_chords,
+  lists_inward_corners,
 }
 
 pub type Point = shapes.Point
@@ -55,13 +56,12 @@ pub data Counts {
 pub fn partition(polygon: Polygon) -> Partition fails Problem {
   claim if succeeds { covers_exactly(result.rectangles, polygon) }
 
-  // The chosen chords don't meet, and no more could have been chosen from those that were found.
-  claim if succeeds { never_meet(result.chords) }
-  claim if succeeds and Boundary.of(polygon) returns checked {
-    allow_at_most(
-      chords.find_horizontal(checked) + chords.find_vertical(checked),
-      result.chords.size,
-    )
+  // The chosen chords are real ones that don't meet, and no more could have been chosen.
+  claim if succeeds { can_be_chosen(result.chords, polygon) }
+  claim if succeeds {
+    every other: List<Chord> {
+      if can_be_chosen(other, polygon) { other.size <= result.chords.size }
+    }
   }
 
   // The rectangles and the chords are each in order of their least y, and then their least x.
@@ -70,9 +70,7 @@ pub fn partition(polygon: Polygon) -> Partition fails Problem {
       and is_ascending(result.chords.map(chord => (chord.from.y, chord.from.x)))
   }
 
-  claim if succeeds {
-    result.is_explained() and result.counts.holes == polygon.holes.size
-  }
+  claim if succeeds { result.is_explained() and result.counts.describe(polygon) }
 
   // A polygon with a slanted edge is refused for that reason, and the edge that's named is slanted.
   claim every edge: EdgeId {
@@ -101,8 +99,9 @@ pub fn partition(polygon: Polygon) -> Partition fails Problem {
     panic("the rectangles don't cover the polygon exactly")
   }
 
+  corners = boundary.inward_corners()
   counts = Counts {
-    inward_corners: boundary.inward_corners().size,
+    inward_corners: corners.size,
     holes: polygon.holes.size,
     horizontal_chords: horizontals.size,
     vertical_chords: verticals.size,
@@ -123,4 +122,17 @@ pub spec fn Partition.is_explained(self) -> Bool {
   @rectangles.size == @counts.inward_corners - @counts.chosen_chords - @counts.holes + 1
     and @chords.size == @counts.chosen_chords
     and @chords.size == @counts.horizontal_chords + @counts.vertical_chords - @counts.matched_pairs
+}
+
+pub spec fn Counts.describe(self, polygon: Polygon) -> Bool {
+  @holes == polygon.holes.size
+    and (any points: List<Point> {
+      lists_inward_corners(points, polygon) and points.size == @inward_corners
+    })
+    and (any list: List<Chord> {
+      lists_chords(list, polygon, true) and list.size == @horizontal_chords
+    })
+    and any list: List<Chord> {
+      lists_chords(list, polygon, false) and list.size == @vertical_chords
+    }
 }

@@ -9,9 +9,12 @@ import ./jordan { look_around }
 import ./problems { EdgeId, Problem }
 import ./shapes { Point, Polygon }
 import ./terms {
-  has_ring, has_sound_edges, is_first_problem, is_inside, is_slanted, is_sound, ring_of,
+  has_ring, has_sound_edges, is_first_problem, is_inside, is_inward_corner, is_slanted, is_sound,
+  lists_inward_corners, ring_of,
 }
-import ./tracing { Edge, describes, is_edge_of, line_the_walls, trace_edges }
+import ./tracing {
+  Edge, count_edges_beside, describes, is_beside, is_edge_of, line_the_walls, trace_edges,
+}
 import ./walls { Side, Wall }
 
 // A polygon's vertical edges are enough to describe it, since each corner is at the end of one.
@@ -50,8 +53,24 @@ pub fn Boundary.of(polygon: Polygon) -> Boundary fails Problem {
 pub fn Boundary.walls(self) -> List<Wall> { @edges.map(edge => edge.wall) }
 
 pub fn Boundary.inward_corners(self) -> List<InwardCorner> {
+  claim lists_inward_corners(result.map(corner => corner.point), @polygon)
+  claim every corner in result {
+    (corner.open_side is :left) == opens_left(@polygon, corner.point)
+  }
+
   var corners = List<InwardCorner>()
-  for edge in @edges {
+  for index, edge in @edges {
+    invariant every point: Point {
+      corners.count(corner => corner.point == point)
+        == @edges[..index].count(each => starts_inward(each, point))
+          + @edges[..index].count(each => ends_inward(each, point))
+    }
+
+    invariant every corner in corners {
+      (corner.open_side is :left) == opens_left(@polygon, corner.point)
+    }
+
+    proof unfold is_true_edge(edge, @polygon)
     Wall { x, min_y, max_y, inside } = edge.wall
     if edge.is_bottom_inward {
       corners.push(InwardCorner { point: Point { x, y: min_y }, open_side: inside })
@@ -62,7 +81,45 @@ pub fn Boundary.inward_corners(self) -> List<InwardCorner> {
     }
   }
 
+  prove every point: Point {
+    corners.count(corner => corner.point == point) == Int(is_inward_corner(@polygon, point))
+  } by {
+    one_edge_has_corner(self, point)
+  }
+
   corners
+}
+
+// Both of the cells to the left of the point are inside.
+pub spec fn opens_left(polygon: Polygon, point: Point) -> Bool {
+  is_inside(polygon, point.x - 1, point.y) and is_inside(polygon, point.x - 1, point.y - 1)
+}
+
+spec fn starts_inward(edge: Edge, point: Point) -> Bool {
+  edge.is_bottom_inward and edge.wall.x == point.x and edge.wall.min_y == point.y
+}
+
+spec fn ends_inward(edge: Edge, point: Point) -> Bool {
+  edge.is_top_inward and edge.wall.x == point.x and edge.wall.max_y == point.y
+}
+
+proof fn one_edge_has_corner(boundary: Boundary, point: Point) {
+  spec (edges, polygon) = (boundary.edges, boundary.polygon)
+
+  claim edges.count(edge => starts_inward(edge, point))
+      + edges.count(edge => ends_inward(edge, point))
+    == Int(is_inward_corner(polygon, point))
+
+  Point { x, y } = point
+  count_edges_beside(edges, polygon, x, y)
+  count_edges_beside(edges, polygon, x, y - 1)
+  prove every edge in edges {
+    starts_inward(edge, point) == (is_beside(edge.wall, x, y) and is_inward_corner(polygon, point))
+      and ends_inward(edge, point)
+        == (is_beside(edge.wall, x, y - 1) and is_inward_corner(polygon, point))
+  } by {
+    unfold is_true_edge(edge, polygon)
+  }
 }
 
 // Returns the boundary with x and y swapped.

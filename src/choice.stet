@@ -2,12 +2,21 @@
 
 import ./overlap { Patch, find_overlap }
 import ./shapes { Chord, Point }
-import ./terms { allow_at_most, is_on, never_meet }
+import ./terms { is_on, never_meet }
 
 pub fn are_apart(chords: [Chord]) -> Bool {
   claim if result { never_meet(chords) }
 
   find_overlap(chords.map(chord => Patch.between(chord.from, chord.to))) is none
+}
+
+// Whenever more than `limit` of the candidates are chosen, two of them meet.
+pub spec fn allow_at_most(candidates: [Chord], limit: Int) -> Bool {
+  every choice: List<Chord> {
+    if never_meet(choice) and (every chord in choice { candidates.has(chord) }) {
+      choice.size <= limit
+    }
+  }
 }
 
 // Returns a limit on how many chords can be chosen. It puts a pin through every chord, and one pin

@@ -1,19 +1,42 @@
 // Finds a polygon's chords. An inward corner has at most one each way, so two chords that run the
 // same way never meet.
 
-import ./boundary { Boundary }
-import ./shapes { Chord, Point }
-import ./walls { cast_left }
+import ./boundary { Boundary, is_true_edge, opens_left }
+import ./mirror { inside_is_mirrored, mirrors }
+import ./nesting { nothing_is_off_grid }
+import ./shapes { Chord, Point, Polygon }
+import ./terms {
+  has_sound_edges, is_chord_of, is_horizontal, is_inside, is_inward_corner, lists_chords,
+}
+import ./tracing { edges_never_overlap, ray_is_clear }
+import ./walls { cast_left, is_first_hit }
 
 pub fn find_horizontal(boundary: Boundary) -> List<Chord> {
+  claim lists_chords(result, boundary.polygon, true)
+
+  spec polygon = boundary.polygon
   walls = boundary.walls()
   origins = boundary.inward_corners()
     .filter(corner => corner.open_side is :left)
     .map(corner => corner.point)
 
+  prove origins.all_distinct(point => point)
+  prove every point: Point {
+    origins.has(point) == (is_inward_corner(polygon, point) and opens_left(polygon, point))
+  }
+
+  proof edges_never_overlap(boundary.edges, polygon)
+
   var found = List<Chord>()
   for ray, hit in cast_left(walls, origins) {
+    invariant found.all_distinct(chord => chord)
+    invariant every chord: Chord {
+      found.has(chord)
+        == (origins[..ray].has(chord.to) and is_horizontal(chord) and is_chord_of(polygon, chord))
+    }
+
     origin = origins[ray]
+    proof ray_finds_chord(boundary, origin, hit)
     wall = walls[hit else panic("a ray inside a polygon hits a wall")]
 
     // A ray from the inside can only reach the end of a wall if that's an inward corner.
@@ -26,6 +49,97 @@ pub fn find_horizontal(boundary: Boundary) -> List<Chord> {
 }
 
 pub fn find_vertical(boundary: Boundary) -> List<Chord> {
-  find_horizontal(boundary.transposed())
-    .map(chord => Chord { from: chord.from.transposed(), to: chord.to.transposed() })
+  claim lists_chords(result, boundary.polygon, false)
+
+  image = boundary.transposed()
+  across = find_horizontal(image)
+  found = across.map(chord => chord.transposed())
+  prove every chord: Chord {
+    found.has(chord) == (not is_horizontal(chord) and is_chord_of(boundary.polygon, chord))
+  } by {
+    prove found.has(chord) == across.has(chord.transposed())
+    chord_is_mirrored(image.polygon, boundary.polygon, chord)
+  }
+
+  found
+}
+
+proof fn ray_stays_inside(boundary: Boundary, origin: Point, hit: Size?, x: Int) {
+  require opens_left(boundary.polygon, origin),
+    is_first_hit(boundary.edges.map(edge => edge.wall), origin, hit)
+  require hit is not some(index) or boundary.edges[index].wall.x <= x, x < origin.x
+  decreases origin.x - x
+
+  claim is_inside(boundary.polygon, x, origin.y) and is_inside(boundary.polygon, x, origin.y - 1)
+
+  if x + 1 < origin.x {
+    ray_stays_inside(boundary, origin, hit, x + 1)
+    ray_is_clear(boundary.edges, boundary.polygon, origin, hit, x + 1, origin.y)
+    ray_is_clear(boundary.edges, boundary.polygon, origin, hit, x + 1, origin.y - 1)
+  }
+}
+
+// A horizontal chord ends at the origin just if the ray hits the end of a wall, where it starts.
+proof fn ray_finds_chord(boundary: Boundary, origin: Point, hit: Size?) {
+  require is_inward_corner(boundary.polygon, origin), opens_left(boundary.polygon, origin)
+  require is_first_hit(boundary.edges.map(edge => edge.wall), origin, hit)
+
+  spec polygon = boundary.polygon
+
+  claim hit is not none
+  claim if hit is some(index) {
+    wall = boundary.edges[index].wall
+    every chord: Chord {
+      if chord.to == origin and is_horizontal(chord) {
+        is_chord_of(polygon, chord)
+          == (chord.from.x == wall.x and (origin.y == wall.min_y or origin.y == wall.max_y))
+      }
+    }
+  }
+
+  if hit is some(index) {
+    left = boundary.edges[index].wall.x
+    prove every x in left..origin.x {
+      is_inside(polygon, x, origin.y) and is_inside(polygon, x, origin.y - 1)
+    } by {
+      ray_stays_inside(boundary, origin, hit, x)
+    }
+
+    unfold is_true_edge(boundary.edges[index], polygon)
+    prove not is_inside(polygon, left - 1, origin.y)
+      or not is_inside(polygon, left - 1, origin.y - 1)
+  } else {
+    ray_stays_inside(boundary, origin, hit, Int.min_value() - 1)
+    nothing_is_off_grid(polygon, Int.min_value() - 1, origin.y)
+  }
+}
+
+proof fn corner_is_mirrored(image: Polygon, polygon: Polygon, point: Point) {
+  require mirrors(image, polygon), has_sound_edges(polygon)
+
+  claim is_inward_corner(image, point.transposed()) == is_inward_corner(polygon, point)
+
+  inside_is_mirrored(image, polygon, point.x, point.y)
+  inside_is_mirrored(image, polygon, point.x - 1, point.y)
+  inside_is_mirrored(image, polygon, point.x, point.y - 1)
+  inside_is_mirrored(image, polygon, point.x - 1, point.y - 1)
+}
+
+proof fn chord_is_mirrored(image: Polygon, polygon: Polygon, chord: Chord) {
+  require mirrors(image, polygon), has_sound_edges(polygon)
+
+  claim if not is_horizontal(chord) {
+    is_chord_of(image, chord.transposed()) == is_chord_of(polygon, chord)
+  }
+
+  x = chord.from.x
+  corner_is_mirrored(image, polygon, chord.from)
+  corner_is_mirrored(image, polygon, chord.to)
+  prove every y in chord.from.y..chord.to.y {
+    is_inside(image, y, x) == is_inside(polygon, x, y)
+      and is_inside(image, y, x - 1) == is_inside(polygon, x - 1, y)
+  } by {
+    inside_is_mirrored(image, polygon, x, y)
+    inside_is_mirrored(image, polygon, x - 1, y)
+  }
 }

@@ -12,6 +12,8 @@ pub data Selection { chosen: List<Chord>, partners: List<Int?> }
 
 // No two chords in the same list may meet.
 pub fn select(horizontals: [Chord], verticals: [Chord]) -> Selection {
+  claim every chord in result.chosen { horizontals.has(chord) or verticals.has(chord) }
+
   all_verticals = Pool.of(verticals, List.filled_by(verticals.size, index => index))
   var matching = Matching {
     horizontals,

@@ -26,6 +26,10 @@ fn points_of(pairs: [(Int, Int)]) -> List<Point> { pairs.map(((x, y)) => Point {
 // Returns the point with x and y swapped.
 internal fn Point.transposed(self) -> Point { Point { x: @y, y: @x } }
 
+internal fn Chord.transposed(self) -> Chord {
+  Chord { from: @from.transposed(), to: @to.transposed() }
+}
+
 internal fn Polygon.transposed(self) -> Polygon {
   Polygon {
     outline: @outline.map(point => point.transposed()),

@@ -166,6 +166,44 @@ pub spec fn covers_exactly(rectangles: [Rectangle], polygon: Polygon) -> Bool {
   }
 }
 
+// Three of the four cells around the point are inside.
+pub spec fn is_inward_corner(polygon: Polygon, point: Point) -> Bool {
+  Point { x, y } = point
+  Int(is_inside(polygon, x, y))
+      + Int(is_inside(polygon, x - 1, y))
+      + Int(is_inside(polygon, x, y - 1))
+      + Int(is_inside(polygon, x - 1, y - 1))
+    == 3
+}
+
+pub spec fn is_horizontal(chord: Chord) -> Bool { chord.from.y == chord.to.y }
+
+// It joins two inward corners, and has the inside on both sides all the way.
+pub spec fn is_chord_of(polygon: Polygon, chord: Chord) -> Bool {
+  Chord { from, to } = chord
+  is_inward_corner(polygon, from)
+    and is_inward_corner(polygon, to)
+    and (every x in from.x..to.x {
+      is_inside(polygon, x, from.y) and is_inside(polygon, x, from.y - 1)
+    })
+    and every y in from.y..to.y {
+      is_inside(polygon, from.x, y) and is_inside(polygon, from.x - 1, y)
+    }
+}
+
+// The list has each of the polygon's inward corners once, and nothing else.
+pub spec fn lists_inward_corners(points: [Point], polygon: Polygon) -> Bool {
+  points.all_distinct(point => point)
+    and every point: Point { points.has(point) == is_inward_corner(polygon, point) }
+}
+
+// The same, of its horizontal chords or else its vertical ones.
+pub spec fn lists_chords(chords: [Chord], polygon: Polygon, are_horizontal: Bool) -> Bool {
+  chords.all_distinct(chord => chord) and every chord: Chord {
+    chords.has(chord) == (is_horizontal(chord) == are_horizontal and is_chord_of(polygon, chord))
+  }
+}
+
 // A chord includes both of its ends.
 pub spec fn is_on(point: Point, chord: Chord) -> Bool {
   chord.from.x <= point.x <= chord.to.x and chord.from.y <= point.y <= chord.to.y
@@ -179,13 +217,8 @@ pub spec fn never_meet(chords: [Chord]) -> Bool {
   }
 }
 
-// Whenever more than `limit` of the candidates are chosen, two of them meet.
-pub spec fn allow_at_most(candidates: [Chord], limit: Int) -> Bool {
-  every choice: List<Chord> {
-    if never_meet(choice) and (every chord in choice { candidates.has(chord) }) {
-      choice.size <= limit
-    }
-  }
+pub spec fn can_be_chosen(chords: [Chord], polygon: Polygon) -> Bool {
+  never_meet(chords) and every chord in chords { is_chord_of(polygon, chord) }
 }
 
 pub spec fn is_ascending(keys: [(Int, Int)]) -> Bool {
