@@ -1,0 +1,296 @@
+// The proof that no partition has fewer rectangles.
+//
+// Some of a polygon's corners are *seeds*. In any partition, a seed is either the lower left corner
+// of a piece, or has a cut that leads left or down from it. That cut ends at the lower left corner
+// of a piece, or else it's a chord. No two seeds lead to the same piece, or to chords that meet. So
+// there are at least as many pieces as there are seeds, less the most chords that can be chosen.
+
+import ./nesting { nothing_is_off_grid }
+import ./shapes { Chord, Point, Polygon, Rectangle }
+import ./terms {
+  can_be_chosen, covers, covers_exactly, is_chord_of, is_inside, is_inward_corner, is_on,
+  never_meet,
+}
+
+// A seed is the bottom of an edge that has the inside on its right, or an inward corner that has
+// the inside on its left.
+pub spec fn is_seed(polygon: Polygon, point: Point) -> Bool {
+  Point { x, y } = point
+  if is_inside(polygon, x - 1, y) {
+    is_inside(polygon, x - 1, y - 1) and is_inward_corner(polygon, point)
+  } else {
+    is_inside(polygon, x, y) and is_inside(polygon, x - 1, y - 1) == is_inside(polygon, x, y - 1)
+  }
+}
+
+spec fn has_cell(piece: Rectangle, x: Int, y: Int) -> Bool {
+  piece.min_x <= x < piece.max_x and piece.min_y <= y < piece.max_y
+}
+
+// The index of the piece that has the cell (x, y), or else -1.
+spec fn owner(pieces: [Rectangle], x: Int, y: Int) -> Int {
+  opaque
+
+  claim -1 <= result < pieces.size
+  claim result == -1 or has_cell(pieces[result], x, y)
+
+  pieces.find_where(piece => has_cell(piece, x, y)) else -1
+}
+
+spec fn is_cut_under(pieces: [Rectangle], x: Int, y: Int) -> Bool {
+  (above, below) = (owner(pieces, x, y), owner(pieces, x, y - 1))
+  above >= 0 and below >= 0 and above != below
+}
+
+spec fn is_cut_beside(pieces: [Rectangle], x: Int, y: Int) -> Bool {
+  (left, right) = (owner(pieces, x - 1, y), owner(pieces, x, y))
+  left >= 0 and right >= 0 and left != right
+}
+
+spec fn starts_piece(pieces: [Rectangle], x: Int, y: Int) -> Bool {
+  here = owner(pieces, x, y)
+  here >= 0 and here != owner(pieces, x - 1, y) and here != owner(pieces, x, y - 1)
+}
+
+spec fn is_cut_across(pieces: [Rectangle], x: Int, y: Int) -> Bool {
+  is_cut_under(pieces, x - 1, y) and is_cut_under(pieces, x, y)
+}
+
+// Follows a horizontal cut to its left end.
+spec fn follow_left(pieces: [Rectangle], x: Int, y: Int) -> Int {
+  opaque
+
+  decreases x - Int.min_value()
+  claim min(x, Int.min_value()) <= result <= x and not is_cut_under(pieces, result - 1, y)
+  claim every at in result..x { is_cut_under(pieces, at, y) }
+
+  if is_cut_under(pieces, x - 1, y) { follow_left(pieces, x - 1, y) } else { x }
+}
+
+spec fn goes_on_down(pieces: [Rectangle], x: Int, y: Int) -> Bool {
+  is_cut_beside(pieces, x, y - 1) and not is_cut_across(pieces, x, y)
+}
+
+// Follows a vertical cut down until it ends, or a horizontal one crosses it.
+spec fn follow_down(pieces: [Rectangle], x: Int, y: Int) -> Int {
+  opaque
+
+  decreases y - Int.min_value()
+  claim min(y, Int.min_value()) <= result <= y and not goes_on_down(pieces, x, result)
+  claim every at in result + 1..y + 1 { goes_on_down(pieces, x, at) }
+
+  if goes_on_down(pieces, x, y) { follow_down(pieces, x, y - 1) } else { y }
+}
+
+// Where a seed leads.
+spec fn end_of(pieces: [Rectangle], seed: Point) -> Point {
+  Point { x, y } = seed
+  if starts_piece(pieces, x, y) { return seed }
+  if is_cut_under(pieces, x - 1, y) { return Point { x: follow_left(pieces, x, y), y } }
+  Point { x, y: follow_down(pieces, x, y) }
+}
+
+// If two cuts end at one inward corner, the horizontal one is the chord.
+spec fn leads_to_chord(pieces: [Rectangle], polygon: Polygon, seed: Point) -> Bool {
+  end = end_of(pieces, seed)
+  end != seed
+    and is_inward_corner(polygon, end)
+    and (end.y == seed.y or not is_cut_under(pieces, end.x, end.y))
+}
+
+proof fn owns_its_cells(pieces: [Rectangle], polygon: Polygon, x: Int, y: Int) {
+  require covers_exactly(pieces, polygon), x <= Int.max_value(), y <= Int.max_value()
+
+  claim (owner(pieces, x, y) >= 0) == is_inside(polygon, x, y)
+  claim every index, piece in pieces {
+    if has_cell(piece, x, y) { owner(pieces, x, y) == index }
+  }
+
+  unfold owner(pieces, x, y)
+  nothing_is_off_grid(polygon, x, y)
+  if x >= Int.min_value() and y >= Int.min_value() {
+    cell = Point { x, y }
+    prove pieces.count(piece => covers(piece, cell)) == Int(is_inside(polygon, cell.x, cell.y))
+  }
+}
+
+// What the pieces can be like around a point. A piece that has two opposite cells has all four.
+proof fn look_at(pieces: [Rectangle], polygon: Polygon, point: Point) {
+  require covers_exactly(pieces, polygon)
+
+  spec (x, y) = (point.x, point.y)
+  spec (upper_left, upper_right) = (owner(pieces, x - 1, y), owner(pieces, x, y))
+  spec (lower_left, lower_right) = (owner(pieces, x - 1, y - 1), owner(pieces, x, y - 1))
+
+  claim (upper_left >= 0) == is_inside(polygon, x - 1, y),
+    (upper_right >= 0) == is_inside(polygon, x, y)
+  claim (lower_left >= 0) == is_inside(polygon, x - 1, y - 1),
+    (lower_right >= 0) == is_inside(polygon, x, y - 1)
+  claim if upper_left == lower_right >= 0 or upper_right == lower_left >= 0 {
+    upper_left == upper_right == lower_left == lower_right
+  }
+
+  claim if starts_piece(pieces, x, y) {
+    pieces[upper_right].min_x == x and pieces[upper_right].min_y == y
+  }
+
+  owns_its_cells(pieces, polygon, x, y)
+  owns_its_cells(pieces, polygon, x - 1, y)
+  owns_its_cells(pieces, polygon, x, y - 1)
+  owns_its_cells(pieces, polygon, x - 1, y - 1)
+}
+
+spec fn piece_of(pieces: [Rectangle], seed: Point) -> Int {
+  end = end_of(pieces, seed)
+  owner(pieces, end.x, end.y)
+}
+
+proof fn seed_leads_somewhere(pieces: [Rectangle], polygon: Polygon, seed: Point) {
+  require covers_exactly(pieces, polygon), is_seed(polygon, seed)
+
+  spec end = end_of(pieces, seed)
+
+  claim if leads_to_chord(pieces, polygon, seed) {
+    is_chord_of(polygon, Chord { from: end, to: seed })
+  } else {
+    starts_piece(pieces, end.x, end.y)
+  }
+
+  look_at(pieces, polygon, seed)
+  look_at(pieces, polygon, end)
+  prove every x in end.x..seed.x {
+    is_inside(polygon, x, end.y) and is_inside(polygon, x, end.y - 1)
+  } by {
+    look_at(pieces, polygon, Point { x, y: end.y })
+  }
+
+  prove every y in end.y..seed.y {
+    is_inside(polygon, end.x, y) and is_inside(polygon, end.x - 1, y)
+  } by {
+    prove goes_on_down(pieces, seed.x, y + 1)
+    look_at(pieces, polygon, Point { x: end.x, y })
+  }
+
+  prove end.y == seed.y or goes_on_down(pieces, seed.x, end.y + 1)
+}
+
+// The point is on the way from the seed to its end.
+spec fn is_on_way(pieces: [Rectangle], seed: Point, point: Point) -> Bool {
+  end = end_of(pieces, seed)
+  end.x <= point.x <= seed.x and end.y <= point.y <= seed.y
+}
+
+// What's known at a point on a seed's way.
+proof fn look_along(pieces: [Rectangle], seed: Point, point: Point) {
+  require is_on_way(pieces, seed, point)
+
+  spec end = end_of(pieces, seed)
+
+  claim if point.x < seed.x { is_cut_under(pieces, point.x, point.y) }
+  claim if end.x < point.x { is_cut_under(pieces, point.x - 1, point.y) }
+  claim if point.y < seed.y { goes_on_down(pieces, point.x, point.y + 1) }
+  claim if end.y < point.y { goes_on_down(pieces, point.x, point.y) }
+}
+
+proof fn ways_meet_harmlessly(
+  pieces: [Rectangle],
+  polygon: Polygon,
+  a: Point,
+  b: Point,
+  point: Point,
+) {
+  require covers_exactly(pieces, polygon), is_seed(polygon, a), is_seed(polygon, b), a != b
+  require is_on_way(pieces, a, point), is_on_way(pieces, b, point)
+
+  claim not (leads_to_chord(pieces, polygon, a) and leads_to_chord(pieces, polygon, b))
+  claim if end_of(pieces, a) == point == end_of(pieces, b) {
+    leads_to_chord(pieces, polygon, a) or leads_to_chord(pieces, polygon, b)
+  }
+
+  look_at(pieces, polygon, a)
+  look_at(pieces, polygon, b)
+  look_at(pieces, polygon, point)
+  look_along(pieces, a, point)
+  look_along(pieces, b, point)
+  if is_on_way(pieces, a, b) { look_along(pieces, a, b) }
+  if is_on_way(pieces, b, a) { look_along(pieces, b, a) }
+}
+
+proof fn pieces_are_enough(pieces: [Rectangle], polygon: Polygon, seeds: [Point]) {
+  require covers_exactly(pieces, polygon), seeds.all_distinct(seed => seed)
+  require every seed in seeds {
+    is_seed(polygon, seed) and not leads_to_chord(pieces, polygon, seed)
+  }
+
+  claim seeds.size <= pieces.size
+
+  prove every seed in seeds { 0 <= piece_of(pieces, seed) } by {
+    seed_leads_somewhere(pieces, polygon, seed)
+  }
+
+  prove every i in 0..seeds.size {
+    every j in 0..i { piece_of(pieces, seeds[i]) != piece_of(pieces, seeds[j]) }
+  } by {
+    seed_leads_somewhere(pieces, polygon, seeds[i])
+    seed_leads_somewhere(pieces, polygon, seeds[j])
+    look_at(pieces, polygon, end_of(pieces, seeds[i]))
+    look_at(pieces, polygon, end_of(pieces, seeds[j]))
+    prove end_of(pieces, seeds[i]) == end_of(pieces, seeds[j])
+    ways_meet_harmlessly(pieces, polygon, seeds[i], seeds[j], end_of(pieces, seeds[i]))
+  }
+
+  pigeonhole_in_range(seeds, seed => piece_of(pieces, seed), 0, pieces.size)
+}
+
+proof fn chords_are_enough(pieces: [Rectangle], polygon: Polygon, seeds: [Point], limit: Int) {
+  require covers_exactly(pieces, polygon), seeds.all_distinct(seed => seed), seeds.size <= 1 << 48
+  require every seed in seeds {
+    is_seed(polygon, seed) and leads_to_chord(pieces, polygon, seed)
+  }
+
+  require allows_at_most(polygon, limit)
+
+  claim seeds.size <= limit
+
+  chords = seeds.map(seed => Chord { from: end_of(pieces, seed), to: seed })
+  prove every index in 0..seeds.size { is_chord_of(polygon, chords[index]) } by {
+    seed_leads_somewhere(pieces, polygon, seeds[index])
+  }
+
+  prove every j in 0..chords.size {
+    every i in 0..j {
+      every point: Point { not (is_on(point, chords[i]) and is_on(point, chords[j])) }
+    }
+  } by {
+    ways_meet_harmlessly(pieces, polygon, seeds[i], seeds[j], point)
+  }
+
+  prove can_be_chosen(chords, polygon)
+}
+
+pub spec fn allows_at_most(polygon: Polygon, limit: Int) -> Bool {
+  every chords: List<Chord> {
+    if can_be_chosen(chords, polygon) { chords.size <= limit }
+  }
+}
+
+pub proof fn seeds_need_pieces(pieces: [Rectangle], polygon: Polygon, seeds: [Point], limit: Int) {
+  require covers_exactly(pieces, polygon), allows_at_most(polygon, limit)
+  require seeds.all_distinct(seed => seed),
+    seeds.size <= 1 << 48,
+    every seed in seeds { is_seed(polygon, seed) }
+
+  claim seeds.size <= pieces.size + limit
+
+  chords_are_enough(
+    pieces,
+    polygon,
+    seeds.filter(seed => leads_to_chord(pieces, polygon, seed)),
+    limit,
+  )
+  pieces_are_enough(
+    pieces,
+    polygon,
+    seeds.filter(seed => not leads_to_chord(pieces, polygon, seed)),
+  )
+}
