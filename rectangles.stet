@@ -10,12 +10,13 @@ import ./src/choice
 import ./src/chords
 import ./src/cover
 import ./src/matching
+import ./src/minimum
 import ./src/problems
 import ./src/shapes
 import ./src/slicing
 import ./src/terms {
-  can_be_chosen, covers_exactly, is_ascending, is_first_problem, is_slanted, is_sound, lists_chords,
-  lists_inward_corners,
+  allows_at_most, can_be_chosen, covers_exactly, is_ascending, is_first_problem, is_slanted,
+  is_sound, lists_chords, lists_inward_corners, needs_at_least,
 }
 
 pub type Point = shapes.Point
@@ -56,13 +57,12 @@ pub data Counts {
 pub fn partition(polygon: Polygon) -> Partition fails Problem {
   claim if succeeds { covers_exactly(result.rectangles, polygon) }
 
+  // No partition has fewer.
+  claim if succeeds { needs_at_least(polygon, result.rectangles.size) }
+
   // The chosen chords are real ones that don't meet, and no more could have been chosen.
   claim if succeeds { can_be_chosen(result.chords, polygon) }
-  claim if succeeds {
-    every other: List<Chord> {
-      if can_be_chosen(other, polygon) { other.size <= result.chords.size }
-    }
-  }
+  claim if succeeds { allows_at_most(polygon, result.chords.size) }
 
   // The rectangles and the chords are each in order of their least y, and then their least x.
   claim if succeeds {
@@ -97,6 +97,10 @@ pub fn partition(polygon: Polygon) -> Partition fails Problem {
   rectangles = slicing.slice(boundary, chosen)
   if not cover.is_exact(rectangles, polygon) {
     panic("the rectangles don't cover the polygon exactly")
+  }
+
+  if rectangles.size != minimum.lower_bound(boundary, chosen.size) {
+    panic("the rectangles aren't the fewest")
   }
 
   corners = boundary.inward_corners()

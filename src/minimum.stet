@@ -5,11 +5,62 @@
 // of a piece, or else it's a chord. No two seeds lead to the same piece, or to chords that meet. So
 // there are at least as many pieces as there are seeds, less the most chords that can be chosen.
 
-import ./nesting { nothing_is_off_grid }
+import ./boundary { Boundary, is_true_edge }
+import ./nesting { has_wall_beside, nothing_is_off_grid }
 import ./shapes { Chord, Point, Polygon, Rectangle }
 import ./terms {
-  can_be_chosen, covers, covers_exactly, is_chord_of, is_inside, is_inward_corner, is_on,
-  never_meet,
+  allows_at_most, can_be_chosen, covers, covers_exactly, is_chord_of, is_inside, is_inward_corner,
+  is_on, needs_at_least,
+}
+import ./tracing { count_edges_beside, is_beside }
+import ./walls { Wall }
+
+// Returns a size that no partition can beat, given the most chords that can be chosen.
+pub fn lower_bound(boundary: Boundary, chord_limit: Size) -> Int {
+  proved require allows_at_most(boundary.polygon, chord_limit)
+
+  claim needs_at_least(boundary.polygon, result)
+
+  seeds = seeds_of(boundary)
+  prove every pieces: List<Rectangle> {
+    if covers_exactly(pieces, boundary.polygon) { seeds.size <= pieces.size + chord_limit }
+  } by {
+    seeds_need_pieces(pieces, boundary.polygon, seeds, chord_limit)
+  }
+
+  seeds.size - chord_limit
+}
+
+fn seeds_of(boundary: Boundary) -> List<Point> {
+  claim result.all_distinct(seed => seed)
+    and every seed in result { is_seed(boundary.polygon, seed) }
+
+  spec polygon = boundary.polygon
+  var seeds = List<Point>()
+  for index, edge in boundary.edges {
+    invariant every seed in seeds { is_seed(polygon, seed) }
+    invariant every point: Point {
+      seeds.count(seed => seed == point) <= boundary.edges[..index].count(
+        each => is_beside(each.wall, point.x, row_of(polygon, point))
+      )
+    }
+
+    proof unfold is_true_edge(edge, polygon)
+    Wall { x, min_y, max_y, inside } = edge.wall
+    if inside is :right or edge.is_bottom_inward { seeds.push(Point { x, y: min_y }) }
+    if inside is :left and edge.is_top_inward { seeds.push(Point { x, y: max_y }) }
+  }
+
+  prove every point: Point { seeds.count(seed => seed == point) <= 1 } by {
+    count_edges_beside(boundary.edges, polygon, point.x, row_of(polygon, point))
+  }
+
+  seeds
+}
+
+// The row of cells, above a corner or below it, in which its vertical edge is.
+spec fn row_of(polygon: Polygon, corner: Point) -> Int {
+  if has_wall_beside(polygon, corner.x, corner.y) { corner.y } else { corner.y - 1 }
 }
 
 // A seed is the bottom of an edge that has the inside on its right, or an inward corner that has
@@ -268,13 +319,7 @@ proof fn chords_are_enough(pieces: [Rectangle], polygon: Polygon, seeds: [Point]
   prove can_be_chosen(chords, polygon)
 }
 
-pub spec fn allows_at_most(polygon: Polygon, limit: Int) -> Bool {
-  every chords: List<Chord> {
-    if can_be_chosen(chords, polygon) { chords.size <= limit }
-  }
-}
-
-pub proof fn seeds_need_pieces(pieces: [Rectangle], polygon: Polygon, seeds: [Point], limit: Int) {
+proof fn seeds_need_pieces(pieces: [Rectangle], polygon: Polygon, seeds: [Point], limit: Int) {
   require covers_exactly(pieces, polygon), allows_at_most(polygon, limit)
   require seeds.all_distinct(seed => seed),
     seeds.size <= 1 << 48,

@@ -166,6 +166,13 @@ pub spec fn covers_exactly(rectangles: [Rectangle], polygon: Polygon) -> Bool {
   }
 }
 
+// Every way to cut the polygon into rectangles has at least `count` of them.
+pub spec fn needs_at_least(polygon: Polygon, count: Int) -> Bool {
+  every rectangles: List<Rectangle> {
+    if covers_exactly(rectangles, polygon) { rectangles.size >= count }
+  }
+}
+
 // Three of the four cells around the point are inside.
 pub spec fn is_inward_corner(polygon: Polygon, point: Point) -> Bool {
   Point { x, y } = point
@@ -219,6 +226,13 @@ pub spec fn never_meet(chords: [Chord]) -> Bool {
 
 pub spec fn can_be_chosen(chords: [Chord], polygon: Polygon) -> Bool {
   never_meet(chords) and every chord in chords { is_chord_of(polygon, chord) }
+}
+
+// No more than `limit` of the polygon's chords can be chosen.
+pub spec fn allows_at_most(polygon: Polygon, limit: Int) -> Bool {
+  every chords: List<Chord> {
+    if can_be_chosen(chords, polygon) { chords.size <= limit }
+  }
 }
 
 pub spec fn is_ascending(keys: [(Int, Int)]) -> Bool {
