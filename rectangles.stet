@@ -11,12 +11,13 @@ import ./src/chords
 import ./src/cover
 import ./src/matching
 import ./src/minimum
+import ./src/plain { best_is_itself, plain_is_sound }
 import ./src/problems
 import ./src/shapes
 import ./src/slicing
 import ./src/terms {
-  allows_at_most, can_be_chosen, covers_exactly, is_ascending, is_first_problem, is_slanted,
-  is_sound, lists_chords, lists_inward_corners, needs_at_least,
+  allows_at_most, can_be_chosen, covers_exactly, is_ascending, is_first_problem, is_plain,
+  is_slanted, is_sound, lists_chords, lists_inward_corners, needs_at_least,
 }
 
 pub type Point = shapes.Point
@@ -59,6 +60,20 @@ pub fn partition(polygon: Polygon) -> Partition fails Problem {
 
   // No partition has fewer.
   claim if succeeds { needs_at_least(polygon, result.rectangles.size) }
+
+  // A plain rectangle comes back as itself, and so does any polygon that has a rectangle's shape.
+  claim every rectangle: Rectangle {
+    if is_plain(polygon, rectangle) { succeeds and result.rectangles == [rectangle] }
+  } by {
+    plain_is_sound(polygon, rectangle)
+    if succeeds { best_is_itself(polygon, rectangle, result.rectangles) }
+  }
+
+  claim every rectangle: Rectangle {
+    if succeeds and covers_exactly([rectangle], polygon) { result.rectangles == [rectangle] }
+  } by {
+    if succeeds { best_is_itself(polygon, rectangle, result.rectangles) }
+  }
 
   // The chosen chords are real ones that don't meet, and no more could have been chosen.
   claim if succeeds { can_be_chosen(result.chords, polygon) }

@@ -173,6 +173,19 @@ pub spec fn needs_at_least(polygon: Polygon, count: Int) -> Bool {
   }
 }
 
+// The polygon is just the rectangle's four corners, from any of them and in either direction.
+pub spec fn is_plain(polygon: Polygon, rectangle: Rectangle) -> Bool {
+  Rectangle { min_x, min_y, max_x, max_y } = rectangle
+  ring = polygon.outline
+  polygon.holes.is_empty()
+    and ring.size == 4
+    and (every point in ring {
+      (point.x == min_x or point.x == max_x) and (point.y == min_y or point.y == max_y)
+    })
+    and ring.all_distinct(point => point)
+    and every index in 0..4 { not is_slanted_at(ring, index) }
+}
+
 // Three of the four cells around the point are inside.
 pub spec fn is_inward_corner(polygon: Polygon, point: Point) -> Bool {
   Point { x, y } = point
