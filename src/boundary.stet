@@ -3,9 +3,9 @@
 
 import ./edges
 import ./holes
+import ./jordan { look_around }
 import ./mirror { image_is_sound, mirrors }
 import ./nesting { is_allowed_by, ring_decides, ring_is_simple }
-import ./jordan { look_around }
 import ./problems { EdgeId, Problem }
 import ./shapes { Point, Polygon }
 import ./terms {
@@ -32,6 +32,8 @@ pub spec fn is_true_edge(edge: Edge, polygon: Polygon) -> Bool {
 pub data InwardCorner { point: Point, open_side: Side }
 
 pub fn Boundary.of(polygon: Polygon) -> Boundary fails Problem {
+  claim never panics
+  claim terminates
   claim every edge: EdgeId {
     if is_slanted(polygon, edge) { fails :slanted_edge(_) }
   }

@@ -5,6 +5,8 @@ import ./shapes { Chord, Point }
 import ./terms { is_on, never_meet }
 
 pub fn are_apart(chords: [Chord]) -> Bool {
+  claim never panics
+  claim terminates
   claim if result { never_meet(chords) }
 
   find_overlap(chords.map(chord => Patch.between(chord.from, chord.to))) is none

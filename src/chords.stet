@@ -12,6 +12,8 @@ import ./tracing { edges_never_overlap, ray_is_clear }
 import ./walls { cast_left, is_first_hit }
 
 pub fn find_horizontal(boundary: Boundary) -> List<Chord> {
+  claim never panics
+  claim terminates
   claim lists_chords(result, boundary.polygon, true)
 
   spec polygon = boundary.polygon
@@ -49,6 +51,8 @@ pub fn find_horizontal(boundary: Boundary) -> List<Chord> {
 }
 
 pub fn find_vertical(boundary: Boundary) -> List<Chord> {
+  claim never panics
+  claim terminates
   claim lists_chords(result, boundary.polygon, false)
 
   image = boundary.transposed()

@@ -10,6 +10,8 @@ import ./shapes { Point, Polygon, Rectangle, edge_end }
 import ./terms { covers, covers_exactly, crossings, is_crossed, is_inside, next_point }
 
 pub fn is_exact(rectangles: [Rectangle], polygon: Polygon) -> Bool {
+  claim never panics
+  claim terminates
   claim if result { covers_exactly(rectangles, polygon) }
 
   are_disjoint(rectangles) and pair_off(rectangle_corners(rectangles) + polygon_corners(polygon))

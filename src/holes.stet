@@ -26,9 +26,16 @@ spec fn are_traced(edges: [Edge], polygon: Polygon) -> Bool {
 pub fn check_places(polygon: Polygon, edges: [Edge]) fails Problem {
   proved require are_traced(edges, polygon)
 
+  claim never panics
+  claim terminates
   claim succeeds == is_sound(polygon)
   claim if fails problem { stage(problem) == 4 and is_true_of(problem, polygon) }
 
+  prove every hole in 0..polygon.holes.size { polygon.holes[hole].size > 0 } by {
+    ring_is_simple(polygon, :hole(hole))
+  }
+
+  prove every hole in polygon.holes { hole.size > 0 }
   leftmost = polygon.holes.map(hole => hole.min() else panic("a checked ring has corners"))
   proof edges_never_overlap(edges, polygon)
   for hole, hit in cast_left(edges.map(edge => edge.wall), leftmost) {

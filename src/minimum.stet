@@ -19,6 +19,8 @@ import ./walls { Wall }
 pub fn lower_bound(boundary: Boundary, chord_limit: Size) -> Int {
   proved require allows_at_most(boundary.polygon, chord_limit)
 
+  claim never panics
+  claim terminates
   claim needs_at_least(boundary.polygon, result)
 
   seeds = seeds_of(boundary)

@@ -2,6 +2,7 @@
 // rectangles can all be seen as patches.
 
 import sorted { SortedMap }
+import ./maps { put_entry }
 import ./shapes { Point }
 
 // The pairs of whole numbers between the given bounds, which are all included.
@@ -25,11 +26,14 @@ pub spec fn are_separate(patches: [Patch]) -> Bool {
 
 // Returns the indexes of two patches that overlap, lower index first, if there are any.
 pub fn find_overlap(patches: [Patch]) -> (Size, Size)? {
+  claim never panics
+  claim terminates
   claim if result is some((i, j)) { i < j < patches.size and overlaps(patches[i], patches[j]) }
   claim if result is none { are_separate(patches) }
 
   var order = List.filled_by(patches.size, index => index)
   order.sort_by_int(index => patches[index].min_y)
+  prove every index in order { 0 <= index < patches.size }
 
   (lower, upper) = try sweep_upward(order.map(index => patches[index]))
   (min(order[lower], order[upper]), max(order[lower], order[upper]))
@@ -40,13 +44,15 @@ fn sweep_upward(patches: [Patch]) -> (Size, Size)? {
     every i in 0..j { patches[i].min_y <= patches[j].min_y }
   }
 
+  claim never panics
+  claim terminates
   claim if result is some((i, j)) { i < j < patches.size and overlaps(patches[i], patches[j]) }
   claim if result is none { are_separate(patches) }
 
   // This has, by min_x, each patch that no later one has been above.
   var skyline = SortedMap<Int, Int>.new()
   for index, patch in patches {
-    invariant is_skyline(skyline, patches, index)
+    invariant is_skyline(skyline, patches, index) and skyline.size <= index
     invariant if index < patches.size {
       holds_all_reaching(skyline, patches, index, patches[index].min_y)
     }
@@ -54,8 +60,9 @@ fn sweep_upward(patches: [Patch]) -> (Size, Size)? {
     invariant are_separate(patches[..index])
 
     loop {
-      invariant is_skyline(skyline, patches, index)
+      invariant is_skyline(skyline, patches, index) and skyline.size <= index
       invariant holds_all_reaching(skyline, patches, index, patch.min_y)
+      decreases skyline.size
 
       (key, below) = entry_at_or_before(skyline, patch.max_x) else break
       if patches[below].max_x < patch.min_x { break }
@@ -63,7 +70,7 @@ fn sweep_upward(patches: [Patch]) -> (Size, Size)? {
       _ = skyline.remove(key)
     }
 
-    _ = skyline.put(patch.min_x, index)
+    put_entry(edit skyline, patch.min_x, index)
   }
 
   none

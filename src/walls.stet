@@ -1,6 +1,7 @@
 // Vertical walls, and the horizontal rays that hit them.
 
 import sorted { SortedMap }
+import ./maps { put_entry }
 import ./shapes { Point }
 
 pub type Side = left | right
@@ -30,6 +31,8 @@ pub spec fn is_first_hit(walls: [Wall], origin: Point, hit: Size?) -> Bool {
 
 // Returns, for each origin, the index of the nearest wall that's strictly to its left.
 pub fn cast_left(walls: [Wall], origins: [Point]) -> List<Size?> {
+  claim never panics
+  claim terminates
   claim result.size == origins.size
   claim if never_overlap(walls) {
     every ray, origin in origins { is_first_hit(walls, origin, result[ray]) }
@@ -58,7 +61,7 @@ pub fn cast_left(walls: [Wall], origins: [Point]) -> List<Size?> {
     while count < rising.size and walls[rising[count]].min_y <= origin.y {
       invariant is_front(started, walls, rising, count, origin.y)
 
-      _ = started.put(walls[rising[count]].x, rising[count])
+      put_entry(edit started, walls[rising[count]].x, rising[count])
       count += 1
     }
 
@@ -99,7 +102,7 @@ spec fn is_front(
   y: Int,
 ) -> Bool {
   map.is_valid()
-    and 0 <= count <= rising.size
+    and 0 <= map.size <= count <= rising.size
     and (every index in rising { 0 <= index < walls.size })
     and (every x: Int {
       if map.get(x) is some(index) {
