@@ -2,14 +2,20 @@
 
 import ./overlap { Patch, find_overlap }
 import ./shapes { Chord, Point }
-import ./terms { is_on, never_meet }
+import ./terms { is_on, meet, never_meet }
 
 pub fn are_apart(chords: [Chord]) -> Bool {
   claim never panics
   claim terminates
-  claim if result { never_meet(chords) }
+  claim result == never_meet(chords)
 
-  find_overlap(chords.map(chord => Patch.between(chord.from, chord.to))) is none
+  (first, second) =
+    find_overlap(chords.map(chord => Patch.between(chord.from, chord.to))) else return true
+  prove meeting_point(chords[first], chords[second]) is some(point)
+    and is_on(point, chords[first])
+    and is_on(point, chords[second])
+
+  false
 }
 
 // Whenever more than `limit` of the candidates are chosen, two of them meet.
@@ -21,16 +27,42 @@ pub spec fn allow_at_most(candidates: [Chord], limit: Int) -> Bool {
   }
 }
 
+// Each vertical chord's partner is a horizontal one that meets it, and no two have the same.
+pub spec fn is_matching(partners: [Int?], horizontals: [Chord], verticals: [Chord]) -> Bool {
+  partners.size == verticals.size and every index, partner in partners {
+    if partner is some(at) {
+      0 <= at < horizontals.size
+        and meet(horizontals[at], verticals[index])
+        and every other in 0..index { partners[other] != partner }
+    }
+  }
+}
+
 // Returns a limit on how many chords can be chosen. It puts a pin through every chord, and one pin
 // does for both chords of a matched pair. Chords that don't meet need a pin each.
 pub fn upper_bound(horizontals: [Chord], verticals: [Chord], partners: [Int?]) -> Size {
   require partners.size == verticals.size
+  require every partner in partners { partner is not some(index) or 0 <= index < horizontals.size }
 
+  claim never panics
+  claim terminates
   claim allow_at_most(horizontals + verticals, result)
+  claim if is_matching(partners, horizontals, verticals) {
+    result == horizontals.size + verticals.size - partners.count(partner => partner is not none)
+  }
 
   var pins = List<Point>(), is_pinned = List.filled(horizontals.size, false)
   for index, vertical in verticals {
     invariant every done in 0..index { has_pin(verticals[done], pins) }
+
+    invariant pins.size == index and is_pinned.size == horizontals.size
+    invariant if is_matching(partners, horizontals, verticals) {
+      is_pinned.count(is_marked => is_marked)
+          == partners[..index].count(partner => partner is not none)
+        and every later in index..partners.size {
+          partners[later] is not some(at) or not is_pinned[at]
+        }
+    }
 
     // A horizontal chord is only marked once it has a pin.
     invariant every at, chord in horizontals {
@@ -47,6 +79,7 @@ pub fn upper_bound(horizontals: [Chord], verticals: [Chord], partners: [Int?]) -
   }
 
   for index, horizontal in horizontals {
+    invariant pins.size == verticals.size + index - is_pinned[..index].count(is_marked => is_marked)
     invariant every chord in verticals { has_pin(chord, pins) }
     invariant every at, chord in horizontals {
       if at < index or is_pinned[at] { has_pin(chord, pins) }

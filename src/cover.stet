@@ -12,7 +12,7 @@ import ./terms { covers, covers_exactly, crossings, is_crossed, is_inside, next_
 pub fn is_exact(rectangles: [Rectangle], polygon: Polygon) -> Bool {
   claim never panics
   claim terminates
-  claim if result { covers_exactly(rectangles, polygon) }
+  claim result == covers_exactly(rectangles, polygon)
 
   are_disjoint(rectangles) and pair_off(rectangle_corners(rectangles) + polygon_corners(polygon))
 }
@@ -23,11 +23,15 @@ spec fn is_odd_at(points: [Point], cell: Point) -> Bool {
 }
 
 fn are_disjoint(rectangles: [Rectangle]) -> Bool {
-  claim if result {
-    every cell: Point { rectangles.count(rectangle => covers(rectangle, cell)) <= 1 }
-  }
+  claim result == every cell: Point { rectangles.count(rectangle => covers(rectangle, cell)) <= 1 }
 
-  find_overlap(rectangles.map(rectangle => cells_of(rectangle))) is none
+  (first, second) = find_overlap(rectangles.map(rectangle => cells_of(rectangle))) else return true
+  spec (a, b) = (rectangles[first], rectangles[second])
+  spec shared = Point { x: max(a.min_x, b.min_x), y: max(a.min_y, b.min_y) }
+  prove covers(a, shared) and covers(b, shared)
+  prove rectangles.count(rectangle => covers(rectangle, shared)) > 1
+
+  false
 }
 
 fn cells_of(rectangle: Rectangle) -> Patch {
@@ -103,18 +107,34 @@ fn ring_corners(ring: [Point]) -> List<Point> {
 
 // Whether each point comes an even number of times.
 fn pair_off(take points: List<Point>) -> Bool {
-  claim if result {
-    every cell: Point { not is_odd_at(old points, cell) }
-  }
+  claim result == every cell: Point { not is_odd_at(old points, cell) }
 
   points.sort_by_int(point => point.y)
   points.sort_by_int(point => point.x)
+
+  prove every j in 0..points.size {
+    every i in 0..j {
+      points[i].x < points[j].x or (points[i].x == points[j].x and points[i].y <= points[j].y)
+    }
+  }
 
   var paired = 0
   while paired + 1 < points.size and points[paired] == points[paired + 1] {
     invariant every cell: Point { not is_odd_at(points[..paired], cell) }
 
     paired += 2
+  }
+
+  // The first point that has no pair is below and to the left of none of the rest.
+  proof if paired < points.size {
+    odd = points[paired]
+    prove every later in paired + 1..points.size {
+      points[later].x > odd.x or points[later].y > odd.y
+    }
+
+    prove is_odd_at(points[paired..], odd)
+    prove points == points[..paired] + points[paired..]
+    prove is_odd_at(points, odd)
   }
 
   paired == points.size

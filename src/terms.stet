@@ -229,6 +229,10 @@ pub spec fn is_on(point: Point, chord: Chord) -> Bool {
   chord.from.x <= point.x <= chord.to.x and chord.from.y <= point.y <= chord.to.y
 }
 
+pub spec fn meet(a: Chord, b: Chord) -> Bool {
+  max(a.from.x, b.from.x) <= min(a.to.x, b.to.x) and max(a.from.y, b.from.y) <= min(a.to.y, b.to.y)
+}
+
 pub spec fn never_meet(chords: [Chord]) -> Bool {
   every j in 0..chords.size {
     every i in 0..j {
