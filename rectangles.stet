@@ -102,6 +102,7 @@ pub fn partition(polygon: Polygon) -> Partition fails Problem {
   boundary = Boundary.of(polygon)
   horizontals = chords.find_horizontal(boundary)
   verticals = chords.find_vertical(boundary)
+  proof chords.chords_are_parallel(horizontals, verticals, polygon)
   selection = matching.select(horizontals, verticals)
   chosen = selection.chosen.sorted_by(chord => (chord.from.y, chord.from.x))
   if not choice.are_apart(chosen) { panic("two chosen chords meet") }

@@ -27,6 +27,12 @@ pub spec fn allow_at_most(candidates: [Chord], limit: Int) -> Bool {
   }
 }
 
+pub spec fn none_meet(chords: [Chord]) -> Bool {
+  every i, a in chords {
+    every j, b in chords { i == j or not meet(a, b) }
+  }
+}
+
 // Each vertical chord's partner is a horizontal one that meets it, and no two have the same.
 pub spec fn is_matching(partners: [Int?], horizontals: [Chord], verticals: [Chord]) -> Bool {
   partners.size == verticals.size and every index, partner in partners {

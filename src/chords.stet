@@ -2,11 +2,13 @@
 // same way never meet.
 
 import ./boundary { Boundary, is_true_edge, opens_left }
+import ./matching { are_parallel }
 import ./mirror { inside_is_mirrored, mirrors }
-import ./nesting { nothing_is_off_grid }
+import ./nesting { nothing_is_at_top, nothing_is_off_grid }
+import ./pool { is_upright_chord }
 import ./shapes { Chord, Point, Polygon }
 import ./terms {
-  has_sound_edges, is_chord_of, is_horizontal, is_inside, is_inward_corner, lists_chords,
+  has_sound_edges, is_chord_of, is_horizontal, is_inside, is_inward_corner, lists_chords, meet,
 }
 import ./tracing { edges_never_overlap, ray_is_clear }
 import ./walls { cast_left, is_first_hit }
@@ -146,4 +148,33 @@ proof fn chord_is_mirrored(image: Polygon, polygon: Polygon, chord: Chord) {
     inside_is_mirrored(image, polygon, x, y)
     inside_is_mirrored(image, polygon, x - 1, y)
   }
+}
+
+pub proof fn chords_are_parallel(horizontals: [Chord], verticals: [Chord], polygon: Polygon) {
+  require lists_chords(horizontals, polygon, true), lists_chords(verticals, polygon, false)
+
+  claim are_parallel(horizontals, verticals)
+
+  prove every chord in verticals { is_upright_chord(chord) } by {
+    nothing_is_at_top(polygon, chord.to.x)
+    nothing_is_at_top(polygon, chord.to.x - 1)
+  }
+
+  prove every i, a in horizontals {
+    every j, b in horizontals { i == j or not meet(a, b) }
+  } by {
+    parallel_chords_are_apart(polygon, a, b)
+  }
+
+  prove every i, a in verticals {
+    every j, b in verticals { i == j or not meet(a, b) }
+  } by {
+    parallel_chords_are_apart(polygon, a, b)
+  }
+}
+
+proof fn parallel_chords_are_apart(polygon: Polygon, a: Chord, b: Chord) {
+  require is_chord_of(polygon, a), is_chord_of(polygon, b), is_horizontal(a) == is_horizontal(b)
+
+  claim a == b or not meet(a, b)
 }

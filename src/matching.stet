@@ -4,15 +4,31 @@
 // in a matching has to lose one of its chords, and by König's theorem, nothing more need be lost if
 // the matching is a largest one. That's found by Hopcroft and Karp's method, in O(√n) rounds.
 
-import ./pool { Pool }
+import ./choice { is_matching, none_meet }
+import ./layers { Matching, are_layers, is_reached }
+import ./pool { Pool, is_upright_chord }
 import ./shapes { Chord }
+import ./terms { is_horizontal }
 
 // `partners` is a largest matching. For each vertical chord, it has a horizontal one's index.
 pub data Selection { chosen: List<Chord>, partners: List<Int?> }
 
-// No two chords in the same list may meet.
+pub spec fn are_parallel(horizontals: [Chord], verticals: [Chord]) -> Bool {
+  (every chord in horizontals { is_horizontal(chord) })
+    and (every chord in verticals { is_upright_chord(chord) })
+    and none_meet(horizontals)
+    and none_meet(verticals)
+}
+
 pub fn select(horizontals: [Chord], verticals: [Chord]) -> Selection {
+  proved require are_parallel(horizontals, verticals)
+
+  claim never panics
+  claim terminates
   claim every chord in result.chosen { horizontals.has(chord) or verticals.has(chord) }
+  claim none_meet(result.chosen) and is_matching(result.partners, horizontals, verticals)
+  claim result.chosen.size
+    == horizontals.size + verticals.size - result.partners.count(partner => partner is not none)
 
   all_verticals = Pool.of(verticals, List.filled_by(verticals.size, index => index))
   var matching = Matching {
@@ -23,84 +39,347 @@ pub fn select(horizontals: [Chord], verticals: [Chord]) -> Selection {
   }
 
   loop {
+    invariant matching.is_valid()
+      and matching.horizontals == horizontals
+      and matching.verticals == verticals
+    decreases matching.unmatched.size
+
     layers = matching.reach(copy all_verticals)
-    if not matching.grow(layers) {
-      return Selection { chosen: matching.independent_chords(layers), partners: matching.partners }
+    if not grow(edit matching, layers) {
+      proof partners_differ(matching)
+      return Selection { chosen: independent_chords(matching, layers), partners: matching.partners }
     }
   }
 }
 
-type Matching {
-  horizontals: [Chord],
-  verticals: [Chord],
-  partners: List<Int?>,
-  // The horizontal chords that have no partner.
-  unmatched: List<Int>,
+proof fn partners_differ(matching: Matching) {
+  require matching.is_valid()
+
+  spec (partners, unmatched) = (matching.partners, matching.unmatched)
+
+  claim every i, partner in partners {
+    if partner is some(horizontal) {
+      not unmatched.has(horizontal) and every j in 0..i { partners[j] != partner }
+    }
+  } by {
+    if partner is some(horizontal) { prove matching.uses(horizontal) <= 1 }
+  }
+
+  claim every i, horizontal in unmatched {
+    every j in 0..i { unmatched[j] != horizontal }
+  } by {
+    prove matching.uses(horizontal) <= 1
+  }
 }
 
-// Returns the vertical chords that alternating paths reach, by how far away they are. Such a path
-// starts at an unmatched horizontal chord, goes to a chord that meets it, then to that one's
-// partner, and so on.
-fn Matching.reach(self, take unseen: Pool) -> List<List<Int>> {
-  var layers = List<List<Int>>(), frontier = copy @unmatched
-  loop {
-    var layer = List<Int>()
-    for horizontal in frontier {
-      while unseen.take_meeting(@horizontals[horizontal]) is some(vertical) { layer.push(vertical) }
+spec fn are_all_matched(matching: Matching, layers: [List<Int>]) -> Bool {
+  every layer in layers {
+    every vertical in layer {
+      0 <= vertical < matching.partners.size and matching.partners[vertical] is not none
     }
-
-    if layer.is_empty() { return layers }
-    frontier = layer.filter_map(vertical => @partners[vertical])
-    layers.push(layer)
   }
 }
 
 // Adds a pair for each separate path that it finds through the layers. Returns false if there's
 // none.
-fn Matching.grow(edit self, layers: [List<Int>]) -> Bool {
-  var pools = layers.map(layer => Pool.of(@verticals, layer))
-  starts = replace(edit @unmatched, [])
-  for start in starts {
-    if @find_path(start, edit pools) is some(path) {
-      var horizontal: Int? = start
-      for vertical in path { horizontal = replace(edit @partners[vertical], horizontal) }
+fn grow(edit matching: Matching, layers: [List<Int>]) -> Bool {
+  proved require matching.is_valid()
+    and are_layers(layers, matching.verticals)
+    and matching.reaches_all(layers)
+
+  claim never panics
+  claim terminates
+  claim matching.is_valid()
+    and matching.horizontals == old matching.horizontals
+    and matching.verticals == old matching.verticals
+  claim if result {
+    matching.unmatched.size < old matching.unmatched.size
+  } else {
+    matching == old matching and are_all_matched(matching, layers)
+  }
+
+  var pools = List<Pool>()
+  for depth, layer in layers {
+    invariant pools.size == depth
+    invariant every done, pool in pools {
+      pool.verticals == matching.verticals
+        and every vertical: Int { pool.has(vertical) == layers[done].has(vertical) }
+    }
+
+    pools.push(Pool.of(matching.verticals, layer))
+  }
+
+  starts = replace(edit matching.unmatched, [])
+  for done, start in starts {
+    invariant matching.horizontals == old matching.horizontals
+      and matching.verticals == old matching.verticals
+    invariant matching.pairs_meet()
+      and are_within(pools, layers, matching.verticals)
+      and matching.unmatched.size <= done
+    invariant matching.partners.count(partner => partner is not none)
+        + matching.unmatched.size
+        + starts.size
+        - done
+      == matching.horizontals.size
+    invariant every horizontal in matching.unmatched { 0 <= horizontal < matching.horizontals.size }
+    invariant every horizontal: Int {
+      matching.uses(horizontal)
+        == (old matching).partners.count(partner => partner == horizontal)
+          + starts[..done].count(each => each == horizontal)
+    }
+
+    // Until a path is found, all that has left the pools is a dead end.
+    invariant if matching.unmatched.size == done {
+      matching.partners == old matching.partners
+        and matching.unmatched == starts[..done]
+        and only_dead_ends_left(matching.partners, matching.horizontals, layers, pools, [])
+        and every at in 0..done { is_dead_end(matching.horizontals, pools, 0, starts[at]) }
+    }
+
+    if find_path(matching, start, edit pools, proof_only(layers)) is some(path) {
+      shift_partners(edit matching, start, path)
     } else {
-      @unmatched.push(start)
+      matching.unmatched.push(start)
     }
   }
 
-  @unmatched.size < starts.size
+  prove if matching.unmatched.size == starts.size { are_all_matched(matching, layers) } by {
+    prove matching == old matching
+    prove every depth, layer in layers {
+      every vertical in layer { not pools[depth].has(vertical) }
+    } by {
+      pools_are_empty(matching, layers, pools, depth, vertical)
+    }
+  }
+
+  matching.unmatched.size < starts.size
+}
+
+// Each pool has only chords from its own layer.
+spec fn are_within(pools: [Pool], layers: [List<Int>], verticals: [Chord]) -> Bool {
+  pools.size == layers.size and every depth, pool in pools {
+    pool.verticals == verticals and every vertical in 0..verticals.size {
+      if pool.has(vertical) { layers[depth].has(vertical) }
+    }
+  }
+}
+
+spec fn has_only_shrunk(pools: [Pool], before: [Pool]) -> Bool {
+  pools.size == before.size and every depth, pool in pools {
+    pool.verticals == before[depth].verticals and every vertical in 0..pool.verticals.size {
+      if pool.has(vertical) { before[depth].has(vertical) }
+    }
+  }
+}
+
+// No chord that's left at this depth meets the horizontal one.
+spec fn is_dead_end(horizontals: [Chord], pools: [Pool], depth: Int, horizontal: Int) -> Bool {
+  0 <= horizontal < horizontals.size
+    and 0 <= depth
+    and (depth >= pools.size or pools[depth].misses(horizontals[horizontal]))
+}
+
+// Each chord that has left its pool is on the path, or else its partner is a dead end.
+spec fn only_dead_ends_left(
+  partners: [Int?],
+  horizontals: [Chord],
+  layers: [List<Int>],
+  pools: [Pool],
+  path: [Int],
+) -> Bool {
+  pools.size == layers.size and every depth, layer in layers {
+    every vertical in layer {
+      pools[depth].has(vertical)
+        or (depth < path.size and path[depth] == vertical)
+        or (0 <= vertical < partners.size
+          and partners[vertical] is some(horizontal)
+          and is_dead_end(horizontals, pools, depth + 1, horizontal))
+    }
+  }
+}
+
+proof fn pools_are_empty(
+  matching: Matching,
+  layers: [List<Int>],
+  pools: [Pool],
+  depth: Int,
+  vertical: Int,
+) {
+  require matching.reaches_all(layers), are_within(pools, layers, matching.verticals)
+  require only_dead_ends_left(matching.partners, matching.horizontals, layers, pools, [])
+  require every start in matching.unmatched { is_dead_end(matching.horizontals, pools, 0, start) }
+  require 0 <= depth < layers.size, layers[depth].has(vertical)
+  decreases depth
+
+  claim not pools[depth].has(vertical)
+
+  if depth > 0 {
+    prove every earlier in layers[depth - 1] { not pools[depth - 1].has(earlier) } by {
+      pools_are_empty(matching, layers, pools, depth - 1, earlier)
+    }
+  }
+}
+
+// The horizontal chord from which a path comes to its vertical chord at `depth`.
+spec fn source(partners: [Int?], start: Int, path: [Int], depth: Int) -> Int? {
+  if depth == 0 { start } else { try partners.get(try path.get(depth - 1)) }
+}
+
+spec fn is_alternating(matching: Matching, start: Int, path: [Int]) -> Bool {
+  path.all_distinct(vertical => vertical) and every depth, vertical in path {
+    source(matching.partners, start, path, depth) is some(horizontal)
+      and matching.meets(horizontal, vertical)
+  }
 }
 
 // Returns the vertical chords of an alternating path that ends at an unmatched one. Each chord that
 // it tries leaves its layer's pool, since it's then either used or known to be a dead end.
-fn Matching.find_path(self, start: Int, edit pools: [Pool]) -> List<Int>? {
-  var path = List<Int>(), trail: List<Int> = [start]
-  while trail.last() is some(horizontal) {
-    if path.size < pools.size
-        and pools[path.size].take_meeting(@horizontals[horizontal]) is some(vertical) {
-      path.push(vertical)
-      partner = @partners[vertical] else return path
-      trail.push(partner)
-    } else {
-      _ = path.pop()
-      _ = trail.pop()
-    }
+fn find_path(
+  matching: Matching,
+  start: Int,
+  edit pools: [Pool],
+  layers: ProofOnly<List<List<Int>>>,
+) -> List<Int>? {
+  proved require matching.pairs_meet() and 0 <= start < matching.horizontals.size
+  proved require are_layers(layers, matching.verticals)
+    and are_within(pools, layers, matching.verticals)
+
+  spec partners = matching.partners
+  spec horizontals = matching.horizontals
+  spec had_only_dead_ends = only_dead_ends_left(partners, horizontals, layers, old pools, [])
+
+  claim never panics
+  claim terminates
+  claim has_only_shrunk(pools, old pools)
+  claim if result is some(path) {
+    is_alternating(matching, start, path) and source(partners, start, path, path.size) is none
   }
 
-  none
+  claim if result is none { is_dead_end(horizontals, pools, 0, start) }
+  claim if result is none and had_only_dead_ends {
+    only_dead_ends_left(partners, horizontals, layers, pools, [])
+  }
+
+  var path = List<Int>(), horizontal = start
+  loop {
+    invariant has_only_shrunk(pools, old pools) and path.size <= pools.size
+    invariant every depth, vertical in path { layers[depth].has(vertical) }
+    invariant is_alternating(matching, start, path)
+      and source(partners, start, path, path.size) == horizontal
+    invariant if had_only_dead_ends {
+      only_dead_ends_left(partners, horizontals, layers, pools, path)
+    }
+
+    decreases 2 * pools.sum(pool => pool.size()) + path.size
+
+    if path.size < pools.size
+        and pools[path.size].take_meeting(matching.horizontals[horizontal]) is some(vertical) {
+      path.push(vertical)
+    } else if path.pop() is none {
+      return none
+    }
+
+    horizontal = if path.last() is some(last) {
+      matching.partners[last] else return path
+    } else {
+      start
+    }
+  }
+}
+
+// Gives each chord on the path the partner of the one before it.
+fn shift_partners(edit matching: Matching, start: Int, path: [Int]) {
+  proved require matching.pairs_meet() and is_alternating(matching, start, path)
+  proved require source(matching.partners, start, path, path.size) is none
+
+  spec before = old matching.partners
+
+  claim never panics
+  claim identical(matching, Matching { ..old matching, partners: matching.partners })
+    and matching.pairs_meet()
+  claim matching.partners.count(partner => partner is not none)
+    == before.count(partner => partner is not none) + 1
+  claim every horizontal: Int {
+    matching.uses(horizontal) == (old matching).uses(horizontal) + Int(horizontal == start)
+  }
+
+  var freed: Int? = start
+  for depth, vertical in path {
+    invariant matching.pairs_meet() and freed == source(before, start, path, depth)
+    invariant every later in depth..path.size {
+      matching.partners[path[later]] == before[path[later]]
+    }
+
+    invariant matching.partners.count(partner => partner is not none) + Int(freed is not none)
+      == before.count(partner => partner is not none) + 1
+    invariant every horizontal: Int {
+      matching.partners.count(partner => partner == horizontal) + Int(freed == horizontal)
+        == before.count(partner => partner == horizontal) + Int(horizontal == start)
+    }
+
+    freed = replace(edit matching.partners[vertical], freed)
+  }
 }
 
 // Returns the horizontal chords that alternating paths reach, and the vertical ones that they
 // don't.
-fn Matching.independent_chords(self, layers: [List<Int>]) -> List<Chord> {
-  var chords = copy @verticals
-  for layer in layers {
-    for vertical in layer {
-      partner = @partners[vertical] else panic("no path reaches an unmatched vertical chord")
-      chords[vertical] = @horizontals[partner]
+fn independent_chords(matching: Matching, layers: [List<Int>]) -> List<Chord> {
+  proved require matching.is_valid() and are_parallel(matching.horizontals, matching.verticals)
+  proved require are_all_matched(matching, layers) and matching.misses_none(layers, layers.size + 1)
+
+  claim never panics
+  claim none_meet(result) and result.size == matching.verticals.size + matching.unmatched.size
+  claim every chord in result {
+    matching.horizontals.has(chord) or matching.verticals.has(chord)
+  }
+
+  Matching { horizontals, verticals, partners, unmatched } = matching
+  var is_swapped = List.filled(verticals.size, false)
+  for depth, layer in layers {
+    invariant is_swapped.size == verticals.size
+    invariant every vertical in 0..verticals.size {
+      is_swapped[vertical] == is_reached(layers[..depth], vertical)
+    }
+
+    for done, vertical in layer {
+      invariant is_swapped.size == verticals.size
+      invariant every each in 0..verticals.size {
+        is_swapped[each] == (is_reached(layers[..depth], each) or layer[..done].has(each))
+      }
+
+      is_swapped[vertical] = true
     }
   }
 
-  chords + @unmatched.map(horizontal => @horizontals[horizontal])
+  chords = List.filled_by(verticals.size, vertical => {
+    if not is_swapped[vertical] { return verticals[vertical] }
+    horizontals[partners[vertical] else panic("no path reaches an unmatched vertical chord")]
+  })
+
+  proof partners_differ(matching)
+  prove every vertical in 0..verticals.size {
+    every other in 0..verticals.size {
+      if is_swapped[vertical]
+          and partners[vertical] is some(partner)
+          and matching.meets(partner, other) {
+        is_swapped[other]
+      }
+    }
+  } by {
+    if layers.find_where(layer => layer.has(vertical)) is some(depth)
+        and partners[vertical] is some(partner) {
+      prove matching.leads_to(layers, depth + 1, partner)
+    }
+  }
+
+  prove every horizontal in unmatched {
+    every other in 0..verticals.size {
+      if matching.meets(horizontal, other) { is_swapped[other] }
+    }
+  } by {
+    prove matching.leads_to(layers, 0, horizontal)
+  }
+
+  prove none_meet(chords)
+  chords + unmatched.map(horizontal => horizontals[horizontal])
 }

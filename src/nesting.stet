@@ -1,8 +1,7 @@
 // How the rings of a polygon with sound edges make up its inside, for proofs.
 
 import ./jordan {
-  is_level_at, is_simple, leaves_once, look_around, never_touch, stays_on_one_side,
-  steps_part_cells,
+  is_level_at, is_simple, look_around, never_touch, stays_on_one_side, steps_part_cells,
 }
 import ./problems { EdgeId, RingId }
 import ./shapes { Point, Polygon }
@@ -11,7 +10,7 @@ import ./steps {
 }
 import ./terms {
   crossings, has_ring, has_sound_edges, is_in_place, is_inside, is_short, is_slanted, is_sound,
-  lies_in, next_point, passes, ring_of, surrounds, touch, touch_at,
+  lies_in, passes, ring_of, surrounds, touch, touch_at,
 }
 
 pub proof fn ring_is_upright(polygon: Polygon, id: RingId) {
@@ -280,4 +279,13 @@ pub proof fn nothing_is_off_grid(polygon: Polygon, x: Int, y: Int) {
     prove every hole in polygon.holes { crossings(hole, x, y) == 0 }
     unfold is_inside(polygon, x, y)
   }
+}
+
+pub proof fn nothing_is_at_top(polygon: Polygon, x: Int) {
+  claim not is_inside(polygon, x, Int.max_value())
+
+  prove crossings(polygon.outline, x, Int.max_value()) == 0
+  prove every hole in polygon.holes { crossings(hole, x, Int.max_value()) == 0 }
+
+  unfold is_inside(polygon, x, Int.max_value())
 }
