@@ -13,13 +13,15 @@ import ./terms {
   lists_inward_corners, ring_of,
 }
 import ./tracing {
-  Edge, count_edges_beside, describes, is_beside, is_edge_of, line_the_walls, trace_edges,
+  Edge, count_edges_beside, describes, euler_share, is_beside, is_edge_of, line_the_walls,
+  trace_edges,
 }
 import ./walls { Side, Wall }
 
 // A polygon's vertical edges are enough to describe it, since each corner is at the end of one.
 pub type Boundary { pub readonly polygon: Polygon, pub readonly edges: List<Edge> }
   claim is_sound(@polygon) and line_the_walls(@edges, @polygon)
+  claim @edges.sum(edge => euler_share(edge)) == 1 - @polygon.holes.size
   claim every edge in @edges { is_true_edge(edge, @polygon) }
 
 pub spec fn is_true_edge(edge: Edge, polygon: Polygon) -> Bool {

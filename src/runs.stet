@@ -26,14 +26,25 @@ pub spec fn retrace(runs: [Run], ring: [Point]) -> Bool {
   }
 }
 
+pub spec fn run_before(runs: [Run], index: Int) -> Run {
+  require 0 <= index < runs.size
+
+  runs[if index == 0 { runs.size - 1 } else { index - 1 }]
+}
+
+pub spec fn go_around(runs: [Run], ring: [Point]) -> Bool {
+  retrace(runs, ring)
+    and runs.size > 0
+    and is_least(runs[0].from, ring)
+    and every index, run in runs { turns_into(run_before(runs, index), run) }
+}
+
 // Returns the runs in the ring's own direction, from its least point. So the first one heads east
 // if the ring is counterclockwise, and north if it isn't.
 pub fn runs_of(ring: [Point]) -> List<Run> {
   proved require is_simple(ring)
 
-  claim retrace(result, ring)
-  claim result.size > 0 and turns_into(result[result.size - 1], result[0])
-  claim every index in 1..result.size { turns_into(result[index - 1], result[index]) }
+  claim go_around(result, ring)
   claim (result[0].heading() is :east) == is_counterclockwise(ring)
 
   prove is_upright(ring) and edge_count(ring) >= 4 by { unfold is_simple(ring) }

@@ -12,7 +12,8 @@ import ./runs { Run, Step, retrace, runs_of, takes_its_steps, takes_step, turns_
 import ./shapes { Point, Polygon }
 import ./steps { steps_beside }
 import ./terms { has_ring, has_sound_edges, ring_of }
-import ./walls { Side, Wall, is_first_hit, is_in_line, never_overlap }
+import ./turning { bulges, bulges_add_up }
+import ./walls { Side, Wall, is_first_hit, never_overlap }
 
 // A vertical edge from one corner to the next. A corner is inward if the inside spans 270 degrees.
 pub data Edge { wall: Wall, ring: RingId, is_bottom_inward: Bool, is_top_inward: Bool }
@@ -48,11 +49,22 @@ pub spec fn line_the_walls(edges: [Edge], polygon: Polygon) -> Bool {
   }
 }
 
+// This is 1 for a left edge whose corners are both outward, and -1 if both are inward. Over a whole
+// polygon it adds up to 1, less the number of holes.
+pub spec fn euler_share(edge: Edge) -> Int {
+  if edge.wall.inside is :right {
+    1 - Int(edge.is_bottom_inward) - Int(edge.is_top_inward)
+  } else {
+    0
+  }
+}
+
 // Each edge's `inside` is the side that its own ring allows, wherever the other rings are.
 pub fn trace_edges(polygon: Polygon) -> List<Edge> {
   proved require has_sound_edges(polygon)
 
   claim line_the_walls(result, polygon)
+  claim result.sum(edge => euler_share(edge)) == 1 - polygon.holes.size
   claim every edge in result {
     has_ring(polygon, edge.ring) and is_edge_of(edge, ring_of(polygon, edge.ring))
   }
@@ -60,6 +72,7 @@ pub fn trace_edges(polygon: Polygon) -> List<Edge> {
   proof ring_is_simple(polygon, :outline)
   var edges = trace_ring(polygon.outline, :outline)
   for hole, ring in polygon.holes {
+    invariant edges.sum(edge => euler_share(edge)) == 1 - hole
     invariant every cell: Point {
       edges.count(edge => is_beside(edge.wall, cell.x, cell.y))
         == all_steps_beside(polygon, hole, cell.x, cell.y)
@@ -86,6 +99,7 @@ pub fn trace_edges(polygon: Polygon) -> List<Edge> {
 fn trace_ring(ring: [Point], id: RingId) -> List<Edge> {
   proved require is_simple(ring)
 
+  claim result.sum(edge => euler_share(edge)) == if id is :outline { 1 } else { -1 }
   claim every edge in result { edge.ring == id and is_edge_of(edge, ring) }
   claim every cell: Point {
     result.count(edge => is_beside(edge.wall, cell.x, cell.y)) == steps_beside(ring, cell.x, cell.y)
@@ -96,6 +110,8 @@ fn trace_ring(ring: [Point], id: RingId) -> List<Edge> {
 
   var edges = List<Edge>()
   for index, run in runs {
+    invariant edges.sum(edge => euler_share(edge))
+      == bulges(runs, index, if is_inside_on_left { :south } else { :north })
     invariant every edge in edges { edge.ring == id and is_edge_of(edge, ring) }
     invariant every cell: Point {
       edges.count(edge => is_beside(edge.wall, cell.x, cell.y))
@@ -116,6 +132,7 @@ fn trace_ring(ring: [Point], id: RingId) -> List<Edge> {
     edges.push(edge)
   }
 
+  proof bulges_add_up(runs, ring)
   edges
 }
 
