@@ -9,8 +9,8 @@ import ./steps {
   crossings_rise_at_steps, departures, departures_are_passes, is_upright, steps_beside,
 }
 import ./terms {
-  crossings, has_ring, has_sound_edges, is_in_place, is_inside, is_short, is_slanted, is_sound,
-  lies_in, passes, ring_of, surrounds, touch, touch_at,
+  crossings, has_ring, has_sound_edges, is_crossed, is_in_place, is_inside, is_short, is_slanted,
+  is_sound, lies_in, next_point, passes, ring_of, surrounds, touch, touch_at,
 }
 
 pub proof fn ring_is_upright(polygon: Polygon, id: RingId) {
@@ -288,4 +288,36 @@ pub proof fn nothing_is_at_top(polygon: Polygon, x: Int) {
   prove every hole in polygon.holes { crossings(hole, x, Int.max_value()) == 0 }
 
   unfold is_inside(polygon, x, Int.max_value())
+}
+
+// A ray from the right of everything crosses each ring upward as often as downward.
+proof fn crossings_so_far(ring: [Point], count: Int, y: Int) {
+  require is_upright(ring), 0 <= count <= ring.size
+  decreases count
+
+  spec total = range_list(0, count)
+    .count(index => is_crossed(ring[index], next_point(ring, index), Int.max_value(), y))
+
+  claim count == 0 or (total % 2 == 0) == ((ring[0].y <= y) == (next_point(ring, count - 1).y <= y))
+
+  if count > 0 { crossings_so_far(ring, count - 1, y) }
+}
+
+pub proof fn nothing_is_at_right(polygon: Polygon, y: Int) {
+  require has_sound_edges(polygon)
+
+  claim not is_inside(polygon, Int.max_value(), y)
+
+  prove every hole in 0..polygon.holes.size {
+    not surrounds(polygon.holes[hole], Int.max_value(), y)
+  } by {
+    ring_is_upright(polygon, :hole(hole))
+    crossings_so_far(polygon.holes[hole], polygon.holes[hole].size, y)
+    unfold surrounds(polygon.holes[hole], Int.max_value(), y)
+  }
+
+  ring_is_upright(polygon, :outline)
+  crossings_so_far(polygon.outline, polygon.outline.size, y)
+  holes_so_far(polygon, :outline, polygon.holes.size, Int.max_value(), y)
+  unfold is_inside(polygon, Int.max_value(), y)
 }
