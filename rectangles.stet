@@ -8,13 +8,15 @@ pub module
 import ./src/boundary { Boundary }
 import ./src/choice
 import ./src/chords
+import ./src/counting { blocks_fit_formula }
 import ./src/cover
 import ./src/matching
-import ./src/minimum
+import ./src/minimum { formula_is_lower_bound }
 import ./src/plain { best_is_itself, plain_is_sound }
 import ./src/problems
 import ./src/shapes
 import ./src/slicing
+import ./src/spans { Layout, blocks_cover_exactly }
 import ./src/terms {
   allows_at_most, can_be_chosen, covers_exactly, is_ascending, is_first_problem, is_plain,
   is_slanted, is_sound, lists_chords, lists_inward_corners, needs_at_least,
@@ -56,6 +58,10 @@ pub data Counts {
 // Returns the fewest rectangles that cover the polygon exactly, with no overlap. It checks its own
 // answer, and panics if a bug in this package has made it wrong.
 pub fn partition(polygon: Polygon) -> Partition fails Problem {
+  // Every call comes to an end, with an answer or a Problem.
+  claim never panics
+  claim terminates
+
   claim if succeeds { covers_exactly(result.rectangles, polygon) }
 
   // No partition has fewer.
@@ -111,15 +117,18 @@ pub fn partition(polygon: Polygon) -> Partition fails Problem {
   }
 
   rectangles = slicing.slice(boundary, chosen)
+  spec layout = Layout { polygon, chords: chosen }
+  proof blocks_cover_exactly(layout, rectangles)
   if not cover.is_exact(rectangles, polygon) {
     panic("the rectangles don't cover the polygon exactly")
   }
 
-  if rectangles.size != minimum.lower_bound(boundary, chosen.size) {
-    panic("the rectangles aren't the fewest")
+  corners = boundary.inward_corners()
+  proof {
+    formula_is_lower_bound(boundary, corners.map(corner => corner.point), chosen.size)
+    blocks_fit_formula(boundary, layout, rectangles)
   }
 
-  corners = boundary.inward_corners()
   counts = Counts {
     inward_corners: corners.size,
     holes: polygon.holes.size,

@@ -56,7 +56,12 @@ pub fn Boundary.of(polygon: Polygon) -> Boundary fails Problem {
 
 pub fn Boundary.walls(self) -> List<Wall> { @edges.map(edge => edge.wall) }
 
+pub spec fn inward_ends(edge: Edge) -> Int { Int(edge.is_bottom_inward) + Int(edge.is_top_inward) }
+
+pub spec fn Boundary.inward_count(self) -> Int { @edges.sum(edge => inward_ends(edge)) }
+
 pub fn Boundary.inward_corners(self) -> List<InwardCorner> {
+  claim result.size == @inward_count()
   claim lists_inward_corners(result.map(corner => corner.point), @polygon)
   claim every corner in result {
     (corner.open_side is :left) == opens_left(@polygon, corner.point)
@@ -64,6 +69,7 @@ pub fn Boundary.inward_corners(self) -> List<InwardCorner> {
 
   var corners = List<InwardCorner>()
   for index, edge in @edges {
+    invariant corners.size == @edges[..index].sum(each => inward_ends(each))
     invariant every point: Point {
       corners.count(corner => corner.point == point)
         == @edges[..index].count(each => starts_inward(each, point))

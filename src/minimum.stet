@@ -5,59 +5,96 @@
 // of a piece, or else it's a chord. No two seeds lead to the same piece, or to chords that meet. So
 // there are at least as many pieces as there are seeds, less the most chords that can be chosen.
 
-import ./boundary { Boundary, is_true_edge }
+import ./boundary { Boundary, inward_ends, is_true_edge }
 import ./nesting { has_wall_beside, nothing_is_off_grid }
 import ./shapes { Chord, Point, Polygon, Rectangle }
 import ./terms {
   allows_at_most, can_be_chosen, covers, covers_exactly, is_chord_of, is_inside, is_inward_corner,
-  is_on, needs_at_least,
+  is_on, lists_inward_corners, needs_at_least,
 }
-import ./tracing { count_edges_beside, is_beside }
+import ./tracing { Edge, count_edges_beside, euler_share, is_beside }
 import ./walls { Wall }
 
-// Returns a size that no partition can beat, given the most chords that can be chosen.
-pub fn lower_bound(boundary: Boundary, chord_limit: Size) -> Int {
-  proved require allows_at_most(boundary.polygon, chord_limit)
-
-  claim never panics
-  claim terminates
-  claim needs_at_least(boundary.polygon, result)
-
-  seeds = seeds_of(boundary)
-  prove every pieces: List<Rectangle> {
-    if covers_exactly(pieces, boundary.polygon) { seeds.size <= pieces.size + chord_limit }
-  } by {
-    seeds_need_pieces(pieces, boundary.polygon, seeds, chord_limit)
-  }
-
-  seeds.size - chord_limit
-}
-
-fn seeds_of(boundary: Boundary) -> List<Point> {
-  claim result.all_distinct(seed => seed)
-    and every seed in result { is_seed(boundary.polygon, seed) }
+// No partition beats the formula, given the most chords that can be chosen.
+pub proof fn formula_is_lower_bound(boundary: Boundary, corners: [Point], chord_limit: Int) {
+  require allows_at_most(boundary.polygon, chord_limit)
+  require lists_inward_corners(corners, boundary.polygon), corners.size <= Size.max_items()
 
   spec polygon = boundary.polygon
-  var seeds = List<Point>()
-  for index, edge in boundary.edges {
-    invariant every seed in seeds { is_seed(polygon, seed) }
-    invariant every point: Point {
-      seeds.count(seed => seed == point) <= boundary.edges[..index].count(
-        each => is_beside(each.wall, point.x, row_of(polygon, point))
-      )
+
+  claim needs_at_least(polygon, boundary.inward_count() - chord_limit - polygon.holes.size + 1)
+
+  seeds = seeds_of(boundary.edges)
+  lists_seeds(boundary)
+  prove every pieces: List<Rectangle> {
+    if covers_exactly(pieces, polygon) { seeds.size <= pieces.size + chord_limit }
+  } by {
+    with_chords = seeds.filter(seed => leads_to_chord(pieces, polygon, seed))
+    prove every seed in with_chords { corners.has(seed) } by {
+      seed_leads_somewhere(pieces, polygon, seed)
     }
 
-    proof unfold is_true_edge(edge, polygon)
-    Wall { x, min_y, max_y, inside } = edge.wall
-    if inside is :right or edge.is_bottom_inward { seeds.push(Point { x, y: min_y }) }
-    if inside is :left and edge.is_top_inward { seeds.push(Point { x, y: max_y }) }
+    pigeonhole(with_chords, seed => seed, corners)
+    chords_are_enough(pieces, polygon, with_chords, chord_limit)
+    pieces_are_enough(
+      pieces,
+      polygon,
+      seeds.filter(seed => not leads_to_chord(pieces, polygon, seed)),
+    )
   }
+}
 
-  prove every point: Point { seeds.count(seed => seed == point) <= 1 } by {
+pub spec fn seeds_of(edges: [Edge]) -> [Point] {
+  decreases edges.size
+
+  edge = edges.last() else return []
+  Wall { x, min_y, max_y, inside } = edge.wall
+  var seeds = seeds_of(edges[..edges.size - 1])
+  if inside is :right or edge.is_bottom_inward { seeds.push(Point { x, y: min_y }) }
+  if inside is :left and edge.is_top_inward { seeds.push(Point { x, y: max_y }) }
+  seeds
+}
+
+pub proof fn lists_seeds(boundary: Boundary) {
+  spec (polygon, seeds) = (boundary.polygon, seeds_of(boundary.edges))
+
+  claim seeds.all_distinct(seed => seed)
+    and every point: Point { seeds.has(point) == is_seed(polygon, point) }
+  claim seeds.size == boundary.inward_count() - polygon.holes.size + 1
+
+  count_seeds(boundary.edges)
+  prove every point: Point {
+    seeds.count(seed => seed == point) == Int(is_seed(polygon, point))
+  } by {
+    count_seeds_at(boundary.edges, polygon, point)
     count_edges_beside(boundary.edges, polygon, point.x, row_of(polygon, point))
   }
+}
 
-  seeds
+proof fn count_seeds(edges: [Edge]) {
+  decreases edges.size
+
+  claim seeds_of(edges).size
+    == edges.sum(edge => inward_ends(edge)) + edges.sum(edge => euler_share(edge))
+
+  if edges.size > 0 { count_seeds(edges[..edges.size - 1]) }
+}
+
+proof fn count_seeds_at(edges: [Edge], polygon: Polygon, point: Point) {
+  require every edge in edges { is_true_edge(edge, polygon) }
+  decreases edges.size
+
+  claim seeds_of(edges).count(seed => seed == point)
+    == if is_seed(polygon, point) {
+      edges.count(edge => is_beside(edge.wall, point.x, row_of(polygon, point)))
+    } else {
+      0
+    }
+
+  if edges.last() is some(edge) {
+    count_seeds_at(edges[..edges.size - 1], polygon, point)
+    unfold is_true_edge(edge, polygon)
+  }
 }
 
 // The row of cells, above a corner or below it, in which its vertical edge is.
@@ -319,25 +356,4 @@ proof fn chords_are_enough(pieces: [Rectangle], polygon: Polygon, seeds: [Point]
   }
 
   prove can_be_chosen(chords, polygon)
-}
-
-proof fn seeds_need_pieces(pieces: [Rectangle], polygon: Polygon, seeds: [Point], limit: Int) {
-  require covers_exactly(pieces, polygon), allows_at_most(polygon, limit)
-  require seeds.all_distinct(seed => seed),
-    seeds.size <= 1 << 48,
-    every seed in seeds { is_seed(polygon, seed) }
-
-  claim seeds.size <= pieces.size + limit
-
-  chords_are_enough(
-    pieces,
-    polygon,
-    seeds.filter(seed => leads_to_chord(pieces, polygon, seed)),
-    limit,
-  )
-  pieces_are_enough(
-    pieces,
-    polygon,
-    seeds.filter(seed => not leads_to_chord(pieces, polygon, seed)),
-  )
 }
