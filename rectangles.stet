@@ -8,18 +8,20 @@ pub module
 import ./src/boundary { Boundary }
 import ./src/choice
 import ./src/chords
-import ./src/counting { blocks_fit_formula }
+import ./src/counting { blocks_fit_formula, chords_are_cut }
 import ./src/cover
 import ./src/matching
 import ./src/minimum { formula_is_lower_bound }
+import ./src/nesting { holes_are_left_out }
 import ./src/plain { best_is_itself, plain_is_sound }
 import ./src/problems
 import ./src/shapes
 import ./src/slicing
 import ./src/spans { Layout, blocks_cover_exactly }
 import ./src/terms {
-  allows_at_most, can_be_chosen, covers_exactly, is_ascending, is_first_problem, is_plain,
-  is_slanted, is_sound, lists_chords, lists_inward_corners, needs_at_least,
+  allows_at_most, can_be_chosen, covers, covers_exactly, is_ascending, is_cut_along,
+  is_first_problem, is_in_outline_only, is_plain, is_slanted, is_sound, lists_chords,
+  lists_inward_corners, needs_at_least,
 }
 
 pub type Point = shapes.Point
@@ -64,6 +66,16 @@ pub fn partition(polygon: Polygon) -> Partition fails Problem {
 
   claim if succeeds { covers_exactly(result.rectangles, polygon) }
 
+  // So no rectangle reaches outside the outline or into a hole, and nothing else is left bare.
+  claim every cell: Point {
+    if succeeds {
+      result.rectangles.any(piece => covers(piece, cell))
+        == is_in_outline_only(polygon, cell.x, cell.y)
+    }
+  } by {
+    if succeeds { holes_are_left_out(polygon, cell.x, cell.y) }
+  }
+
   // No partition has fewer.
   claim if succeeds { needs_at_least(polygon, result.rectangles.size) }
 
@@ -84,6 +96,16 @@ pub fn partition(polygon: Polygon) -> Partition fails Problem {
   // The chosen chords are real ones that don't meet, and no more could have been chosen.
   claim if succeeds { can_be_chosen(result.chords, polygon) }
   claim if succeeds { allows_at_most(polygon, result.chords.size) }
+
+  // The polygon is really cut along each of them. Any other cut is horizontal, and goes from an
+  // inward corner to the nearest wall or chosen chord.
+  claim if succeeds {
+    every chord in result.chords { is_cut_along(result.rectangles, chord) }
+  }
+
+  claim if succeeds {
+    Layout { polygon, chords: result.chords }.lists_blocks(result.rectangles)
+  }
 
   // The rectangles and the chords are each in order of their least y, and then their least x.
   claim if succeeds {
@@ -119,6 +141,10 @@ pub fn partition(polygon: Polygon) -> Partition fails Problem {
   rectangles = slicing.slice(boundary, chosen)
   spec layout = Layout { polygon, chords: chosen }
   proof blocks_cover_exactly(layout, rectangles)
+  prove every chord in chosen { is_cut_along(rectangles, chord) } by {
+    chords_are_cut(layout, rectangles, chord)
+  }
+
   if not cover.is_exact(rectangles, polygon) {
     panic("the rectangles don't cover the polygon exactly")
   }

@@ -2,9 +2,9 @@
 
 import ./boundary { Boundary, is_true_edge }
 import ./minimum { is_seed, lists_seeds, seeds_of }
-import ./shapes { Point, Rectangle }
+import ./shapes { Chord, Point, Rectangle }
 import ./spans { Layout, blocks_are_apart, cell_is_in_span, cuts, lists_only_blocks, look_in_span }
-import ./terms { is_chord_of, is_horizontal, is_inside, is_inward_corner, is_on }
+import ./terms { is_chord_of, is_cut_along, is_horizontal, is_inside, is_inward_corner, is_on }
 import ./tracing { count_edges_beside, is_beside }
 
 // A block's seed is on its bottom, at the first place where its span differs from the one below.
@@ -147,4 +147,24 @@ pub proof fn blocks_fit_formula(boundary: Boundary, layout: Layout, blocks: [Rec
 
   lists_seeds(boundary)
   pigeonhole(of_blocks + of_chords, point => point, seeds_of(boundary.edges))
+}
+
+pub proof fn chords_are_cut(layout: Layout, blocks: [Rectangle], chord: Chord) {
+  require layout.is_valid(), layout.lists_blocks(blocks), layout.chords.has(chord)
+
+  claim is_cut_along(blocks, chord)
+
+  lists_only_blocks(layout, blocks)
+  prove is_chord_of(layout.polygon, chord)
+  prove every block in blocks { is_cut_along([block], chord) } by {
+    unfold layout.is_stack(block.min_x, block.max_x, block.min_y, block.max_y)
+    point = Point { x: max(chord.from.x, block.min_x), y: max(chord.from.y, block.min_y) }
+    unfold layout.is_cut(point.x, point.y)
+    look_in_span(layout, block.min_x, block.max_x, point.x, point.y)
+    if is_horizontal(chord) {
+      look_in_span(layout, block.min_x, block.max_x, point.x, point.y - 1)
+      prove is_on(point, chord)
+      look_at_cuts(layout, point)
+    }
+  }
 }

@@ -9,8 +9,8 @@ import ./steps {
   crossings_rise_at_steps, departures, departures_are_passes, is_upright, steps_beside,
 }
 import ./terms {
-  crossings, has_ring, has_sound_edges, is_crossed, is_in_place, is_inside, is_short, is_slanted,
-  is_sound, lies_in, next_point, passes, ring_of, surrounds, touch, touch_at,
+  crossings, has_ring, has_sound_edges, is_crossed, is_in_outline_only, is_in_place, is_inside,
+  is_short, is_slanted, is_sound, lies_in, next_point, passes, ring_of, surrounds, touch, touch_at,
 }
 
 pub proof fn ring_is_upright(polygon: Polygon, id: RingId) {
@@ -251,6 +251,7 @@ pub proof fn ring_decides(polygon: Polygon, id: RingId, x: Int, y: Int, cell_x: 
 
   claim is_inside(polygon, cell_x, cell_y)
     == is_allowed_by(ring_of(polygon, id), id, cell_x, cell_y)
+  claim is_inside(polygon, cell_x, cell_y) == is_in_outline_only(polygon, cell_x, cell_y)
 
   prove every hole in 0..polygon.holes.size {
     id == :hole(hole) or not surrounds(polygon.holes[hole], cell_x, cell_y)
@@ -269,6 +270,34 @@ pub proof fn ring_decides(polygon: Polygon, id: RingId, x: Int, y: Int, cell_x: 
   holes_so_far(polygon, id, polygon.holes.size, cell_x, cell_y)
   unfold is_inside(polygon, cell_x, cell_y)
   unfold surrounds(polygon.outline, cell_x, cell_y)
+}
+
+// For a sound polygon, the even-odd rule gives what's inside the outline and outside the holes.
+pub proof fn holes_are_left_out(polygon: Polygon, x: Int, y: Int) {
+  require is_sound(polygon)
+  decreases max(x - Int.min_value() + 1, 0)
+
+  claim is_inside(polygon, x, y) == is_in_outline_only(polygon, x, y)
+
+  if x < Int.min_value() {
+    nothing_is_off_grid(polygon, x, y)
+    surrounds_nothing_further_left(polygon.outline, x, y)
+  } else if steps_beside(polygon.outline, x, y) > 0 {
+    ring_is_simple(polygon, :outline)
+    look_around(polygon.outline, x, y)
+    ring_decides(polygon, :outline, x, y, x, y)
+  } else if polygon.holes.find_where(hole => steps_beside(hole, x, y) > 0) is some(hole) {
+    ring_is_simple(polygon, :hole(hole))
+    look_around(polygon.holes[hole], x, y)
+    ring_decides(polygon, :hole(hole), x, y, x, y)
+  } else {
+    holes_are_left_out(polygon, x - 1, y)
+    steps_make_walls(polygon, x, y)
+    crossings_rise_at_steps(polygon.outline, x, y)
+    prove every hole in polygon.holes { surrounds(hole, x, y) == surrounds(hole, x - 1, y) } by {
+      crossings_rise_at_steps(hole, x, y)
+    }
+  }
 }
 
 pub proof fn nothing_is_off_grid(polygon: Polygon, x: Int, y: Int) {

@@ -18,6 +18,10 @@ pub data Chord { from: Point, to: Point }
 
 // Builds a polygon from (x, y) pairs.
 pub fn Polygon.of(outline: [(Int, Int)], holes: [List<(Int, Int)>] = []) -> Polygon {
+  claim result.outline.map(point => (point.x, point.y)) == outline
+  claim result.holes.size == holes.size
+    and every index, hole in holes { result.holes[index].map(point => (point.x, point.y)) == hole }
+
   Polygon { outline: points_of(outline), holes: holes.map(hole => points_of(hole)) }
 }
 

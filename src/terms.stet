@@ -166,6 +166,11 @@ pub spec fn covers_exactly(rectangles: [Rectangle], polygon: Polygon) -> Bool {
   }
 }
 
+// Whether the cell is inside the outline, and in none of the holes.
+pub spec fn is_in_outline_only(polygon: Polygon, x: Int, y: Int) -> Bool {
+  surrounds(polygon.outline, x, y) and every hole in polygon.holes { not surrounds(hole, x, y) }
+}
+
 // Every way to cut the polygon into rectangles has at least `count` of them.
 pub spec fn needs_at_least(polygon: Polygon, count: Int) -> Bool {
   every rectangles: List<Rectangle> {
@@ -243,6 +248,16 @@ pub spec fn never_meet(chords: [Chord]) -> Bool {
 
 pub spec fn can_be_chosen(chords: [Chord], polygon: Polygon) -> Bool {
   never_meet(chords) and every chord in chords { is_chord_of(polygon, chord) }
+}
+
+// The chord runs between the rectangles, and through none of them.
+pub spec fn is_cut_along(rectangles: [Rectangle], chord: Chord) -> Bool {
+  not any piece in rectangles {
+    chord.from.x < piece.max_x
+      and piece.min_x < chord.to.x
+      and chord.from.y < piece.max_y
+      and piece.min_y < chord.to.y
+  }
 }
 
 // No more than `limit` of the polygon's chords can be chosen.
