@@ -53,6 +53,18 @@ test "a slanted edge is refused by index, whatever else is wrong" {
   })
 }
 
+test "rectangles and chords come in order of y, and then of x" {
+  cut = partition(Polygon.of(box(0, 0, 5), [
+    box(3, 3, 1),
+    box(1, 3, 1),
+    box(3, 1, 1),
+    box(1, 1, 1),
+  ]))
+  expect cut.chords.map(chord => (chord.from.y, chord.from.x)).is_sorted()
+  expect cut.rectangles.map(piece => (piece.min_y, piece.min_x)).is_sorted()
+  expect cut.chords.size == 6 and cut.rectangles.size == 7
+}
+
 fn message_for(holes: [List<(Int, Int)>]) -> Text {
   _ = partition(Polygon.of(box(0, 0, 9), holes)) catch problem { return "{problem}" }
   "accepted"
@@ -64,4 +76,12 @@ test "each refusal says where the fault is" {
   expect message_for([box(9, 9, 1)]) == "edge 2 of the outline touches edge 0 of hole 0"
   expect message_for([box(10, 1, 1)]) == "hole 0 isn't inside the outline"
   expect message_for([box(1, 1, 3), box(2, 2, 1)]) == "hole 1 is inside hole 0"
+}
+
+test "of several problems, the kind that's looked for first is the one that's reported" {
+  (outside, touching, short) = (box(10, 1, 1), box(9, 9, 1), box(1, 1, 0))
+  slanted: List<(Int, Int)> = [(1, 1), (3, 2), (1, 3)]
+  expect message_for([outside, touching, short, slanted, slanted]) == "edge 0 of hole 3 is slanted"
+  expect message_for([outside, touching, short]) == "hole 2 has fewer than four edges"
+  expect message_for([outside, touching]) == "edge 2 of the outline touches edge 0 of hole 1"
 }

@@ -1,7 +1,19 @@
 import random { Rng }
-import rectangles { Counts, Point, Polygon, partition }
+import rectangles { Chord, Counts, Point, Polygon, partition }
 import ./grid { Grid }
 import ./samples { rectangle, share_a_point }
+
+fn is_vertical(chord: Chord) -> Bool { chord.from.x == chord.to.x }
+
+// Tries every choice of chords that don't meet. Returns the largest size, and the most vertical
+// chords that a choice of that size has.
+fn best_choice(chords: [Chord]) -> (Int, Int) {
+  [first, ..] = chords else return (0, 0)
+  apart = chords[1..].filter(chord => not share_a_point(first, chord))
+  (size, verticals) = best_choice(apart)
+  with_first = (size + 1, verticals + Int(is_vertical(first)))
+  if apart.size == chords.size - 1 { with_first } else { max(with_first, best_choice(chords[1..])) }
+}
 
 fn expect_best_partition(shape: Grid, polygon: Polygon) {
   cut = partition(polygon)
@@ -20,6 +32,7 @@ fn expect_best_partition(shape: Grid, polygon: Polygon) {
   expect uncovered.cells == 0
 
   chords = shape.chords()
+  expect (cut.chords.size, cut.chords.count(is_vertical)) == best_choice(chords)
   for index, chord in cut.chords {
     expect chords.has(chord)
     expect not cut.chords[..index].any(other => share_a_point(chord, other))
