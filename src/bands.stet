@@ -25,8 +25,6 @@ pub fn leaf_at(limits: [Int], y: Int) -> Int {
 
   below = limits.partition_point(limit => limit <= y)
   prove limits[..below].count(limit => limit <= y) == below
-  prove limits[below..].count(limit => limit <= y) == 0
-  prove limits == limits[..below] + limits[below..]
   band_count(limits) + below
 }
 
@@ -35,28 +33,6 @@ pub proof fn leaves_keep_order(limits: [Int], low: Int, high: Int, y: Int) {
   require limits.has(low), limits.has(high + 1)
 
   claim (low <= y <= high) == (leaf_of(limits, low) <= leaf_of(limits, y) <= leaf_of(limits, high))
-
-  compare_leaves(limits, low, y)
-  compare_leaves(limits, y, low)
-  compare_leaves(limits, high, y)
-  compare_leaves(limits, y, high)
-}
-
-proof fn compare_leaves(limits: [Int], a: Int, b: Int) {
-  decreases limits.size
-
-  claim if a <= b {
-    leaf_of(limits, a) + Int(any limit in limits { a < limit <= b }) <= leaf_of(limits, b)
-  }
-
-  unfold leaf_of(limits, a)
-  unfold leaf_of(limits, b)
-  if limits.size > 0 {
-    rest = limits[..limits.size - 1]
-    compare_leaves(rest, a, b)
-    unfold leaf_of(rest, a)
-    unfold leaf_of(rest, b)
-  }
 }
 
 // Whether the node is the leaf, or one of its ancestors.
@@ -81,8 +57,6 @@ pub proof fn parent_is_over(node: Int, leaf: Int) {
   require is_over(node, leaf)
 
   claim node == 1 or is_over(node / 2, leaf)
-
-  if node > 1 { is_over_by_child(node / 2, leaf) }
 }
 
 spec fn is_under_any(leaf: Int, low: Int, high: Int) -> Bool {
@@ -103,8 +77,6 @@ pub fn find_nodes_over(edit nodes: List<Int>, first: Int, last: Int, bands: Int)
   nodes.clear()
   var low = first, high = last + 1
   while low < high {
-    invariant 0 < low <= 2 * bands and 0 <= high <= 2 * bands
-    invariant every node in nodes { 0 < node < 2 * bands }
     invariant every leaf in bands..2 * bands {
       (first <= leaf <= last)
         == (is_under_any(leaf, low, high) or any node in nodes { is_over(node, leaf) })

@@ -9,7 +9,7 @@ import ./nesting { is_allowed_by, ring_decides, ring_is_simple }
 import ./problems { EdgeId, Problem }
 import ./shapes { Point, Polygon }
 import ./terms {
-  has_ring, has_sound_edges, is_first_problem, is_inside, is_inward_corner, is_slanted, is_sound,
+  has_ring, is_first_problem, is_inside, is_inward_corner, is_slanted, is_sound,
   lists_inward_corners, ring_of,
 }
 import ./tracing {
@@ -46,7 +46,6 @@ pub fn Boundary.of(polygon: Polygon) -> Boundary fails Problem {
 
   if edges.find_slanted(polygon) is some(edge) { fail Problem.slanted_edge(edge) }
   edges.check_simple(polygon)
-  prove has_sound_edges(polygon)
 
   traced = trace_edges(polygon)
   holes.check_places(polygon, traced)
@@ -152,7 +151,6 @@ proof fn ring_edge_is_true(edge: Edge, polygon: Polygon) {
 
   (ring, x) = (ring_of(polygon, edge.ring), edge.wall.x)
   ring_is_simple(polygon, edge.ring)
-  unfold is_edge_of(edge, ring)
   prove every y in edge.wall.min_y - 1..edge.wall.max_y + 1 {
     is_inside(polygon, x, y) == is_allowed_by(ring, edge.ring, x, y)
       and is_inside(polygon, x - 1, y) == is_allowed_by(ring, edge.ring, x - 1, y)
@@ -162,6 +160,4 @@ proof fn ring_edge_is_true(edge: Edge, polygon: Polygon) {
     ring_decides(polygon, edge.ring, x, on_edge, x, y)
     ring_decides(polygon, edge.ring, x, on_edge, x - 1, y)
   }
-
-  unfold is_true_edge(edge, polygon)
 }

@@ -86,7 +86,6 @@ pub fn upper_bound(horizontals: [Chord], verticals: [Chord], partners: [Int?]) -
 
   for index, horizontal in horizontals {
     invariant pins.size == verticals.size + index - is_pinned[..index].count(is_marked => is_marked)
-    invariant every chord in verticals { has_pin(chord, pins) }
     invariant every at, chord in horizontals {
       if at < index or is_pinned[at] { has_pin(chord, pins) }
     }

@@ -8,7 +8,7 @@ import ./nesting { nothing_is_at_top, nothing_is_off_grid }
 import ./pool { is_upright_chord }
 import ./shapes { Chord, Point, Polygon }
 import ./terms {
-  has_sound_edges, is_chord_of, is_horizontal, is_inside, is_inward_corner, lists_chords, meet,
+  has_sound_edges, is_chord_of, is_horizontal, is_inside, is_inward_corner, lists_chords,
 }
 import ./tracing { edges_never_overlap, ray_is_clear }
 import ./walls { cast_left, is_first_hit }
@@ -63,7 +63,6 @@ pub fn find_vertical(boundary: Boundary) -> List<Chord> {
   prove every chord: Chord {
     found.has(chord) == (not is_horizontal(chord) and is_chord_of(boundary.polygon, chord))
   } by {
-    prove found.has(chord) == across.has(chord.transposed())
     chord_is_mirrored(image.polygon, boundary.polygon, chord)
   }
 
@@ -112,23 +111,11 @@ proof fn ray_finds_chord(boundary: Boundary, origin: Point, hit: Size?) {
     }
 
     unfold is_true_edge(boundary.edges[index], polygon)
-    prove not is_inside(polygon, left - 1, origin.y)
-      or not is_inside(polygon, left - 1, origin.y - 1)
   } else {
+    // A ray that hit nothing would still be inside when it left the grid.
     ray_stays_inside(boundary, origin, hit, Int.min_value() - 1)
     nothing_is_off_grid(polygon, Int.min_value() - 1, origin.y)
   }
-}
-
-proof fn corner_is_mirrored(image: Polygon, polygon: Polygon, point: Point) {
-  require mirrors(image, polygon), has_sound_edges(polygon)
-
-  claim is_inward_corner(image, point.transposed()) == is_inward_corner(polygon, point)
-
-  inside_is_mirrored(image, polygon, point.x, point.y)
-  inside_is_mirrored(image, polygon, point.x - 1, point.y)
-  inside_is_mirrored(image, polygon, point.x, point.y - 1)
-  inside_is_mirrored(image, polygon, point.x - 1, point.y - 1)
 }
 
 proof fn chord_is_mirrored(image: Polygon, polygon: Polygon, chord: Chord) {
@@ -139,14 +126,11 @@ proof fn chord_is_mirrored(image: Polygon, polygon: Polygon, chord: Chord) {
   }
 
   x = chord.from.x
-  corner_is_mirrored(image, polygon, chord.from)
-  corner_is_mirrored(image, polygon, chord.to)
   prove every y in chord.from.y..chord.to.y {
     is_inside(image, y, x) == is_inside(polygon, x, y)
       and is_inside(image, y, x - 1) == is_inside(polygon, x - 1, y)
   } by {
     inside_is_mirrored(image, polygon, x, y)
-    inside_is_mirrored(image, polygon, x - 1, y)
   }
 }
 
@@ -159,22 +143,4 @@ pub proof fn chords_are_parallel(horizontals: [Chord], verticals: [Chord], polyg
     nothing_is_at_top(polygon, chord.to.x)
     nothing_is_at_top(polygon, chord.to.x - 1)
   }
-
-  prove every i, a in horizontals {
-    every j, b in horizontals { i == j or not meet(a, b) }
-  } by {
-    parallel_chords_are_apart(polygon, a, b)
-  }
-
-  prove every i, a in verticals {
-    every j, b in verticals { i == j or not meet(a, b) }
-  } by {
-    parallel_chords_are_apart(polygon, a, b)
-  }
-}
-
-proof fn parallel_chords_are_apart(polygon: Polygon, a: Chord, b: Chord) {
-  require is_chord_of(polygon, a), is_chord_of(polygon, b), is_horizontal(a) == is_horizontal(b)
-
-  claim a == b or not meet(a, b)
 }

@@ -1,11 +1,10 @@
 // The proof that slicing wastes nothing: each block and each chosen chord has a seed of its own.
 
-import ./boundary { Boundary, is_true_edge }
+import ./boundary { Boundary }
 import ./minimum { is_seed, lists_seeds, seeds_of }
 import ./shapes { Chord, Point, Rectangle }
-import ./spans { Layout, blocks_are_apart, cell_is_in_span, cuts, lists_only_blocks, look_in_span }
+import ./spans { Layout, blocks_are_apart, lists_only_blocks, look_in_span }
 import ./terms { is_chord_of, is_cut_along, is_horizontal, is_inside, is_inward_corner, is_on }
-import ./tracing { count_edges_beside, is_beside }
 
 // A block's seed is on its bottom, at the first place where its span differs from the one below.
 spec fn seed_of(layout: Layout, block: Rectangle) -> Point {
@@ -20,11 +19,6 @@ proof fn is_never_pinched(boundary: Boundary, point: Point) {
 
   claim if is_inside(polygon, x, y) and not is_inside(polygon, x - 1, y) {
     is_inside(polygon, x, y - 1) or not is_inside(polygon, x - 1, y - 1)
-  }
-
-  count_edges_beside(boundary.edges, polygon, x, y)
-  if boundary.edges.first_where(edge => is_beside(edge.wall, x, y)) is some(edge) {
-    unfold is_true_edge(edge, polygon)
   }
 }
 
@@ -43,12 +37,6 @@ proof fn look_at_cuts(layout: Layout, point: Point) {
   claim if layout.is_cut(x, y) or layout.is_cut(x, y - 1) {
     every chord in layout.chords { not (is_horizontal(chord) and is_on(point, chord)) }
   }
-
-  unfold layout.is_cut(x, y)
-  unfold layout.is_cut(x, y - 1)
-  if layout.chords.first_where(chord => cuts(chord, x, y) or cuts(chord, x, y - 1)) is some(cut) {
-    prove is_on(point, cut) and is_chord_of(layout.polygon, cut)
-  }
 }
 
 proof fn block_has_seed(boundary: Boundary, layout: Layout, block: Rectangle) {
@@ -59,18 +47,11 @@ proof fn block_has_seed(boundary: Boundary, layout: Layout, block: Rectangle) {
   claim is_seed(layout.polygon, seed)
   claim layout.starts_span(seed.x, seed.y) == (seed.x == block.min_x)
   claim every chord in layout.chords { chord.to != seed } by {
-    unfold layout.is_cut(seed.x, seed.y - 1)
-    prove is_chord_of(layout.polygon, chord)
-    if chord.to == seed and is_horizontal(chord) {
-      prove is_on(Point { x: max(chord.from.x, block.min_x), y: seed.y }, chord)
-    }
-
     look_at_bottom(layout, block, chord.from.x)
     look_at_cuts(layout, Point { x: block.min_x, y: block.min_y })
   }
 
   look_at_bottom(layout, block, seed.x)
-  look_at_bottom(layout, block, seed.x - 1)
   look_at_cuts(layout, seed)
   is_never_pinched(boundary, seed)
 }
@@ -88,13 +69,6 @@ proof fn look_at_bottom(layout: Layout, block: Rectangle, x: Int) {
       and ((layout.is_joined(seed.x, y) and layout.ends_span(seed.x, y - 1))
         or (layout.is_joined(seed.x, y - 1) and layout.ends_span(seed.x, y)))
   }
-
-  look_in_span(layout, block.min_x, block.max_x, x, y)
-  look_in_span(layout, block.min_x, block.max_x, seed.x, y)
-  if layout.starts_span(block.min_x, y - 1) {
-    cell_is_in_span(layout, block.min_x, y - 1)
-    prove layout.span_start(block.min_x, y - 1) == block.min_x
-  }
 }
 
 proof fn seeds_differ(boundary: Boundary, layout: Layout, a: Rectangle, b: Rectangle) {
@@ -106,6 +80,8 @@ proof fn seeds_differ(boundary: Boundary, layout: Layout, a: Rectangle, b: Recta
   claim if seed_of(layout, a) == seed_of(layout, b) { a == b }
 
   seed = seed_of(layout, a)
+
+  // Two blocks with one seed would share the cell above it.
   if seed == seed_of(layout, b) {
     block_has_seed(boundary, layout, a)
     block_has_seed(boundary, layout, b)
@@ -122,27 +98,16 @@ pub proof fn blocks_fit_formula(boundary: Boundary, layout: Layout, blocks: [Rec
   chords = layout.chords
   (of_blocks, of_chords) =
     (blocks.map(block => seed_of(layout, block)), chords.map(chord => chord.to))
-  lists_only_blocks(layout, blocks)
   prove every index, block in blocks {
     is_seed(layout.polygon, of_blocks[index]) and not of_chords.has(of_blocks[index])
   } by {
     block_has_seed(boundary, layout, block)
   }
 
-  prove every chord in chords { is_seed(layout.polygon, chord.to) } by {
-    prove is_chord_of(layout.polygon, chord)
-  }
-
   prove every i in 0..blocks.size {
     every j in 0..i { of_blocks[i] != of_blocks[j] }
   } by {
     seeds_differ(boundary, layout, blocks[i], blocks[j])
-  }
-
-  prove every i in 0..chords.size {
-    every j in 0..i { of_chords[i] != of_chords[j] }
-  } by {
-    prove not (is_on(chords[i].to, chords[i]) and is_on(chords[i].to, chords[j]))
   }
 
   lists_seeds(boundary)
@@ -163,8 +128,6 @@ pub proof fn chords_are_cut(layout: Layout, blocks: [Rectangle], chord: Chord) {
     look_in_span(layout, block.min_x, block.max_x, point.x, point.y)
     if is_horizontal(chord) {
       look_in_span(layout, block.min_x, block.max_x, point.x, point.y - 1)
-      prove is_on(point, chord)
-      look_at_cuts(layout, point)
     }
   }
 }

@@ -29,7 +29,6 @@ fn are_disjoint(rectangles: [Rectangle]) -> Bool {
   spec (a, b) = (rectangles[first], rectangles[second])
   spec shared = Point { x: max(a.min_x, b.min_x), y: max(a.min_y, b.min_y) }
   prove covers(a, shared) and covers(b, shared)
-  prove rectangles.count(rectangle => covers(rectangle, shared)) > 1
 
   false
 }
@@ -112,6 +111,7 @@ fn pair_off(take points: List<Point>) -> Bool {
   points.sort_by_int(point => point.y)
   points.sort_by_int(point => point.x)
 
+  // The second sort is stable, so equal points end up together.
   prove every j in 0..points.size {
     every i in 0..j {
       points[i].x < points[j].x or (points[i].x == points[j].x and points[i].y <= points[j].y)

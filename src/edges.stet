@@ -132,15 +132,8 @@ fn footprints_of(ring: [Point], id: RingId) -> List<Footprint> {
   var footprints = List<Footprint>()
   for index, start in ring {
     invariant footprints.size == range_list(0, index).count(at => ring[at] != next_point(ring, at))
-    invariant are_in_order(footprints)
     invariant every footprint in footprints {
       footprint.edge.ring == id and footprint.edge.index < index and is_footprint(footprint, ring)
-    }
-
-    invariant every done in 0..index {
-      if is_edge(ring, done) {
-        any footprint in footprints { footprint.edge.index == done }
-      }
     }
 
     end = edge_end(ring, index)

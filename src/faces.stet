@@ -1,9 +1,9 @@
 // Finds the heights at which the ends of spans appear and disappear.
 
-import ./boundary { Boundary, is_true_edge }
-import ./shapes { Chord, Point }
+import ./boundary { Boundary }
+import ./shapes { Chord }
 import ./spans { Layout, cuts }
-import ./terms { can_be_chosen, is_on }
+import ./terms { can_be_chosen }
 import ./tracing { Edge, count_edges_beside, is_beside }
 
 // Where a wall crosses the sweep. At a chord, one span of the inside ends and then the next starts.
@@ -110,8 +110,6 @@ proof fn one_wall_has_face(boundary: Boundary, layout: Layout, face: Face, y: In
   count_edges_beside(boundary.edges, boundary.polygon, x, y)
   prove every edge in boundary.edges {
     if is_beside(edge.wall, x, y) { (edge.wall.inside is :right) == layout.has(x, y) }
-  } by {
-    unfold is_true_edge(edge, boundary.polygon)
   }
 
   prove edges_with(boundary.edges, face, y)
@@ -120,12 +118,7 @@ proof fn one_wall_has_face(boundary: Boundary, layout: Layout, face: Face, y: In
     every i in 0..j {
       not (cuts(layout.chords[i], x, y) and cuts(layout.chords[j], x, y))
     }
-  } by {
-    prove not (is_on(Point { x, y }, layout.chords[i]) and is_on(Point { x, y }, layout.chords[j]))
   }
-
-  unfold layout.is_cut(x, y)
-  prove chords_with(layout.chords, face, y) == Int(layout.is_cut(x, y))
 }
 
 pub spec fn are_left_to_right(faces: [Face]) -> Bool {

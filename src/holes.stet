@@ -6,8 +6,8 @@
 
 import ./jordan { look_around }
 import ./nesting {
-  is_on_ring, left_end, no_ring_without_wall, outer_reaches_further_left, passes_its_points,
-  ring_is_simple, seen_from_ring, surrounds_nothing_further_left,
+  left_end, no_ring_without_wall, outer_reaches_further_left, passes_its_points, ring_is_simple,
+  seen_from_ring, surrounds_nothing_further_left,
 }
 import ./problems { Problem, RingId }
 import ./shapes { Point, Polygon }
@@ -124,10 +124,8 @@ proof fn hole_sees(edges: [Edge], polygon: Polygon, hole: Size, origin: Point, h
     unfold is_edge_of(edges[index], ring_of(polygon, id))
     ring_is_simple(polygon, id)
     look_around(ring_of(polygon, id), wall.x, row)
-    prove is_on_ring(polygon, id, wall.x, row)
     surrounds_nothing_further_left(ring_of(polygon, id), wall.x, row)
     surrounds_nothing_further_left(ring_of(polygon, id), wall.x - 1, row)
-    prove id != :hole(hole)
     ray_crosses_no_ring(edges, polygon, id, origin, hit, wall.x, row)
     seen_from_ring(polygon, :hole(hole), id, origin.x, origin.y)
     prove every other: RingId {

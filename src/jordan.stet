@@ -42,13 +42,8 @@ pub proof fn leaves_once(ring: [Point], x: Int, y: Int) {
     and departures(ring, x, y) <= 1
     and arrivals(ring, x, y) == departures(ring, x, y)
 
-  unfold is_simple(ring)
   leaves_as_it_arrives(ring, x, y)
-  if departures(ring, x, y) > 0 {
-    stays_on_grid(ring, x, y)
-    point = Point { x, y }
-    prove departures(ring, point.x, point.y) <= 1
-  }
+  if departures(ring, x, y) > 0 { stays_on_grid(ring, x, y) }
 }
 
 // A ring that stepped from (x, y) to (far_x, far_y) and back could go nowhere else, and so would
@@ -92,7 +87,6 @@ pub proof fn leaves_its_start(ring: [Point], index: Int) {
     departures(ring, ring[index].x, ring[index].y) > 0
   }
 
-  departures_are_passes(ring, ring[index].x, ring[index].y)
   prove range_list(0, ring.size)[index] == index
 }
 
@@ -104,7 +98,6 @@ pub proof fn leaves_each_point(ring: [Point], index: Int) {
 
   claim departures(ring, point.x, point.y) > 0
 
-  unfold is_simple(ring)
   if departures(ring, point.x, point.y) == 0 {
     prove ring[0] == point by { stays_put(ring, index, ring.size - 1) }
     prove every at in 0..ring.size { ring[at] == next_point(ring, at) } by {
@@ -201,7 +194,6 @@ pub proof fn keeps_inside_on_one_hand(ring: [Point], x: Int, y: Int, heading: He
 
   if steps(ring, x, y, heading) > 0 {
     is_same_all_around(ring, (a, b) => leaves_with_inside_on_left(ring, a, b), x, y)
-    unfold is_counterclockwise(ring)
   }
 }
 
@@ -213,7 +205,6 @@ proof fn step_keeps_hand(ring: [Point], x: Int, y: Int, heading: Heading) {
 
   leaves_once(ring, x, y)
   look_around(ring, x + heading.dx, y + heading.dy)
-  cases heading
 }
 
 // Whether the ring surrounds all of the four cells around (x, y), or else none.
@@ -228,10 +219,7 @@ proof fn is_level_along(ring: [Point], other: [Point], x: Int, y: Int) {
 
   claim departures(other, x, y) == 0 and is_level_at(other, x, y)
 
-  leaves_once(ring, x, y)
   stays_on_grid(ring, x, y)
-  point = Point { x, y }
-  prove departures(other, point.x, point.y) == 0 by { unfold never_touch(ring, other) }
   look_around(other, x, y)
 }
 
@@ -250,7 +238,6 @@ pub proof fn stays_on_one_side(ring: [Point], other: [Point], x: Int, y: Int) {
       }
     }
   } by {
-    leaves_once(ring, point.x + way.dx, point.y + way.dy)
     is_level_along(ring, other, point.x, point.y)
     is_level_along(ring, other, point.x + way.dx, point.y + way.dy)
   }

@@ -105,11 +105,11 @@ pub fn Matching.reach(self, take unseen: Pool) -> List<List<Int>> {
       unseen.has(vertical) != is_reached(layers, vertical)
     }
 
-    invariant every horizontal in frontier { 0 <= horizontal < @horizontals.size }
     invariant every horizontal in 0..@horizontals.size {
       frontier.has(horizontal) == @leads_to(layers, layers.size, horizontal)
     }
 
+    // The layers so far have just the chords that paths of their lengths reach.
     invariant @reaches_all(layers)
     invariant @misses_none(layers, layers.size)
     decreases unseen.size()
@@ -144,7 +144,6 @@ fn Matching.take_layer(self, frontier: [Int], edit unseen: Pool) -> List<Int> {
 
     while unseen.take_meeting(@horizontals[horizontal]) is some(vertical) {
       invariant @has_moved(layer, frontier, old unseen, unseen)
-      invariant every at in 0..done { unseen.misses(@horizontals[frontier[at]]) }
       decreases unseen.size()
 
       layer.push(vertical)

@@ -39,9 +39,6 @@ pub fn select(horizontals: [Chord], verticals: [Chord]) -> Selection {
   }
 
   loop {
-    invariant matching.is_valid()
-      and matching.horizontals == horizontals
-      and matching.verticals == verticals
     decreases matching.unmatched.size
 
     layers = matching.reach(copy all_verticals)
@@ -111,8 +108,6 @@ fn grow(edit matching: Matching, layers: [List<Int>]) -> Bool {
 
   starts = replace(edit matching.unmatched, [])
   for done, start in starts {
-    invariant matching.horizontals == old matching.horizontals
-      and matching.verticals == old matching.verticals
     invariant matching.pairs_meet()
       and are_within(pools, layers, matching.verticals)
       and matching.unmatched.size <= done
@@ -144,7 +139,6 @@ fn grow(edit matching: Matching, layers: [List<Int>]) -> Bool {
   }
 
   prove if matching.unmatched.size == starts.size { are_all_matched(matching, layers) } by {
-    prove matching == old matching
     prove every depth, layer in layers {
       every vertical in layer { not pools[depth].has(vertical) }
     } by {
@@ -336,13 +330,11 @@ fn independent_chords(matching: Matching, layers: [List<Int>]) -> List<Chord> {
   Matching { horizontals, verticals, partners, unmatched } = matching
   var is_swapped = List.filled(verticals.size, false)
   for depth, layer in layers {
-    invariant is_swapped.size == verticals.size
     invariant every vertical in 0..verticals.size {
       is_swapped[vertical] == is_reached(layers[..depth], vertical)
     }
 
     for done, vertical in layer {
-      invariant is_swapped.size == verticals.size
       invariant every each in 0..verticals.size {
         is_swapped[each] == (is_reached(layers[..depth], each) or layer[..done].has(each))
       }
@@ -380,6 +372,5 @@ fn independent_chords(matching: Matching, layers: [List<Int>]) -> List<Chord> {
     prove matching.leads_to(layers, 0, horizontal)
   }
 
-  prove none_meet(chords)
   chords + unmatched.map(horizontal => horizontals[horizontal])
 }

@@ -6,11 +6,11 @@
 // there are at least as many pieces as there are seeds, less the most chords that can be chosen.
 
 import ./boundary { Boundary, inward_ends, is_true_edge }
-import ./nesting { has_wall_beside, nothing_is_off_grid }
+import ./nesting { has_wall_beside }
 import ./shapes { Chord, Point, Polygon, Rectangle }
 import ./terms {
-  allows_at_most, can_be_chosen, covers, covers_exactly, is_chord_of, is_inside, is_inward_corner,
-  is_on, lists_inward_corners, needs_at_least,
+  allows_at_most, covers_exactly, is_chord_of, is_inside, is_inward_corner, is_on,
+  lists_inward_corners, needs_at_least,
 }
 import ./tracing { Edge, count_edges_beside, euler_share, is_beside }
 import ./walls { Wall }
@@ -197,11 +197,6 @@ proof fn owns_its_cells(pieces: [Rectangle], polygon: Polygon, x: Int, y: Int) {
   }
 
   unfold owner(pieces, x, y)
-  nothing_is_off_grid(polygon, x, y)
-  if x >= Int.min_value() and y >= Int.min_value() {
-    cell = Point { x, y }
-    prove pieces.count(piece => covers(piece, cell)) == Int(is_inside(polygon, cell.x, cell.y))
-  }
 }
 
 // What the pieces can be like around a point. A piece that has two opposite cells has all four.
@@ -246,7 +241,6 @@ proof fn seed_leads_somewhere(pieces: [Rectangle], polygon: Polygon, seed: Point
     starts_piece(pieces, end.x, end.y)
   }
 
-  look_at(pieces, polygon, seed)
   look_at(pieces, polygon, end)
   prove every x in end.x..seed.x {
     is_inside(polygon, x, end.y) and is_inside(polygon, x, end.y - 1)
@@ -257,11 +251,8 @@ proof fn seed_leads_somewhere(pieces: [Rectangle], polygon: Polygon, seed: Point
   prove every y in end.y..seed.y {
     is_inside(polygon, end.x, y) and is_inside(polygon, end.x - 1, y)
   } by {
-    prove goes_on_down(pieces, seed.x, y + 1)
     look_at(pieces, polygon, Point { x: end.x, y })
   }
-
-  prove end.y == seed.y or goes_on_down(pieces, seed.x, end.y + 1)
 }
 
 // The point is on the way from the seed to its end.
@@ -314,18 +305,12 @@ proof fn pieces_are_enough(pieces: [Rectangle], polygon: Polygon, seeds: [Point]
 
   claim seeds.size <= pieces.size
 
-  prove every seed in seeds { 0 <= piece_of(pieces, seed) } by {
-    seed_leads_somewhere(pieces, polygon, seed)
-  }
-
   prove every i in 0..seeds.size {
     every j in 0..i { piece_of(pieces, seeds[i]) != piece_of(pieces, seeds[j]) }
   } by {
-    seed_leads_somewhere(pieces, polygon, seeds[i])
     seed_leads_somewhere(pieces, polygon, seeds[j])
     look_at(pieces, polygon, end_of(pieces, seeds[i]))
     look_at(pieces, polygon, end_of(pieces, seeds[j]))
-    prove end_of(pieces, seeds[i]) == end_of(pieces, seeds[j])
     ways_meet_harmlessly(pieces, polygon, seeds[i], seeds[j], end_of(pieces, seeds[i]))
   }
 
@@ -354,6 +339,4 @@ proof fn chords_are_enough(pieces: [Rectangle], polygon: Polygon, seeds: [Point]
   } by {
     ways_meet_harmlessly(pieces, polygon, seeds[i], seeds[j], point)
   }
-
-  prove can_be_chosen(chords, polygon)
 }

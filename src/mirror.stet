@@ -6,8 +6,8 @@ import ./problems { EdgeId, RingId }
 import ./shapes { Point, Polygon }
 import ./steps { is_upright }
 import ./terms {
-  crossings, edge_count, has_sound_edges, is_crossed, is_in_place, is_inside, is_short, is_slanted,
-  is_sound, lies_in, next_point, passes, ring_of, surrounds, touch, touch_at,
+  crossings, has_sound_edges, is_crossed, is_in_place, is_inside, is_short, is_sound, lies_in,
+  next_point, ring_of, touch, touch_at,
 }
 
 spec fn mirrors_ring(image: [Point], ring: [Point]) -> Bool {
@@ -18,12 +18,6 @@ pub spec fn mirrors(image: Polygon, polygon: Polygon) -> Bool {
   mirrors_ring(image.outline, polygon.outline)
     and image.holes.size == polygon.holes.size
     and every index, hole in polygon.holes { mirrors_ring(image.holes[index], hole) }
-}
-
-proof fn mirrors_each_ring(image: Polygon, polygon: Polygon, id: RingId) {
-  require mirrors(image, polygon)
-
-  claim mirrors_ring(ring_of(image, id), ring_of(polygon, id))
 }
 
 // The rays left and down from a cell fence off a quarter of the plane. A path crosses them an even
@@ -50,7 +44,6 @@ proof fn crossings_agree(image: Polygon, polygon: Polygon, id: RingId, x: Int, y
 
   claim crossings(ring_of(image, id), y, x) % 2 == crossings(ring_of(polygon, id), x, y) % 2
 
-  mirrors_each_ring(image, polygon, id)
   ring_is_upright(polygon, id)
   crossings_so_far(ring_of(image, id), ring_of(polygon, id), ring_of(polygon, id).size, x, y)
 }
@@ -75,8 +68,6 @@ pub proof fn inside_is_mirrored(image: Polygon, polygon: Polygon, x: Int, y: Int
 
   crossings_agree(image, polygon, :outline, x, y)
   holes_so_far(image, polygon, polygon.holes.size, x, y)
-  unfold is_inside(image, y, x)
-  unfold is_inside(polygon, x, y)
 }
 
 proof fn nesting_is_mirrored(image: Polygon, polygon: Polygon, inner: RingId, outer: RingId) {
@@ -84,11 +75,8 @@ proof fn nesting_is_mirrored(image: Polygon, polygon: Polygon, inner: RingId, ou
 
   claim lies_in(image, inner, outer) == lies_in(polygon, inner, outer)
 
-  mirrors_each_ring(image, polygon, inner)
   if ring_of(polygon, inner).first() is some(point) {
     crossings_agree(image, polygon, outer, point.x, point.y)
-    unfold surrounds(ring_of(image, outer), point.y, point.x)
-    unfold surrounds(ring_of(polygon, outer), point.x, point.y)
   }
 }
 
@@ -96,8 +84,6 @@ proof fn touching_is_mirrored(image: Polygon, polygon: Polygon, a: EdgeId, b: Ed
   require mirrors(image, polygon), not touch(polygon, a, b)
 
   claim every point: Point { not touch_at(image, a, b, point) } by {
-    mirrors_each_ring(image, polygon, a.ring)
-    mirrors_each_ring(image, polygon, b.ring)
     prove not touch_at(polygon, a, b, point.transposed())
   }
 }
@@ -108,15 +94,8 @@ pub proof fn image_is_sound(image: Polygon, polygon: Polygon) {
   claim is_sound(image)
 
   unfold has_sound_edges(polygon)
-  prove every edge: EdgeId { not is_slanted(image, edge) } by {
-    prove not is_slanted(polygon, edge)
-  }
 
-  prove every id: RingId { not is_short(image, id) } by {
-    mirrors_each_ring(image, polygon, id)
-    prove not is_short(polygon, id)
-    prove edge_count(ring_of(image, id)) == edge_count(ring_of(polygon, id))
-  }
+  prove every id: RingId { not is_short(image, id) }
 
   prove every a: EdgeId {
     every b: EdgeId { not touch(image, a, b) }
@@ -124,14 +103,7 @@ pub proof fn image_is_sound(image: Polygon, polygon: Polygon) {
     touching_is_mirrored(image, polygon, a, b)
   }
 
-  unfold has_sound_edges(image)
   prove every hole in 0..image.holes.size { is_in_place(image, hole) } by {
-    prove is_in_place(polygon, hole)
     nesting_is_mirrored(image, polygon, :hole(hole), :outline)
-    prove every other in 0..image.holes.size {
-      other == hole or not lies_in(image, :hole(hole), :hole(other))
-    } by {
-      nesting_is_mirrored(image, polygon, :hole(hole), :hole(other))
-    }
   }
 }

@@ -9,8 +9,8 @@ import ./steps {
   crossings_rise_at_steps, departures, departures_are_passes, is_upright, steps_beside,
 }
 import ./terms {
-  crossings, has_ring, has_sound_edges, is_crossed, is_in_outline_only, is_in_place, is_inside,
-  is_short, is_slanted, is_sound, lies_in, next_point, passes, ring_of, surrounds, touch, touch_at,
+  crossings, has_ring, has_sound_edges, is_crossed, is_in_outline_only, is_inside, is_short,
+  is_slanted, is_sound, lies_in, next_point, passes, ring_of, surrounds, touch,
 }
 
 pub proof fn ring_is_upright(polygon: Polygon, id: RingId) {
@@ -18,7 +18,6 @@ pub proof fn ring_is_upright(polygon: Polygon, id: RingId) {
 
   claim is_upright(ring_of(polygon, id))
 
-  unfold has_sound_edges(polygon)
   prove every index in 0..ring_of(polygon, id).size {
     not is_slanted(polygon, EdgeId { ring: id, index })
   }
@@ -35,9 +34,7 @@ proof fn one_edge_passes(polygon: Polygon, a: RingId, b: RingId, point: Point) {
       }
     }
   } by {
-    unfold has_sound_edges(polygon)
     prove not touch(polygon, EdgeId { ring: a, index: i }, EdgeId { ring: b, index: j })
-    prove not touch_at(polygon, EdgeId { ring: a, index: i }, EdgeId { ring: b, index: j }, point)
   }
 }
 
@@ -66,7 +63,6 @@ proof fn rings_never_touch(polygon: Polygon, a: RingId, b: RingId) {
   claim never_touch(ring, other)
 
   ring_is_upright(polygon, a)
-  ring_is_upright(polygon, b)
   prove every point: Point {
     departures(ring, point.x, point.y) == 0 or departures(other, point.x, point.y) == 0
   } by {
@@ -74,8 +70,6 @@ proof fn rings_never_touch(polygon: Polygon, a: RingId, b: RingId) {
     departures_are_passes(other, point.x, point.y)
     one_edge_passes(polygon, a, b, point)
   }
-
-  unfold never_touch(ring, other)
 }
 
 pub spec fn is_on_ring(polygon: Polygon, id: RingId, x: Int, y: Int) -> Bool {
@@ -94,7 +88,6 @@ pub proof fn seen_from_ring(polygon: Polygon, id: RingId, other: RingId, x: Int,
   claim surrounds(ring_of(polygon, other), x, y) == lies_in(polygon, id, other)
 
   ring_is_simple(polygon, id)
-  ring_is_simple(polygon, other)
   rings_never_touch(polygon, id, other)
   stays_on_one_side(ring_of(polygon, id), ring_of(polygon, other), x, y)
 }
@@ -112,7 +105,6 @@ proof fn one_ring_steps_beside(polygon: Polygon, a: RingId, b: RingId, x: Int, y
   claim steps_beside(ring_of(polygon, a), x, y) + steps_beside(ring_of(polygon, b), x, y) <= 1
 
   ring_is_simple(polygon, a)
-  ring_is_simple(polygon, b)
   look_around(ring_of(polygon, a), x, y)
   look_around(ring_of(polygon, b), x, y)
   if is_on_ring(polygon, a, x, y) { seen_from_ring(polygon, a, b, x, y) }
@@ -162,8 +154,6 @@ pub proof fn steps_make_walls(polygon: Polygon, x: Int, y: Int) {
   prove polygon.holes.sum(hole => crossings(hole, x, y))
     == polygon.holes.sum(hole => crossings(hole, x - 1, y))
       + polygon.holes.sum(hole => steps_beside(hole, x, y))
-  unfold is_inside(polygon, x, y)
-  unfold is_inside(polygon, x - 1, y)
 }
 
 pub proof fn no_ring_without_wall(polygon: Polygon, id: RingId, x: Int, y: Int) {
@@ -187,8 +177,6 @@ pub spec fn left_end(ring: [Point]) -> Int {
 
 pub proof fn surrounds_nothing_further_left(ring: [Point], x: Int, y: Int) {
   claim if surrounds(ring, x, y) { left_end(ring) <= x }
-
-  prove x >= left_end(ring) or crossings(ring, x, y) == 0
 }
 
 // A ring that has an edge passes through each of its points, even one that's repeated.
@@ -236,10 +224,7 @@ proof fn holes_so_far(polygon: Polygon, id: RingId, count: Int, x: Int, y: Int) 
   claim (polygon.holes[..count].sum(hole => crossings(hole, x, y)) % 2 == 1)
     == (id is :hole(hole) and hole < count and surrounds(polygon.holes[hole], x, y))
 
-  if count > 0 {
-    holes_so_far(polygon, id, count - 1, x, y)
-    unfold surrounds(polygon.holes[count - 1], x, y)
-  }
+  if count > 0 { holes_so_far(polygon, id, count - 1, x, y) }
 }
 
 // Next to a ring of a sound polygon, that ring alone says what's inside.
@@ -257,19 +242,13 @@ pub proof fn ring_decides(polygon: Polygon, id: RingId, x: Int, y: Int, cell_x: 
     id == :hole(hole) or not surrounds(polygon.holes[hole], cell_x, cell_y)
   } by {
     seen_from_ring(polygon, id, :hole(hole), x, y)
-    prove is_in_place(polygon, hole)
     outer_reaches_further_left(polygon, :hole(hole), :outline)
     outer_reaches_further_left(polygon, :outline, :hole(hole))
   }
 
-  if id is :hole(hole) {
-    prove is_in_place(polygon, hole)
-    seen_from_ring(polygon, id, :outline, x, y)
-  }
+  if id is :hole(hole) { seen_from_ring(polygon, id, :outline, x, y) }
 
   holes_so_far(polygon, id, polygon.holes.size, cell_x, cell_y)
-  unfold is_inside(polygon, cell_x, cell_y)
-  unfold surrounds(polygon.outline, cell_x, cell_y)
 }
 
 // For a sound polygon, the even-odd rule gives what's inside the outline and outside the holes.
@@ -287,8 +266,6 @@ pub proof fn holes_are_left_out(polygon: Polygon, x: Int, y: Int) {
     look_around(polygon.outline, x, y)
     ring_decides(polygon, :outline, x, y, x, y)
   } else if polygon.holes.find_where(hole => steps_beside(hole, x, y) > 0) is some(hole) {
-    ring_is_simple(polygon, :hole(hole))
-    look_around(polygon.holes[hole], x, y)
     ring_decides(polygon, :hole(hole), x, y, x, y)
   } else {
     holes_are_left_out(polygon, x - 1, y)
@@ -304,19 +281,14 @@ pub proof fn nothing_is_off_grid(polygon: Polygon, x: Int, y: Int) {
   claim if x < Int.min_value() or y < Int.min_value() { not is_inside(polygon, x, y) }
 
   if x < Int.min_value() or y < Int.min_value() {
-    prove crossings(polygon.outline, x, y) == 0
     prove every hole in polygon.holes { crossings(hole, x, y) == 0 }
-    unfold is_inside(polygon, x, y)
   }
 }
 
 pub proof fn nothing_is_at_top(polygon: Polygon, x: Int) {
   claim not is_inside(polygon, x, Int.max_value())
 
-  prove crossings(polygon.outline, x, Int.max_value()) == 0
   prove every hole in polygon.holes { crossings(hole, x, Int.max_value()) == 0 }
-
-  unfold is_inside(polygon, x, Int.max_value())
 }
 
 // A ray from the right of everything crosses each ring upward as often as downward.
@@ -342,11 +314,8 @@ pub proof fn nothing_is_at_right(polygon: Polygon, y: Int) {
   } by {
     ring_is_upright(polygon, :hole(hole))
     crossings_so_far(polygon.holes[hole], polygon.holes[hole].size, y)
-    unfold surrounds(polygon.holes[hole], Int.max_value(), y)
   }
 
-  ring_is_upright(polygon, :outline)
   crossings_so_far(polygon.outline, polygon.outline.size, y)
   holes_so_far(polygon, :outline, polygon.holes.size, Int.max_value(), y)
-  unfold is_inside(polygon, Int.max_value(), y)
 }

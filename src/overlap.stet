@@ -33,7 +33,6 @@ pub fn find_overlap(patches: [Patch]) -> (Size, Size)? {
 
   var order = List.filled_by(patches.size, index => index)
   order.sort_by_int(index => patches[index].min_y)
-  prove every index in order { 0 <= index < patches.size }
 
   (lower, upper) = try sweep_upward(order.map(index => patches[index]))
   (min(order[lower], order[upper]), max(order[lower], order[upper]))

@@ -2,8 +2,8 @@
 
 import ./shapes { Point, Polygon, Rectangle }
 import ./terms {
-  covers, covers_exactly, crossings, edge_count, has_sound_edges, is_crossed, is_inside, is_plain,
-  is_sound, needs_at_least,
+  covers, covers_exactly, crossings, edge_count, is_crossed, is_inside, is_plain, is_sound,
+  needs_at_least,
 }
 
 proof fn has_four_edges(ring: [Point], x: Int, y: Int) {
@@ -28,11 +28,8 @@ pub proof fn plain_is_sound(polygon: Polygon, plain: Rectangle) {
 
   claim is_sound(polygon) and covers_exactly([plain], polygon)
 
-  has_four_edges(polygon.outline, 0, 0)
-  unfold has_sound_edges(polygon)
   prove every cell: Point { covers(plain, cell) == is_inside(polygon, cell.x, cell.y) } by {
     has_four_edges(polygon.outline, cell.x, cell.y)
-    unfold is_inside(polygon, cell.x, cell.y)
   }
 }
 

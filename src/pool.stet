@@ -74,7 +74,6 @@ pub fn Pool.of(verticals: [Chord], take numbers: List<Int>) -> Pool {
   claim every number: Int { result.has(number) == (old numbers).has(number) }
 
   numbers.sort_by_int(number => verticals[number].from.x)
-  prove can_be_pooled(verticals, numbers)
 
   limits = limits_of(verticals, numbers)
   entries = entries_of(verticals, numbers, limits)
@@ -169,20 +168,11 @@ fn entries_of(verticals: [Chord], numbers: [Int], limits: [Int]) -> List<Entry> 
 
   var entries = List<Entry>(), nodes = List<Int>()
   for member, number in numbers {
-    invariant every entry in entries {
-      entry.member < member and is_entry(entry, limits, verticals, numbers)
-    }
-
     invariant every j in 0..entries.size {
       every i in 0..j { entries[i].x <= entries[j].x }
     }
 
-    invariant every done in 0..member {
-      is_entered(done, verticals[numbers[done]], entries, limits)
-    }
-
     chord = verticals[number]
-    proof leaves_keep_order(limits, chord.from.y, chord.to.y, chord.from.y)
     find_nodes_over(
       edit nodes,
       leaf_at(limits, chord.from.y),
@@ -192,11 +182,9 @@ fn entries_of(verticals: [Chord], numbers: [Int], limits: [Int]) -> List<Entry> 
     spec before = entries
     for node in nodes { entries.push(Entry { node, x: chord.from.x, member }) }
     prove entries == before + nodes.map(node => Entry { node, x: chord.from.x, member })
-    prove is_entered(member, chord, entries, limits)
   }
 
   entries.sort_by_int(entry => entry.node)
-  prove is_in_order(entries)
   entries
 }
 
@@ -219,7 +207,6 @@ fn starts_of(entries: [Entry], bands: Int) -> List<Int> {
   var starts = List<Int>()
   for position, entry in entries {
     invariant starts.size == if position == 0 { 0 } else { entries[position - 1].node + 1 }
-    invariant every node, start in starts { is_start(start, node, entries) }
 
     starts.grow_to(entry.node + 1, position)
   }
@@ -264,7 +251,6 @@ pub fn Pool.take_meeting(edit self, horizontal: Chord) -> Int? {
   spec leaf = leaf_of(@limits, horizontal.from.y)
   var node = leaf_at(@limits, horizontal.from.y)
   while node > 0 {
-    invariant identical(self, Pool { ..old self, skips: @skips })
     invariant 0 <= node <= leaf and (node == 0 or is_over(node, leaf))
     invariant every entry in @entries {
       if is_over(entry.node, leaf) and horizontal.from.x <= entry.x <= horizontal.to.x {
@@ -291,7 +277,6 @@ pub fn Pool.take_meeting(edit self, horizontal: Chord) -> Int? {
       @verticals[number].to.y,
       horizontal.from.y,
     )
-    prove is_entered(member, @verticals[number], @entries, @limits)
   }
 
   none
@@ -305,9 +290,6 @@ proof fn entry_meets(pool: Pool, horizontal: Chord, position: Int) {
   spec chord = pool.verticals[pool.numbers[pool.entries[position].member]]
 
   claim meet(horizontal, chord)
-
-  prove is_entry(pool.entries[position], pool.limits, pool.verticals, pool.numbers)
-  leaves_keep_order(pool.limits, chord.from.y, chord.to.y, horizontal.from.y)
 }
 
 // Returns the position of the node's first entry that's within the chord's reach, and isn't taken.
@@ -328,10 +310,8 @@ fn Pool.find_in_node(edit self, node: Int, horizontal: Chord) -> Int? {
   }
 
   (start, end) = (@starts[node], @starts[node + 1])
-  prove is_start(start, node, @entries) and is_start(end, node + 1, @entries) and start <= end
   var position = start + @entries[start..end].partition_point(entry => entry.x < horizontal.from.x)
   spec first = position
-  prove every at in start..end { (at < first) == (@entries[at].x < horizontal.from.x) }
   loop {
     invariant identical(self, Pool { ..old self, skips: @skips })
       and are_taken(@entries, first, position, @members)
@@ -362,6 +342,7 @@ fn Pool.skip_taken(edit self, from: Int) -> Int {
 
   var position = from
   while @skips[position] != position {
+    // A skip only passes entries that are taken, however much it's shortened.
     invariant are_skips(@skips, @entries, @members)
       and are_taken(@entries, from, position, @members)
     decreases @entries.size - position

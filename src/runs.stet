@@ -5,7 +5,7 @@ import ./jordan {
 }
 import ./shapes { Point, edge_end }
 import ./steps { Heading, has_step, heading_of, is_upright, steps, steps_in }
-import ./terms { crossings, edge_count, next_point, surrounds }
+import ./terms { edge_count, next_point, surrounds }
 
 pub data Run { from: Point, to: Point } where (from.x == to.x) != (from.y == to.y)
 
@@ -47,7 +47,6 @@ pub fn runs_of(ring: [Point]) -> List<Run> {
   claim go_around(result, ring)
   claim (result[0].heading() is :east) == is_counterclockwise(ring)
 
-  prove is_upright(ring) and edge_count(ring) >= 4 by { unfold is_simple(ring) }
   start = ring.find_min_by(point => (point.x, point.y)) else panic("a checked ring has points")
   spec least = ring[start]
 
@@ -57,9 +56,6 @@ pub fn runs_of(ring: [Point]) -> List<Run> {
 
   prove every step: Step {
     runs.count(run => run.has(step)) == steps(ring, step.x, step.y, step.heading)
-  } by {
-    unfold steps(ring, step.x, step.y, step.heading)
-    range_list_join(0, start, ring.size)
   }
 
   proof {
@@ -135,12 +131,6 @@ proof fn has_runs(runs: [Run], ring: [Point]) {
   if range_list(0, ring.size).first_where(index => ring[index] != next_point(ring, index))
       is some(index) {
     leaves_its_start(ring, index)
-    prove every heading: Heading {
-      runs.size > 0 or steps(ring, ring[index].x, ring[index].y, heading) == 0
-    } by {
-      step = Step { x: ring[index].x, y: ring[index].y, heading }
-      prove runs.count(run => run.has(step)) == steps(ring, step.x, step.y, step.heading)
-    }
   }
 }
 
@@ -159,9 +149,6 @@ pub proof fn takes_its_steps(runs: [Run], ring: [Point], index: Int) {
 
   claim steps(ring, from.x, from.y, heading) > 0
   claim steps(ring, to.x - heading.dx, to.y - heading.dy, heading) > 0
-
-  takes_step(runs, ring, index, Step { x: from.x, y: from.y, heading })
-  takes_step(runs, ring, index, Step { x: to.x - heading.dx, y: to.y - heading.dy, heading })
 }
 
 pub spec fn is_least(least: Point, ring: [Point]) -> Bool {
@@ -176,8 +163,4 @@ pub proof fn nothing_is_before(ring: [Point], least: Point) {
   claim not surrounds(ring, least.x - 1, least.y)
   claim not surrounds(ring, least.x - 1, least.y - 1)
   claim not surrounds(ring, least.x, least.y - 1)
-
-  prove crossings(ring, least.x - 1, least.y) == 0
-  prove crossings(ring, least.x - 1, least.y - 1) == 0
-  prove crossings(ring, least.x, least.y - 1) == 0
 }

@@ -11,11 +11,8 @@ import ./faces {
   Face, WallEnd, are_left_to_right, has_face, is_change, list_changes, unpaired, wall_ends,
 }
 import ./maps { put_entry }
-import ./nesting { nothing_is_off_grid }
 import ./shapes { Chord, Rectangle }
-import ./spans {
-  Layout, cell_is_in_span, look_in_span, spans_are_apart, stack_grows, stacks_are_apart,
-}
+import ./spans { Layout, cell_is_in_span, look_in_span, spans_are_apart, stack_grows }
 import ./terms { can_be_chosen, is_ascending }
 
 // A rectangle whose top the sweep hasn't reached.
@@ -42,6 +39,8 @@ pub fn slice(boundary: Boundary, chords: [Chord]) -> List<Rectangle> {
     invariant 0 <= start <= ends.size and 2 * spans.size <= start
     invariant Int.min_value() <= level <= Int.max_value() + 1
       and is_swept(spans, rectangles, layout, level)
+
+    // The ends that are done are those below `level`.
     invariant every at, end in ends { (at < start) == (end.y < level) }
     decreases ends.size - start
 
@@ -49,9 +48,6 @@ pub fn slice(boundary: Boundary, chords: [Chord]) -> List<Rectangle> {
     row = row_from(ends, start)
     proof sweep_skips(spans, rectangles, ends, layout, level, y)
     changes = unpaired(row)
-    prove every face: Face { changes.has(face) == is_change(layout, face, y) } by {
-      prove (ends.count(each => each == WallEnd { y, face }) % 2 == 1) == is_change(layout, face, y)
-    }
 
     faces = close_spans(edit spans, edit rectangles, changes, y, proof_only(layout))
     open_spans(edit spans, unpaired(faces), y, proof_only(layout))
@@ -83,23 +79,12 @@ fn row_from(ends: [WallEnd], start: Int) -> List<Face> {
 
   var row = List<Face>(), at = start
   while at < ends.size and ends[at].y == ends[start].y {
-    invariant at == start + row.size
-      and at <= ends.size
-      and every done in start..at { ends[done].y == y }
     invariant every face: Face {
       row.count(each => each == face) == ends[..at].count(each => each == WallEnd { y, face })
     }
 
     row.push(ends[at].face)
     at += 1
-  }
-
-  prove every face: Face {
-    ends.count(each => each == WallEnd { y, face })
-      == ends[..at].count(each => each == WallEnd { y, face })
-  } by {
-    prove ends == ends[..at] + ends[at..]
-    prove ends[at..].count(each => each == WallEnd { y, face }) == 0
   }
 
   row
@@ -141,9 +126,7 @@ proof fn sweep_starts(spans: Spans, layout: Layout) {
 
   claim is_swept(spans, [], layout, Int.min_value())
 
-  prove every x: Int { not layout.has(x, Int.min_value() - 1) } by {
-    nothing_is_off_grid(layout.polygon, x, Int.min_value() - 1)
-  }
+  prove every x: Int { not layout.has(x, Int.min_value() - 1) }
 }
 
 spec fn is_in_span(face: Face, start: Int, end: Int) -> Bool {
@@ -162,8 +145,6 @@ proof fn span_lasts(layout: Layout, start: Int, end: Int, y: Int) {
   claim has_change_in(layout, start, end, y)
     == (layout.is_span(start, end, y - 1) != layout.is_span(start, end, y))
 
-  unfold layout.is_span(start, end, y - 1)
-  unfold layout.is_span(start, end, y)
   if not has_change_in(layout, start, end, y) {
     prove not is_change(layout, Face { x: end, starts_span: false }, y)
     prove not is_change(layout, start_at(start), y)
@@ -184,8 +165,6 @@ proof fn span_lasts_to(layout: Layout, start: Int, end: Int, x: Int, y: Int) {
   if start + 1 < x { span_lasts_to(layout, start, end, x - 1, y) }
   prove not is_change(layout, start_at(start), y)
   prove not is_change(layout, Face { x, starts_span: false }, y)
-  unfold layout.is_span(start, end, y - 1)
-  unfold layout.is_span(start, end, y)
 }
 
 // Nothing has to be done at the heights where no wall ends.
@@ -207,9 +186,6 @@ proof fn sweep_skips(
   if from < to {
     y = to - 1
     sweep_skips(spans, rectangles, ends, layout, from, y)
-    prove every face: Face { not is_change(layout, face, y) } by {
-      prove ends.count(each => each == WallEnd { y, face }) == 0
-    }
 
     prove every start: Int {
       every end: Int {
@@ -217,12 +193,6 @@ proof fn sweep_skips(
       }
     } by {
       span_lasts(layout, start, end, y)
-    }
-
-    prove every key: Face {
-      if spans.get(key) is some(span) { layout.is_stack(key.x, span.end.x, span.min_y, to) }
-    } by {
-      if spans.get(key) is some(span) { stack_grows(layout, key.x, span.end.x, span.min_y, y) }
     }
   }
 }
@@ -272,10 +242,7 @@ proof fn face_is_end(layout: Layout, face: Face, y: Int) {
       and face.x == if face.starts_span { start } else { end }
   }
 
-  if has_face(layout, face, y) {
-    cell_is_in_span(layout, cell_of(face), y)
-    look_in_span(layout, start, end, face.x, y)
-  }
+  if has_face(layout, face, y) { cell_is_in_span(layout, cell_of(face), y) }
 }
 
 // Turns each span that has a change in it into a rectangle. Returns those spans' ends and the
@@ -301,17 +268,9 @@ fn close_spans(
   claim 2 * spans.size + result.size == 2 * old spans.size + changes.size
 
   var faces = copy changes
-  for done, change in changes {
+  for change in changes {
     invariant are_stacks(spans, layout, y)
       and 2 * spans.size + faces.size == 2 * old spans.size + changes.size
-    invariant every start: Int {
-      every end: Int {
-        if layout.is_span(start, end, y - 1) {
-          (spans.get(start_at(start)) is none)
-            == any at in 0..done { is_in_span(changes[at], start, end) }
-        }
-      }
-    }
 
     invariant every face: Face {
       faces.count(each => each == face)
@@ -368,15 +327,12 @@ proof fn one_span_closes(
         is_in_span(change, start, end) == (start == span.start.x)
       }
     }
-  } by {
-    spans_are_apart(layout, start, end, span.start.x, span.end.x, y - 1)
   }
 
   claim every face: Face {
     Int(is_freed(after, layout, face, y - 1))
       == Int(is_freed(before, layout, face, y - 1)) + Int(face == span.start or face == span.end)
   } by {
-    face_is_end(layout, face, y - 1)
     spans_are_apart(
       layout,
       layout.span_start(cell_of(face), y - 1),
@@ -395,9 +351,6 @@ proof fn one_span_closes(
           and block.max_x == span.end.x
           and block.max_y == y
       )
-  } by {
-    spans_are_apart(layout, block.min_x, block.max_x, span.start.x, span.end.x, y - 1)
-    stacks_are_apart(layout, block.min_x, block.max_x, block.min_y, span.min_y, y)
   }
 }
 
@@ -434,15 +387,6 @@ proof fn closing_is_done(spans: Spans, layout: Layout, changes: [Face], y: Int) 
   } by {
     x = cell_of(face)
     face_is_end(layout, face, y - 1)
-    face_is_end(layout, face, y)
-    spans_are_apart(
-      layout,
-      layout.span_start(x, y - 1),
-      layout.span_end(x, y - 1),
-      layout.span_start(x, y),
-      layout.span_end(x, y),
-      y - 1,
-    )
     spans_are_apart(
       layout,
       layout.span_start(x, y - 1),
@@ -470,14 +414,6 @@ fn span_at(spans: Spans, face: Face, layout: ProofOnly<Layout>, y: ProofOnly<Int
           spans.get(start_at(start)) is none
         }
       }
-    }
-  } by {
-    if spans.get(start_at(start)) is some(held) {
-      spans_are_apart(layout, start, end, start, held.end.x, y - 1)
-    }
-
-    if last_at_most(spans, face) is some((_, nearest)) {
-      spans_are_apart(layout, start, end, nearest.start.x, nearest.end.x, y - 1)
     }
   }
 
@@ -510,8 +446,6 @@ fn open_spans(edit spans: Spans, faces: [Face], y: Int, layout: ProofOnly<Layout
 
   prove every key: Face {
     if spans.get(key) is some(span) { layout.is_stack(key.x, span.end.x, span.min_y, y + 1) }
-  } by {
-    if spans.get(key) is some(span) { stack_grows(layout, key.x, span.end.x, span.min_y, y) }
   }
 
   var at = 0
@@ -534,14 +468,6 @@ fn open_spans(edit spans: Spans, faces: [Face], y: Int, layout: ProofOnly<Layout
     put_entry(edit spans, faces[at], Span { start: faces[at], end: faces[at + 1], min_y: y })
     at += 2
   }
-
-  prove every start: Int {
-    every end: Int {
-      if layout.is_span(start, end, y) { spans.get(start_at(start)) is not none }
-    }
-  } by {
-    ends_are_new(layout, start, end, y)
-  }
 }
 
 spec fn lists_new(faces: [Face], layout: Layout, y: Int) -> Bool {
@@ -557,11 +483,6 @@ proof fn ends_are_new(layout: Layout, start: Int, end: Int, y: Int) {
   claim is_new(layout, start_at(start), y) == not layout.is_span(start, end, y - 1)
   claim is_new(layout, Face { x: end, starts_span: false }, y)
     == not layout.is_span(start, end, y - 1)
-
-  cell_is_in_span(layout, start, y)
-  cell_is_in_span(layout, end - 1, y)
-  spans_are_apart(layout, start, end, layout.span_start(start, y), layout.span_end(start, y), y)
-  spans_are_apart(layout, start, end, layout.span_start(end - 1, y), layout.span_end(end - 1, y), y)
 }
 
 // A span's two ends are next to each other in the list, since it has no face between them.

@@ -80,8 +80,6 @@ pub proof fn look_in_span(layout: Layout, start: Int, end: Int, x: Int, y: Int) 
   require layout.is_span(start, end, y)
 
   claim if start < x < end { layout.is_joined(x, y) }
-
-  unfold layout.is_span(start, end, y)
 }
 
 pub proof fn spans_are_apart(
@@ -95,9 +93,6 @@ pub proof fn spans_are_apart(
   claim if layout.is_span(start, end, y) and layout.is_span(other_start, other_end, y) {
     (start == other_start and end == other_end) or end <= other_start or other_end <= start
   }
-
-  unfold layout.is_span(start, end, y)
-  unfold layout.is_span(other_start, other_end, y)
 }
 
 pub proof fn stacks_are_apart(
@@ -112,9 +107,6 @@ pub proof fn stacks_are_apart(
       and layout.is_stack(start, end, other_bottom, top) {
     bottom == other_bottom
   }
-
-  unfold layout.is_stack(start, end, bottom, top)
-  unfold layout.is_stack(start, end, other_bottom, top)
 }
 
 pub proof fn stack_grows(layout: Layout, start: Int, end: Int, bottom: Int, top: Int) {
@@ -125,9 +117,6 @@ pub proof fn stack_grows(layout: Layout, start: Int, end: Int, bottom: Int, top:
       } else {
         layout.is_stack(start, end, bottom, top)
       })
-
-  unfold layout.is_stack(start, end, bottom, top)
-  unfold layout.is_stack(start, end, bottom, top + 1)
 }
 
 pub spec fn Layout.span_start(self, x: Int, y: Int) -> Int {
@@ -162,9 +151,6 @@ pub proof fn cell_is_in_span(layout: Layout, x: Int, y: Int) {
   nothing_is_off_grid(layout.polygon, x, y)
   nothing_is_off_grid(layout.polygon, start - 1, y)
   nothing_is_at_right(layout.polygon, y)
-  prove start == x or layout.is_joined(start + 1, y)
-  prove end == x + 1 or layout.is_joined(end - 1, y)
-  unfold layout.is_span(start, end, y)
 }
 
 spec fn Layout.stack_bottom(self, start: Int, end: Int, y: Int) -> Int {
@@ -201,20 +187,12 @@ pub proof fn blocks_are_apart(layout: Layout, a: Rectangle, b: Rectangle, cell: 
   require layout.is_block(a), layout.is_block(b), covers(a, cell), covers(b, cell)
 
   claim a == b
-
-  unfold layout.is_stack(a.min_x, a.max_x, a.min_y, a.max_y)
-  unfold layout.is_stack(b.min_x, b.max_x, b.min_y, b.max_y)
-  spans_are_apart(layout, a.min_x, a.max_x, b.min_x, b.max_x, cell.y)
 }
 
 pub proof fn lists_only_blocks(layout: Layout, pieces: [Rectangle]) {
   require layout.lists_blocks(pieces)
 
   claim pieces.all_distinct(piece => piece) and every piece in pieces { layout.is_block(piece) }
-
-  prove every block in pieces {
-    pieces.count(piece => piece == block) == Int(layout.is_block(block))
-  }
 }
 
 proof fn blocks_cover_cell(layout: Layout, pieces: [Rectangle], cell: Point) {
@@ -223,7 +201,6 @@ proof fn blocks_cover_cell(layout: Layout, pieces: [Rectangle], cell: Point) {
   claim pieces.count(piece => covers(piece, cell)) == Int(layout.has(cell.x, cell.y))
 
   Point { x, y } = cell
-  lists_only_blocks(layout, pieces)
   if layout.has(x, y) {
     cell_is_in_span(layout, x, y)
     (start, end) = (layout.span_start(x, y), layout.span_end(x, y))
@@ -231,15 +208,12 @@ proof fn blocks_cover_cell(layout: Layout, pieces: [Rectangle], cell: Point) {
     nothing_is_off_grid(layout.polygon, start, bottom - 1)
     nothing_is_at_top(layout.polygon, start)
     block = Rectangle { min_x: start, min_y: bottom, max_x: end, max_y: top }
-    prove layout.is_block(block) by { unfold layout.is_stack(start, end, bottom, top) }
+    prove layout.is_block(block)
     prove every piece in pieces { covers(piece, cell) == (piece == block) } by {
       if covers(piece, cell) { blocks_are_apart(layout, piece, block, cell) }
     }
-
-    count_same(pieces, piece => covers(piece, cell), piece => piece == block)
   } else {
     prove every piece in pieces { not covers(piece, cell) } by {
-      unfold layout.is_stack(piece.min_x, piece.max_x, piece.min_y, piece.max_y)
       look_in_span(layout, piece.min_x, piece.max_x, x, y)
     }
   }

@@ -69,7 +69,6 @@ pub proof fn step_is_counted(ring: [Point], index: Int, x: Int, y: Int, heading:
 
   claim steps(ring, x, y, heading) > 0
 
-  unfold steps(ring, x, y, heading)
   prove range_list(0, ring.size)[index] == index
 }
 

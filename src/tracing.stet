@@ -69,17 +69,12 @@ pub fn trace_edges(polygon: Polygon) -> List<Edge> {
     has_ring(polygon, edge.ring) and is_edge_of(edge, ring_of(polygon, edge.ring))
   }
 
-  proof ring_is_simple(polygon, :outline)
   var edges = trace_ring(polygon.outline, :outline)
   for hole, ring in polygon.holes {
     invariant edges.sum(edge => euler_share(edge)) == 1 - hole
     invariant every cell: Point {
       edges.count(edge => is_beside(edge.wall, cell.x, cell.y))
         == all_steps_beside(polygon, hole, cell.x, cell.y)
-    }
-
-    invariant every edge in edges {
-      has_ring(polygon, edge.ring) and is_edge_of(edge, ring_of(polygon, edge.ring))
     }
 
     proof ring_is_simple(polygon, :hole(hole))
@@ -184,7 +179,6 @@ proof fn run_is_edge(runs: [Run], ring: [Point], before: Int, index: Int, after:
   takes_its_steps(runs, ring, after)
   look_around(ring, from.x, from.y)
   look_around(ring, to.x, to.y)
-  unfold is_edge_of(edge, ring)
 }
 
 pub proof fn count_edges_beside(edges: [Edge], polygon: Polygon, x: Int, y: Int) {
@@ -192,14 +186,8 @@ pub proof fn count_edges_beside(edges: [Edge], polygon: Polygon, x: Int, y: Int)
 
   claim edges.count(edge => is_beside(edge.wall, x, y)) == Int(has_wall_beside(polygon, x, y))
 
-  unfold line_the_walls(edges, polygon)
   nothing_is_off_grid(polygon, x, y)
   nothing_is_off_grid(polygon, x - 1, y)
-  if x >= Int.min_value() and y >= Int.min_value() {
-    cell = Point { x, y }
-    prove edges.count(edge => is_beside(edge.wall, cell.x, cell.y))
-      == Int(has_wall_beside(polygon, cell.x, cell.y))
-  }
 }
 
 pub proof fn edges_never_overlap(edges: [Edge], polygon: Polygon) {

@@ -2,7 +2,7 @@
 // point of a path to a later one is never zero, so it turns as much when the two walk together as
 // when the later one walks first. Turns are counted by how often such a line swings past due west.
 
-import ./jordan { is_simple, leaves_once, look_around }
+import ./jordan { is_simple, look_around }
 import ./runs { Run, Step, go_around, is_least, retrace, run_before, takes_its_steps, takes_step }
 import ./shapes { Point }
 import ./steps { Heading, departures_are_passes }
@@ -154,7 +154,6 @@ proof fn is_after_least(runs: [Run], ring: [Point], index: Int) {
   after = if index + 1 == runs.size { 0 } else { index + 1 }
   takes_its_steps(runs, ring, index)
   takes_its_steps(runs, ring, after)
-  leaves_once(ring, 0, 0)
   departures_are_passes(ring, runs[index].from.x, runs[index].from.y)
   departures_are_passes(ring, runs[after].from.x, runs[after].from.y)
 }
@@ -169,9 +168,7 @@ proof fn one_run_leaves(runs: [Run], ring: [Point], i: Int, j: Int, x: Int, y: I
 
   if leaves(runs[i], x, y) and leaves(runs[j], x, y) {
     step = Step { x, y, heading: runs[i].heading() }
-    takes_step(runs, ring, i, step)
     takes_step(runs, ring, j, Step { x, y, heading: runs[j].heading() })
-    leaves_once(ring, x, y)
     prove runs.count(run => run.has(step)) <= 1
   }
 }
@@ -204,7 +201,6 @@ proof fn turns_once(runs: [Run], ring: [Point]) {
   turns_a_corner(runs, ring, last)
   is_after_least(runs, ring, 0)
   is_after_least(runs, ring, 1)
-  is_after_least(runs, ring, last - 1)
   is_after_least(runs, ring, last)
   range_list_join(0, 1, runs.size)
   if runs[0].heading() is :east {
