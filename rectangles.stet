@@ -8,16 +8,16 @@ pub module
 import ./src/boundary { Boundary }
 import ./src/choice
 import ./src/chords
-import ./src/counting { blocks_fit_formula, chords_are_cut }
 import ./src/cover
 import ./src/matching
-import ./src/minimum { formula_is_lower_bound }
-import ./src/nesting { holes_are_left_out }
-import ./src/plain { best_is_itself, plain_is_sound }
 import ./src/problems
+import ./src/proofs/counting { blocks_fit_formula, chords_are_cut }
+import ./src/proofs/minimum { formula_is_lower_bound }
+import ./src/proofs/nesting { holes_are_left_out }
+import ./src/proofs/plain { best_is_itself, plain_is_sound }
+import ./src/proofs/spans { Layout, blocks_cover_exactly }
 import ./src/shapes
 import ./src/slicing
-import ./src/spans { Layout, blocks_cover_exactly }
 import ./src/terms {
   allows_at_most, can_be_chosen, covers, covers_exactly, is_ascending, is_cut_along,
   is_first_problem, is_in_outline_only, is_plain, is_slanted, is_sound, lists_chords,

@@ -3,10 +3,10 @@
 
 import ./edges
 import ./holes
-import ./jordan { look_around }
-import ./mirror { image_is_sound, mirrors }
-import ./nesting { is_allowed_by, ring_decides, ring_is_simple }
 import ./problems { EdgeId, Problem }
+import ./proofs/jordan { look_around }
+import ./proofs/mirror { image_is_sound, mirrors }
+import ./proofs/nesting { is_allowed_by, ring_decides, ring_is_simple }
 import ./shapes { Point, Polygon }
 import ./terms {
   has_ring, is_first_problem, is_inside, is_inward_corner, is_slanted, is_sound,
@@ -17,6 +17,8 @@ import ./tracing {
   trace_edges,
 }
 import ./walls { Side, Wall }
+
+part proofs/boundary
 
 // A polygon's vertical edges are enough to describe it, since each corner is at the end of one.
 pub type Boundary { pub readonly polygon: Polygon, pub readonly edges: List<Edge> }
@@ -112,25 +114,6 @@ spec fn ends_inward(edge: Edge, point: Point) -> Bool {
   edge.is_top_inward and edge.wall.x == point.x and edge.wall.max_y == point.y
 }
 
-proof fn one_edge_has_corner(boundary: Boundary, point: Point) {
-  spec (edges, polygon) = (boundary.edges, boundary.polygon)
-
-  claim edges.count(edge => starts_inward(edge, point))
-      + edges.count(edge => ends_inward(edge, point))
-    == Int(is_inward_corner(polygon, point))
-
-  Point { x, y } = point
-  count_edges_beside(edges, polygon, x, y)
-  count_edges_beside(edges, polygon, x, y - 1)
-  prove every edge in edges {
-    starts_inward(edge, point) == (is_beside(edge.wall, x, y) and is_inward_corner(polygon, point))
-      and ends_inward(edge, point)
-        == (is_beside(edge.wall, x, y - 1) and is_inward_corner(polygon, point))
-  } by {
-    unfold is_true_edge(edge, polygon)
-  }
-}
-
 // Returns the boundary with x and y swapped.
 pub fn Boundary.transposed(self) -> Boundary {
   claim mirrors(result.polygon, @polygon)
@@ -140,24 +123,4 @@ pub fn Boundary.transposed(self) -> Boundary {
   traced = trace_edges(polygon)
   prove every edge in traced { is_true_edge(edge, polygon) } by { ring_edge_is_true(edge, polygon) }
   Boundary { polygon, edges: traced }
-}
-
-proof fn ring_edge_is_true(edge: Edge, polygon: Polygon) {
-  require is_sound(polygon),
-    has_ring(polygon, edge.ring),
-    is_edge_of(edge, ring_of(polygon, edge.ring))
-
-  claim is_true_edge(edge, polygon)
-
-  (ring, x) = (ring_of(polygon, edge.ring), edge.wall.x)
-  ring_is_simple(polygon, edge.ring)
-  prove every y in edge.wall.min_y - 1..edge.wall.max_y + 1 {
-    is_inside(polygon, x, y) == is_allowed_by(ring, edge.ring, x, y)
-      and is_inside(polygon, x - 1, y) == is_allowed_by(ring, edge.ring, x - 1, y)
-  } by {
-    on_edge = max(y, edge.wall.min_y)
-    look_around(ring, x, on_edge)
-    ring_decides(polygon, edge.ring, x, on_edge, x, y)
-    ring_decides(polygon, edge.ring, x, on_edge, x - 1, y)
-  }
 }

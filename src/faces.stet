@@ -1,8 +1,8 @@
 // Finds the heights at which the ends of spans appear and disappear.
 
 import ./boundary { Boundary }
+import ./proofs/spans { Layout, cuts }
 import ./shapes { Chord }
-import ./spans { Layout, cuts }
 import ./terms { can_be_chosen }
 import ./tracing { Edge, count_edges_beside, is_beside }
 

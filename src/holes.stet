@@ -4,18 +4,20 @@
 // outer face of a hole. That other hole reaches further left and is in the same region, so if every
 // hole passes, they all lead back to the outline.
 
-import ./jordan { look_around }
-import ./nesting {
+import ./problems { Problem, RingId }
+import ./proofs/jordan { look_around }
+import ./proofs/nesting {
   left_end, no_ring_without_wall, outer_reaches_further_left, passes_its_points, ring_is_simple,
   seen_from_ring, surrounds_nothing_further_left,
 }
-import ./problems { Problem, RingId }
 import ./shapes { Point, Polygon }
 import ./terms {
   has_ring, has_sound_edges, is_in_place, is_sound, is_true_of, lies_in, ring_of, stage, surrounds,
 }
 import ./tracing { Edge, edges_never_overlap, is_edge_of, line_the_walls, ray_is_clear }
 import ./walls { cast_left, is_first_hit }
+
+part proofs/holes
 
 spec fn are_traced(edges: [Edge], polygon: Polygon) -> Bool {
   has_sound_edges(polygon) and line_the_walls(edges, polygon) and every edge in edges {
@@ -77,104 +79,4 @@ spec fn is_next_to(polygon: Polygon, hole: Size, neighbor: RingId) -> Bool {
 
 spec fn has_support(polygon: Polygon, hole: Size) -> Bool {
   any support: RingId { rests_on(polygon, hole, support) }
-}
-
-proof fn ray_crosses_no_ring(
-  edges: [Edge],
-  polygon: Polygon,
-  id: RingId,
-  origin: Point,
-  hit: Size?,
-  x: Int,
-  y: Int,
-) {
-  require are_traced(edges, polygon),
-    has_ring(polygon, id),
-    is_first_hit(edges.map(edge => edge.wall), origin, hit)
-  require hit is not some(index) or edges[index].wall.x <= x,
-    x < origin.x,
-    origin.y - 1 <= y <= origin.y
-  decreases origin.x - x
-
-  claim surrounds(ring_of(polygon, id), x, y) == surrounds(ring_of(polygon, id), origin.x - 1, y)
-
-  if x + 1 < origin.x {
-    ray_crosses_no_ring(edges, polygon, id, origin, hit, x + 1, y)
-    ray_is_clear(edges, polygon, origin, hit, x + 1, y)
-    no_ring_without_wall(polygon, id, x + 1, y)
-  }
-}
-
-proof fn hole_sees(edges: [Edge], polygon: Polygon, hole: Size, origin: Point, hit: Size?) {
-  require are_traced(edges, polygon), hole < polygon.holes.size
-  require polygon.holes[hole].has(origin), origin.x == left_end(polygon.holes[hole])
-  require is_first_hit(edges.map(edge => edge.wall), origin, hit)
-
-  claim if hit is none { not lies_in(polygon, :hole(hole), :outline) }
-  claim if hit is some(index) {
-    Edge { wall, ring, .. } = edges[index]
-    is_next_to(polygon, hole, ring)
-      and lies_in(polygon, :hole(hole), ring) == ((wall.inside is :right) == (ring is :outline))
-  }
-
-  if polygon.holes[hole].find(origin) is some(at) { passes_its_points(polygon, :hole(hole), at) }
-  if hit is some(index) {
-    (wall, id) = (edges[index].wall, edges[index].ring)
-    row = min(origin.y, wall.max_y - 1)
-    unfold is_edge_of(edges[index], ring_of(polygon, id))
-    ring_is_simple(polygon, id)
-    look_around(ring_of(polygon, id), wall.x, row)
-    surrounds_nothing_further_left(ring_of(polygon, id), wall.x, row)
-    surrounds_nothing_further_left(ring_of(polygon, id), wall.x - 1, row)
-    ray_crosses_no_ring(edges, polygon, id, origin, hit, wall.x, row)
-    seen_from_ring(polygon, :hole(hole), id, origin.x, origin.y)
-    prove every other: RingId {
-      if has_ring(polygon, other) and other != id and other != :hole(hole) {
-        lies_in(polygon, :hole(hole), other) == lies_in(polygon, id, other)
-      }
-    } by {
-      ray_crosses_no_ring(edges, polygon, other, origin, hit, wall.x, row)
-      seen_from_ring(polygon, :hole(hole), other, origin.x, origin.y)
-      seen_from_ring(polygon, id, other, wall.x, row)
-    }
-  } else {
-    ray_crosses_no_ring(edges, polygon, :outline, origin, hit, Int.min_value() - 1, origin.y)
-    surrounds_nothing_further_left(polygon.outline, Int.min_value() - 1, origin.y)
-    seen_from_ring(polygon, :hole(hole), :outline, origin.x, origin.y)
-  }
-}
-
-proof fn outline_is_leftmost(polygon: Polygon, hole: Size) {
-  require hole < polygon.holes.size,
-    every each in 0..polygon.holes.size { has_support(polygon, each) }
-  decreases left_end(polygon.holes[hole]) - Int.min_value()
-
-  claim left_end(polygon.outline) < left_end(polygon.holes[hole])
-
-  prove every support: RingId {
-    if rests_on(polygon, hole, support) {
-      left_end(polygon.outline) < left_end(polygon.holes[hole])
-    }
-  } by {
-    if support is :hole(next) { outline_is_leftmost(polygon, next) }
-  }
-}
-
-proof fn supports_lead_to_outline(polygon: Polygon, hole: Size) {
-  require has_sound_edges(polygon), hole < polygon.holes.size
-  require every each in 0..polygon.holes.size { has_support(polygon, each) }
-  decreases left_end(polygon.holes[hole]) - Int.min_value()
-
-  claim is_in_place(polygon, hole)
-
-  prove every other in 0..polygon.holes.size { not lies_in(polygon, :outline, :hole(other)) } by {
-    outline_is_leftmost(polygon, other)
-    outer_reaches_further_left(polygon, :outline, :hole(other))
-  }
-
-  prove every support: RingId {
-    if rests_on(polygon, hole, support) { is_in_place(polygon, hole) }
-  } by {
-    if support is :hole(next) { supports_lead_to_outline(polygon, next) }
-  }
 }

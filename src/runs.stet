@@ -1,11 +1,14 @@
 // Joins a ring's edges into straight runs, which go from one corner to the next.
 
-import ./jordan {
+import ./headings { Heading, heading_of }
+import ./proofs/jordan {
   is_counterclockwise, is_simple, keeps_inside_on_one_hand, leaves_its_start, look_around,
 }
+import ./proofs/steps { has_step, is_upright, steps, steps_in }
 import ./shapes { Point, edge_end }
-import ./steps { Heading, has_step, heading_of, is_upright, steps, steps_in }
 import ./terms { edge_count, next_point, surrounds }
+
+part proofs/runs
 
 pub data Run { from: Point, to: Point } where (from.x == to.x) != (from.y == to.y)
 
@@ -123,44 +126,8 @@ fn add_edge(edit runs: List<Run>, edge: Run, first: ProofOnly<Point>) {
   }
 }
 
-proof fn has_runs(runs: [Run], ring: [Point]) {
-  require retrace(runs, ring), is_upright(ring), edge_count(ring) >= 4
-
-  claim runs.size > 0
-
-  if range_list(0, ring.size).first_where(index => ring[index] != next_point(ring, index))
-      is some(index) {
-    leaves_its_start(ring, index)
-  }
-}
-
-pub proof fn takes_step(runs: [Run], ring: [Point], index: Int, step: Step) {
-  require retrace(runs, ring), 0 <= index < runs.size, runs[index].has(step)
-
-  claim steps(ring, step.x, step.y, step.heading) > 0
-}
-
-// The ring takes a run's first step and its last.
-pub proof fn takes_its_steps(runs: [Run], ring: [Point], index: Int) {
-  require retrace(runs, ring), 0 <= index < runs.size
-
-  spec (from, to) = (runs[index].from, runs[index].to)
-  spec heading = runs[index].heading()
-
-  claim steps(ring, from.x, from.y, heading) > 0
-  claim steps(ring, to.x - heading.dx, to.y - heading.dy, heading) > 0
-}
-
 pub spec fn is_least(least: Point, ring: [Point]) -> Bool {
   every point in ring {
     least.x < point.x or (least.x == point.x and least.y <= point.y)
   }
-}
-
-pub proof fn nothing_is_before(ring: [Point], least: Point) {
-  require is_least(least, ring)
-
-  claim not surrounds(ring, least.x - 1, least.y)
-  claim not surrounds(ring, least.x - 1, least.y - 1)
-  claim not surrounds(ring, least.x, least.y - 1)
 }

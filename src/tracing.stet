@@ -1,19 +1,21 @@
 // Finds a polygon's vertical edges, and which side of each the inside is on.
 
-import ./jordan {
+import ./problems { RingId }
+import ./proofs/jordan {
   is_counterclockwise, is_simple, keeps_inside_on_one_hand, look_around, steps_part_cells,
 }
-import ./nesting {
+import ./proofs/nesting {
   all_steps_beside, has_wall_beside, is_allowed_by, nothing_is_off_grid, ring_is_simple,
   steps_make_walls,
 }
-import ./problems { RingId }
+import ./proofs/steps { steps_beside }
+import ./proofs/turning { bulges, bulges_add_up }
 import ./runs { Run, Step, retrace, runs_of, takes_its_steps, takes_step, turns_into }
 import ./shapes { Point, Polygon }
-import ./steps { steps_beside }
 import ./terms { has_ring, has_sound_edges, ring_of }
-import ./turning { bulges, bulges_add_up }
 import ./walls { Side, Wall, is_first_hit, never_overlap }
+
+part proofs/tracing
 
 // A vertical edge from one corner to the next. A corner is inward if the inside spans 270 degrees.
 pub data Edge { wall: Wall, ring: RingId, is_bottom_inward: Bool, is_top_inward: Bool }
@@ -145,83 +147,5 @@ fn edge_between(before: Run, run: Run, after: Run, ring: RingId, is_inside_on_le
     ring,
     is_bottom_inward: (bottom_far.x < bottom.x) == (inside is :right),
     is_top_inward: (top_far.x < top.x) == (inside is :right),
-  }
-}
-
-proof fn run_is_edge(runs: [Run], ring: [Point], before: Int, index: Int, after: Int, edge: Edge) {
-  require is_simple(ring), retrace(runs, ring)
-  require 0 <= before < runs.size, 0 <= index < runs.size, 0 <= after < runs.size
-  require turns_into(runs[before], runs[index]), turns_into(runs[index], runs[after])
-  require runs[index].from.x == runs[index].to.x
-  require edge == edge_between(
-    runs[before],
-    runs[index],
-    runs[after],
-    edge.ring,
-    is_counterclockwise(ring) == (edge.ring is :outline),
-  )
-
-  claim is_edge_of(edge, ring)
-
-  (from, to, heading) = (runs[index].from, runs[index].to, runs[index].heading())
-  prove every y in edge.wall.min_y..edge.wall.max_y {
-    is_allowed_by(ring, edge.ring, from.x - 1, y) == (edge.wall.inside is :left)
-      and is_allowed_by(ring, edge.ring, from.x, y) == (edge.wall.inside is :right)
-  } by {
-    step = Step { x: from.x, y: if heading is :north { y } else { y + 1 }, heading }
-    takes_step(runs, ring, index, step)
-    keeps_inside_on_one_hand(ring, step.x, step.y, heading)
-    steps_part_cells(ring, from.x, y)
-  }
-
-  takes_its_steps(runs, ring, before)
-  takes_its_steps(runs, ring, index)
-  takes_its_steps(runs, ring, after)
-  look_around(ring, from.x, from.y)
-  look_around(ring, to.x, to.y)
-}
-
-pub proof fn count_edges_beside(edges: [Edge], polygon: Polygon, x: Int, y: Int) {
-  require line_the_walls(edges, polygon), x <= Int.max_value(), y <= Int.max_value()
-
-  claim edges.count(edge => is_beside(edge.wall, x, y)) == Int(has_wall_beside(polygon, x, y))
-
-  nothing_is_off_grid(polygon, x, y)
-  nothing_is_off_grid(polygon, x - 1, y)
-}
-
-pub proof fn edges_never_overlap(edges: [Edge], polygon: Polygon) {
-  require line_the_walls(edges, polygon)
-
-  claim never_overlap(edges.map(edge => edge.wall))
-
-  prove every i, a in edges {
-    every j, b in edges {
-      i == j or a.wall.x != b.wall.x or a.wall.max_y <= b.wall.min_y or b.wall.max_y <= a.wall.min_y
-    }
-  } by {
-    count_edges_beside(edges, polygon, a.wall.x, max(a.wall.min_y, b.wall.min_y))
-  }
-}
-
-// A ray passes no wall before the one that it hits, in the row of cells above it or the one below.
-pub proof fn ray_is_clear(
-  edges: [Edge],
-  polygon: Polygon,
-  origin: Point,
-  hit: Size?,
-  x: Int,
-  y: Int,
-) {
-  require line_the_walls(edges, polygon), is_first_hit(edges.map(edge => edge.wall), origin, hit)
-  require hit is not some(index) or edges[index].wall.x < x,
-    x < origin.x,
-    origin.y - 1 <= y <= origin.y
-
-  claim not has_wall_beside(polygon, x, y)
-
-  count_edges_beside(edges, polygon, x, y)
-  prove every at, edge in edges { not is_beside(edge.wall, x, y) } by {
-    prove edges.map(each => each.wall)[at] == edge.wall
   }
 }

@@ -1,11 +1,11 @@
 // Swapping x and y keeps a polygon sound, and mirrors its inside. So what's proved of horizontal
 // chords holds of vertical ones too.
 
+import ../problems { EdgeId, RingId }
 import ./nesting { ring_is_upright }
-import ./problems { EdgeId, RingId }
-import ./shapes { Point, Polygon }
 import ./steps { is_upright }
-import ./terms {
+import ../shapes { Point, Polygon }
+import ../terms {
   crossings, has_sound_edges, is_crossed, is_in_place, is_inside, is_short, is_sound, lies_in,
   next_point, ring_of, touch, touch_at,
 }

@@ -1,14 +1,14 @@
 // How the rings of a polygon with sound edges make up its inside, for proofs.
 
+import ../problems { EdgeId, RingId }
 import ./jordan {
   is_level_at, is_simple, look_around, never_touch, stays_on_one_side, steps_part_cells,
 }
-import ./problems { EdgeId, RingId }
-import ./shapes { Point, Polygon }
 import ./steps {
   crossings_rise_at_steps, departures, departures_are_passes, is_upright, steps_beside,
 }
-import ./terms {
+import ../shapes { Point, Polygon }
+import ../terms {
   crossings, has_ring, has_sound_edges, is_crossed, is_in_outline_only, is_inside, is_short,
   is_slanted, is_sound, lies_in, next_point, passes, ring_of, surrounds, touch,
 }

@@ -3,8 +3,8 @@
 // the blocks cover the polygon exactly.
 
 import ./nesting { nothing_is_at_right, nothing_is_at_top, nothing_is_off_grid }
-import ./shapes { Chord, Point, Polygon, Rectangle }
-import ./terms { can_be_chosen, covers, covers_exactly, has_sound_edges, is_inside }
+import ../shapes { Chord, Point, Polygon, Rectangle }
+import ../terms { can_be_chosen, covers, covers_exactly, has_sound_edges, is_inside }
 
 pub spec data Layout { polygon: Polygon, chords: List<Chord> }
 

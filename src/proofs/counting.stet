@@ -1,10 +1,10 @@
 // The proof that slicing wastes nothing: each block and each chosen chord has a seed of its own.
 
-import ./boundary { Boundary }
+import ../boundary { Boundary }
 import ./minimum { is_seed, lists_seeds, seeds_of }
-import ./shapes { Chord, Point, Rectangle }
 import ./spans { Layout, blocks_are_apart, lists_only_blocks, look_in_span }
-import ./terms { is_chord_of, is_cut_along, is_horizontal, is_inside, is_inward_corner, is_on }
+import ../shapes { Chord, Point, Rectangle }
+import ../terms { is_chord_of, is_cut_along, is_horizontal, is_inside, is_inward_corner, is_on }
 
 // A block's seed is on its bottom, at the first place where its span differs from the one below.
 spec fn seed_of(layout: Layout, block: Rectangle) -> Point {

@@ -1,13 +1,14 @@
 // The Jordan curve theorem for rings on a grid. A ring that doesn't touch itself has its inside on
 // the same hand all the way around, and is wholly inside or outside any ring that it doesn't touch.
 
-import ./shapes { Point }
+import ../headings { Heading }
 import ./steps {
-  Heading, arrivals, crossings_rise_at_steps, departures, departures_are_passes, is_kept_by_steps,
+  arrivals, crossings_rise_at_steps, departures, departures_are_passes, is_kept_by_steps,
   is_same_all_around, is_upright, leaves_as_it_arrives, rows_differ_at_steps, steps, steps_beside,
   steps_under,
 }
-import ./terms { edge_count, next_point, passes, surrounds }
+import ../shapes { Point }
+import ../terms { edge_count, next_point, passes, surrounds }
 
 pub spec fn is_simple(ring: [Point]) -> Bool {
   opaque

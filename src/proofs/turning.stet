@@ -2,10 +2,11 @@
 // point of a path to a later one is never zero, so it turns as much when the two walk together as
 // when the later one walks first. Turns are counted by how often such a line swings past due west.
 
+import ../headings { Heading }
 import ./jordan { is_simple, look_around }
-import ./runs { Run, Step, go_around, is_least, retrace, run_before, takes_its_steps, takes_step }
-import ./shapes { Point }
-import ./steps { Heading, departures_are_passes }
+import ./steps { departures_are_passes }
+import ../runs { Run, Step, go_around, is_least, retrace, run_before, takes_its_steps, takes_step }
+import ../shapes { Point }
 
 // How the line from `a` to `b` swings past due west when it becomes the one from `c` to `d`.
 spec fn swing(a: Point, b: Point, c: Point, d: Point) -> Int {

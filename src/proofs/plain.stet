@@ -1,7 +1,7 @@
 // The proof that a plain rectangle is sound, and is its own only best partition.
 
-import ./shapes { Point, Polygon, Rectangle }
-import ./terms {
+import ../shapes { Point, Polygon, Rectangle }
+import ../terms {
   covers, covers_exactly, crossings, edge_count, is_crossed, is_inside, is_plain, is_sound,
   needs_at_least,
 }

@@ -1,15 +1,9 @@
 // A ring seen as unit steps along the grid, for proofs. The cells on either side of a unit segment
 // differ just where the ring steps along it, and a ring leaves each point as often as it arrives.
 
-import ./shapes { Point }
-import ./terms { crossings, is_crossed, is_slanted_at, next_point, passes, surrounds }
-
-pub table Heading | dx: Int | dy: Int {
-  east            | 1       | 0
-  north           | 0       | 1
-  west            | -1      | 0
-  south           | 0       | -1
-}
+import ../headings { Heading, heading_of }
+import ../shapes { Point }
+import ../terms { crossings, is_crossed, is_slanted_at, next_point, passes, surrounds }
 
 pub spec fn is_upright(ring: [Point]) -> Bool {
   every index in 0..ring.size { not is_slanted_at(ring, index) }
@@ -184,18 +178,5 @@ proof fn is_same_as_far_as(ring: [Point], test: fn(Int, Int) -> Bool, index: Int
     is_same_as_far_as(ring, test, index, before)
   } else if index > 0 {
     is_same_as_far_as(ring, test, index - 1, point)
-  }
-}
-
-// Returns the way from one point to another that's in line with it.
-pub fn heading_of(from: Point, to: Point) -> Heading {
-  if from.x < to.x {
-    :east
-  } else if to.x < from.x {
-    :west
-  } else if from.y < to.y {
-    :north
-  } else {
-    :south
   }
 }

@@ -5,15 +5,15 @@
 // of a piece, or else it's a chord. No two seeds lead to the same piece, or to chords that meet. So
 // there are at least as many pieces as there are seeds, less the most chords that can be chosen.
 
-import ./boundary { Boundary, inward_ends, is_true_edge }
+import ../boundary { Boundary, inward_ends, is_true_edge }
 import ./nesting { has_wall_beside }
-import ./shapes { Chord, Point, Polygon, Rectangle }
-import ./terms {
+import ../shapes { Chord, Point, Polygon, Rectangle }
+import ../terms {
   allows_at_most, covers_exactly, is_chord_of, is_inside, is_inward_corner, is_on,
   lists_inward_corners, needs_at_least,
 }
-import ./tracing { Edge, count_edges_beside, euler_share, is_beside }
-import ./walls { Wall }
+import ../tracing { Edge, count_edges_beside, euler_share, is_beside }
+import ../walls { Wall }
 
 // No partition beats the formula, given the most chords that can be chosen.
 pub proof fn formula_is_lower_bound(boundary: Boundary, corners: [Point], chord_limit: Int) {

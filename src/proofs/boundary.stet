@@ -1,0 +1,40 @@
+part of boundary
+
+proof fn one_edge_has_corner(boundary: Boundary, point: Point) {
+  spec (edges, polygon) = (boundary.edges, boundary.polygon)
+
+  claim edges.count(edge => starts_inward(edge, point))
+      + edges.count(edge => ends_inward(edge, point))
+    == Int(is_inward_corner(polygon, point))
+
+  Point { x, y } = point
+  count_edges_beside(edges, polygon, x, y)
+  count_edges_beside(edges, polygon, x, y - 1)
+  prove every edge in edges {
+    starts_inward(edge, point) == (is_beside(edge.wall, x, y) and is_inward_corner(polygon, point))
+      and ends_inward(edge, point)
+        == (is_beside(edge.wall, x, y - 1) and is_inward_corner(polygon, point))
+  } by {
+    unfold is_true_edge(edge, polygon)
+  }
+}
+
+proof fn ring_edge_is_true(edge: Edge, polygon: Polygon) {
+  require is_sound(polygon),
+    has_ring(polygon, edge.ring),
+    is_edge_of(edge, ring_of(polygon, edge.ring))
+
+  claim is_true_edge(edge, polygon)
+
+  (ring, x) = (ring_of(polygon, edge.ring), edge.wall.x)
+  ring_is_simple(polygon, edge.ring)
+  prove every y in edge.wall.min_y - 1..edge.wall.max_y + 1 {
+    is_inside(polygon, x, y) == is_allowed_by(ring, edge.ring, x, y)
+      and is_inside(polygon, x - 1, y) == is_allowed_by(ring, edge.ring, x - 1, y)
+  } by {
+    on_edge = max(y, edge.wall.min_y)
+    look_around(ring, x, on_edge)
+    ring_decides(polygon, edge.ring, x, on_edge, x, y)
+    ring_decides(polygon, edge.ring, x, on_edge, x - 1, y)
+  }
+}
