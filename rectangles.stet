@@ -57,8 +57,8 @@ pub data Counts {
   chosen_chords: Size,
 }
 
-// Returns the fewest rectangles that cover the polygon exactly, with no overlap. It checks its own
-// answer, and panics if a bug in this package has made it wrong.
+// Returns the fewest rectangles that cover the polygon exactly, with no overlap. As a second line
+// of defense it also checks its own answer, though it's proved that those checks always pass.
 pub fn partition(polygon: Polygon) -> Partition fails Problem {
   // Every call comes to an end, with an answer or a Problem.
   claim never panics
@@ -97,12 +97,13 @@ pub fn partition(polygon: Polygon) -> Partition fails Problem {
   claim if succeeds { can_be_chosen(result.chords, polygon) }
   claim if succeeds { allows_at_most(polygon, result.chords.size) }
 
-  // The polygon is really cut along each of them. Any other cut is horizontal, and goes from an
-  // inward corner to the nearest wall or chosen chord.
+  // The polygon is really cut along each of them.
   claim if succeeds {
     every chord in result.chords { is_cut_along(result.rectangles, chord) }
   }
 
+  // Each rectangle is as wide as the walls and the chosen vertical chords allow, and as tall as
+  // that width lasts. So the other cuts are horizontal.
   claim if succeeds {
     Layout { polygon, chords: result.chords }.lists_blocks(result.rectangles)
   }
@@ -113,6 +114,7 @@ pub fn partition(polygon: Polygon) -> Partition fails Problem {
       and is_ascending(result.chords.map(chord => (chord.from.y, chord.from.x)))
   }
 
+  // The counts are the polygon's own, and add up.
   claim if succeeds { result.is_explained() and result.counts.describe(polygon) }
 
   // A polygon with a slanted edge is refused for that reason, and the edge that's named is slanted.
