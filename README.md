@@ -59,35 +59,58 @@ matching between horizontal and vertical chords that meet, and gives up one chor
 
 ## What's proved, checked and tested
 
-**Proved:** a polygon with a slanted edge never gets rectangles or another `Problem`, and an edge
-that's named as slanted really is.
+**Proved,** of `partition` and for every polygon:
 
-**Checked on every call.** It's proved that any answer which comes back keeps these rules, because
-`partition` panics rather than return one that doesn't:
+- It always comes to an end, and never panics.
+- A sound polygon gets an answer, and any other is refused. The `Problem` is true of the polygon, and
+  none is true that NOTES.md says is looked for earlier.
+- The rectangles cover all that's inside the outline and outside the holes, and nothing else, with
+  no overlap.
+- No partition has fewer rectangles.
+- A plain rectangle comes back as itself.
+- Each chosen chord runs through the inside from one inward corner to another, and through no
+  rectangle. They never cross or share an endpoint, and no larger set of the polygon's chords could
+  have been chosen.
+- Each rectangle is as wide as the edges and the chosen vertical chords allow, and as tall as that
+  width lasts. So the other cuts are horizontal.
+- The counts of inward corners, holes and chords are the polygon's own, and satisfy both equations
+  above.
+- The rectangles and the chords are each in order of their least y, and then their least x.
 
-- The rectangles cover the polygon exactly, with no overlap. Here a point is inside if a ray from it
-  crosses an odd number of the edges that you gave.
-- The chosen chords never cross or share an endpoint.
-- No larger set could be chosen from the chords that were found. Finding them is only tested.
-- The counts satisfy both equations above.
+The claims are at the top of `partition`. Their words, such as *sound*, *inside* and *chord*, are
+defined in src/terms.stet and src/proofs/spans.stet, without the package's code. The lemmas are in
+src/proofs/, where minimum.stet has the argument that no partition has fewer.
+
+**Where the proofs stop:**
+
+- A ring surrounds a point if a ray from that point crosses the ring an odd number of times.
+- "No partition has fewer" is about rectangles whose corners are whole numbers.
+- They suppose that memory and time don't run out, and that Stet's sorts and its SortedMap keep
+  their own claims.
+
+**Checked on every call,** as a second line of defense: the exact cover, the choice of chords and the
+equations. It's proved that these checks always pass.
 
 **Only tested:**
 
-- No partition has fewer rectangles. That follows from a known theorem (Lipski and others, 1979),
-  which isn't proved here. The answers are compared with an exhaustive search on all 9,870 polygons
-  of a 4 by 4 grid, and on random ones of an 8 by 8 grid. A plain model checks their chords and counts.
-- A plain rectangle comes back as itself.
-- A sound polygon gets an answer, with no panic, and any other is refused for a true reason.
+- Of the largest sets of chords, the chosen one has the most vertical ones.
+- `matched_pairs` is the most pairs that can be made. The claims only tie it to the other counts.
+- How a `Problem` prints.
+- That the definitions mean what SPEC.md does. The answers are compared with a plain model and an
+  exhaustive search on all 9,870 polygons of a 4 by 4 grid, and on random ones of an 8 by 8 grid.
+  The refusals are compared with a model that walks each ring.
+
+The bounds on time and memory below aren't proved.
 
 ## Speed
 
 For n corners it takes O(n^1.5 log² n) time at worst, and O(n log n) memory, however many chords
-cross. These times are from bench/main.stet, which peaked at 280 MB.
+cross. These times are from bench/main.stet, which peaked at 310 MB.
 
 | Shape | 100,000 corners | 1,000,000 corners |
 |-|-:|-:|
 | A staircase, with no chords | 0.03 s | 0.3 s |
 | A toothed square, whose long chords all cross | 0.05 s | 0.7 s |
-| A full lattice of holes | 0.07 s | 1.8 s |
-| Holes at a random half of a lattice's places | 0.5 s | 17 s |
-| Holes at a random twentieth of them | 3.4 s | 176 s |
+| A full lattice of holes | 0.07 s | 1.6 s |
+| Holes at a random half of a lattice's places | 0.5 s | 16 s |
+| Holes at a random twentieth of them | 3.4 s | 181 s |
