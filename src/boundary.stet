@@ -7,6 +7,7 @@ import ./problems { EdgeId, Problem }
 import ./proofs/jordan { look_around }
 import ./proofs/mirror { image_is_sound, mirrors }
 import ./proofs/nesting { is_allowed_by, ring_decides, ring_is_simple }
+import ./proofs/tallies { have_no_repeats }
 import ./shapes { Point, Polygon }
 import ./terms {
   has_ring, is_first_problem, is_inside, is_inward_corner, is_slanted, is_sound,
@@ -98,6 +99,12 @@ pub fn Boundary.inward_corners(self) -> List<InwardCorner> {
     one_edge_has_corner(self, point)
   }
 
+  spec points = corners.map(corner => corner.point)
+  prove every point: Point {
+    points.count(each => each == point) == corners.count(corner => corner.point == point)
+  }
+
+  proof have_no_repeats(points)
   corners
 }
 

@@ -9,7 +9,7 @@ import ./proofs/nesting {
   steps_make_walls,
 }
 import ./proofs/steps { steps_beside }
-import ./proofs/turning { bulges, bulges_add_up }
+import ./proofs/turning { bulge, bulges, bulges_add_up }
 import ./runs { Run, Step, retrace, runs_of, takes_its_steps, takes_step, turns_into }
 import ./shapes { Point, Polygon }
 import ./terms { has_ring, has_sound_edges, ring_of }
@@ -126,6 +126,7 @@ fn trace_ring(ring: [Point], id: RingId) -> List<Edge> {
     after = if index + 1 == runs.size { 0 } else { index + 1 }
     edge = edge_between(runs[before], run, runs[after], id, is_inside_on_left)
     proof run_is_edge(runs, ring, before, index, after, edge)
+    prove euler_share(edge) == bulge(runs, index, if is_inside_on_left { :south } else { :north })
     edges.push(edge)
   }
 

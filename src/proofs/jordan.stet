@@ -76,9 +76,26 @@ proof fn never_turns_back(ring: [Point], x: Int, y: Int, heading: Heading, back:
 
     departures_are_passes(ring, x, y)
     departures_are_passes(ring, far_x, far_y)
-    prove edge_count(ring) <= departures(ring, x, y) + departures(ring, far_x, far_y)
+    few_edges_pass(ring, ring.size, x, y, far_x, far_y)
     unfold is_simple(ring)
   }
+}
+
+proof fn few_edges_pass(ring: [Point], count: Int, x: Int, y: Int, far_x: Int, far_y: Int) {
+  require 0 <= count <= ring.size
+  require every index in 0..ring.size {
+    if ring[index] != next_point(ring, index) {
+      passes(ring, index, x, y) or passes(ring, index, far_x, far_y)
+    }
+  }
+
+  decreases count
+
+  claim range_list(0, count).count(index => ring[index] != next_point(ring, index))
+    <= range_list(0, count).count(index => passes(ring, index, x, y))
+      + range_list(0, count).count(index => passes(ring, index, far_x, far_y))
+
+  if count > 0 { few_edges_pass(ring, count - 1, x, y, far_x, far_y) }
 }
 
 pub proof fn leaves_its_start(ring: [Point], index: Int) {

@@ -7,6 +7,7 @@
 
 import ../boundary { Boundary, inward_ends, is_true_edge }
 import ./nesting { has_wall_beside }
+import ./tallies { have_no_repeats }
 import ../shapes { Chord, Point, Polygon, Rectangle }
 import ../terms {
   allows_at_most, covers_exactly, is_chord_of, is_inside, is_inward_corner, is_on,
@@ -69,6 +70,8 @@ pub proof fn lists_seeds(boundary: Boundary) {
     count_seeds_at(boundary.edges, polygon, point)
     count_edges_beside(boundary.edges, polygon, point.x, row_of(polygon, point))
   }
+
+  have_no_repeats(seeds)
 }
 
 proof fn count_seeds(edges: [Edge]) {

@@ -38,6 +38,19 @@ proof fn one_edge_passes(polygon: Polygon, a: RingId, b: RingId, point: Point) {
   }
 }
 
+proof fn passes_once(polygon: Polygon, id: RingId, count: Int, point: Point) {
+  require has_sound_edges(polygon), 0 <= count <= ring_of(polygon, id).size
+  decreases count
+
+  spec ring = ring_of(polygon, id)
+  spec total = range_list(0, count).count(index => passes(ring, index, point.x, point.y))
+
+  claim total == Int(any index in 0..count { passes(ring, index, point.x, point.y) })
+
+  one_edge_passes(polygon, id, id, point)
+  if count > 0 { passes_once(polygon, id, count - 1, point) }
+}
+
 pub proof fn ring_is_simple(polygon: Polygon, id: RingId) {
   require has_sound_edges(polygon), has_ring(polygon, id)
 
@@ -49,7 +62,7 @@ pub proof fn ring_is_simple(polygon: Polygon, id: RingId) {
   prove not is_short(polygon, id) by { unfold has_sound_edges(polygon) }
   prove every point: Point { departures(ring, point.x, point.y) <= 1 } by {
     departures_are_passes(ring, point.x, point.y)
-    one_edge_passes(polygon, id, id, point)
+    passes_once(polygon, id, ring.size, point)
   }
 
   unfold is_simple(ring)
@@ -172,7 +185,8 @@ pub spec fn left_end(ring: [Point]) -> Int {
   claim every point in ring { result <= point.x }
   claim ring.is_empty() or any point in ring { result == point.x }
 
-  ring.min_by(point => point.x)?.x else 0
+  last = ring.last() else return 0
+  if ring.size == 1 { last.x } else { min(left_end(ring[..ring.size - 1]), last.x) }
 }
 
 pub proof fn surrounds_nothing_further_left(ring: [Point], x: Int, y: Int) {
