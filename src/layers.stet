@@ -100,6 +100,7 @@ pub fn Matching.reach(self, take unseen: Pool) -> List<List<Int>> {
 
   var layers = List<List<Int>>(), frontier = copy @unmatched
   loop {
+    // Each vertical chord is either in one layer, or still in the pool.
     invariant unseen.verticals == @verticals and are_layers(layers, @verticals)
     invariant every vertical in 0..@verticals.size {
       unseen.has(vertical) != is_reached(layers, vertical)

@@ -39,6 +39,8 @@ pub fn slice(boundary: Boundary, chords: [Chord]) -> List<Rectangle> {
   proof sweep_starts(spans, layout)
   while start < ends.size {
     invariant 0 <= start <= ends.size and 2 * spans.size <= start
+
+    // The map has the spans just below `level`, and the rectangles are the blocks that end lower.
     invariant Int.min_value() <= level <= Int.max_value() + 1
       and is_swept(spans, rectangles, layout, level)
 
@@ -184,6 +186,7 @@ fn close_spans(
 
   var faces = copy changes
   for change in changes {
+    // Each span that leaves the map gives its two ends to `faces`.
     invariant are_stacks(spans, layout, y)
       and 2 * spans.size + faces.size == 2 * old spans.size + changes.size
 

@@ -44,7 +44,6 @@ pub proof fn leaves_once(ring: [Point], x: Int, y: Int) {
     and arrivals(ring, x, y) == departures(ring, x, y)
 
   leaves_as_it_arrives(ring, x, y)
-  if departures(ring, x, y) > 0 { stays_on_grid(ring, x, y) }
 }
 
 // A ring that stepped from (x, y) to (far_x, far_y) and back could go nowhere else, and so would
@@ -58,7 +57,6 @@ proof fn never_turns_back(ring: [Point], x: Int, y: Int, heading: Heading, back:
   if steps(ring, x, y, heading) > 0 and steps(ring, far_x, far_y, back) > 0 {
     leaves_once(ring, x, y)
     leaves_once(ring, far_x, far_y)
-    prove is_kept_by_steps(ring, (a, b) => (a == x and b == y) or (a == far_x and b == far_y))
     is_same_all_around(ring, (a, b) => (a == x and b == y) or (a == far_x and b == far_y), x, y)
     prove every index in 0..ring.size {
       if ring[index] != next_point(ring, index) {
@@ -247,7 +245,6 @@ pub proof fn stays_on_one_side(ring: [Point], other: [Point], x: Int, y: Int) {
   claim departures(other, x, y) == 0 and is_level_at(other, x, y)
   claim ring.size > 0 and surrounds(other, x, y) == surrounds(other, ring[0].x, ring[0].y)
 
-  is_level_along(ring, other, x, y)
   leaves_once(ring, x, y)
   prove every point: Point {
     every way: Heading {

@@ -59,13 +59,10 @@ pub proof fn ring_is_simple(polygon: Polygon, id: RingId) {
   claim is_simple(ring) and ring.size > 0
 
   ring_is_upright(polygon, id)
-  prove not is_short(polygon, id) by { unfold has_sound_edges(polygon) }
   prove every point: Point { departures(ring, point.x, point.y) <= 1 } by {
     departures_are_passes(ring, point.x, point.y)
     passes_once(polygon, id, ring.size, point)
   }
-
-  unfold is_simple(ring)
 }
 
 proof fn rings_never_touch(polygon: Polygon, a: RingId, b: RingId) {
@@ -293,10 +290,6 @@ pub proof fn holes_are_left_out(polygon: Polygon, x: Int, y: Int) {
 
 pub proof fn nothing_is_off_grid(polygon: Polygon, x: Int, y: Int) {
   claim if x < Int.min_value() or y < Int.min_value() { not is_inside(polygon, x, y) }
-
-  if x < Int.min_value() or y < Int.min_value() {
-    prove every hole in polygon.holes { crossings(hole, x, y) == 0 }
-  }
 }
 
 pub proof fn nothing_is_at_top(polygon: Polygon, x: Int) {

@@ -113,15 +113,6 @@ proof fn one_span_closes(
   claim every face: Face {
     Int(is_freed(after, layout, face, y - 1))
       == Int(is_freed(before, layout, face, y - 1)) + Int(face == span.start or face == span.end)
-  } by {
-    spans_are_apart(
-      layout,
-      layout.span_start(cell_of(face), y - 1),
-      layout.span_end(cell_of(face), y - 1),
-      span.start.x,
-      span.end.x,
-      y - 1,
-    )
   }
 
   claim every block: Rectangle {
@@ -203,16 +194,14 @@ proof fn pair_is_span(faces: [Face], layout: Layout, at: Int, y: Int) {
     and layout.is_stack(faces[at].x, faces[at + 1].x, y, y + 1)
 
   (start, end) = (layout.span_start(cell_of(faces[at]), y), layout.span_end(cell_of(faces[at]), y))
-  prove is_new(layout, faces[at], y)
   face_is_end(layout, faces[at], y)
   ends_are_new(layout, start, end, y)
   if faces.find(start_at(start)) is some(first)
       and faces.find(Face { x: end, starts_span: false }) is some(last) {
     prove first < last
     prove is_new(layout, faces[first + 1], y)
-    look_in_span(layout, start, end, faces[first + 1].x, y)
+
+    // A face between the two would be inside the span.
     prove last == first + 1
   }
-
-  stack_grows(layout, start, end, y, y)
 }

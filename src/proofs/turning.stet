@@ -5,7 +5,6 @@
 import ../headings { Heading }
 import ./jordan { is_simple, look_around }
 import ./steps { departures, departures_are_passes }
-import ../terms { is_slanted_at, next_point, passes }
 import ../runs { Run, Step, go_around, is_least, retrace, run_before, takes_its_steps, takes_step }
 import ../shapes { Point }
 
@@ -154,8 +153,6 @@ proof fn is_after_least(runs: [Run], ring: [Point], index: Int) {
   claim is_least(runs[0].from, [runs[index].from, runs[index].to])
 
   after = if index + 1 == runs.size { 0 } else { index + 1 }
-  takes_its_steps(runs, ring, index)
-  takes_its_steps(runs, ring, after)
   passes_after_least(ring, runs[0].from, runs[index].from)
   passes_after_least(ring, runs[0].from, runs[after].from)
 }
@@ -166,10 +163,6 @@ proof fn passes_after_least(ring: [Point], least: Point, point: Point) {
   claim is_least(least, [point])
 
   departures_are_passes(ring, point.x, point.y)
-  if range_list(0, ring.size).first_where(index => passes(ring, index, point.x, point.y))
-      is some(index) {
-    prove is_least(least, [ring[index], next_point(ring, index)]) and not is_slanted_at(ring, index)
-  }
 }
 
 // The point is on the run, and isn't its end.
