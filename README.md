@@ -71,6 +71,7 @@ matching between horizontal and vertical chords that meet, and gives up one chor
 - Each chosen chord runs through the inside from one inward corner to another, and through no
   rectangle. They never cross or share an endpoint, and no larger set of the polygon's chords could
   have been chosen.
+- Vertical chords are preferred: each one that's in any largest set is chosen.
 - Each rectangle is as wide as the edges and the chosen vertical chords allow, and as tall as that
   width lasts. So the other cuts are horizontal.
 - The counts of inward corners, holes and chords are the polygon's own, and satisfy both equations
@@ -93,7 +94,6 @@ equations. It's proved that these checks always pass.
 
 **Only tested:**
 
-- Of the largest sets of chords, the chosen one has the most vertical ones.
 - `matched_pairs` is the most pairs that can be made. The claims only tie it to the other counts.
 - How a `Problem` prints.
 - That the definitions mean what SPEC.md does. The answers are compared with a plain model and an

@@ -21,7 +21,7 @@ import ./src/slicing
 import ./src/terms {
   allows_at_most, can_be_chosen, covers, covers_exactly, is_ascending, is_cut_along,
   is_first_problem, is_in_outline_only, is_plain, is_slanted, is_sound, lists_chords,
-  lists_inward_corners, needs_at_least,
+  lists_inward_corners, needs_at_least, prefers_vertical,
 }
 
 pub type Point = shapes.Point
@@ -96,6 +96,9 @@ pub fn partition(polygon: Polygon) -> Partition fails Problem {
   // The chosen chords are real ones that don't meet, and no more could have been chosen.
   claim if succeeds { can_be_chosen(result.chords, polygon) }
   claim if succeeds { allows_at_most(polygon, result.chords.size) }
+
+  // They include each vertical chord that's in any largest set.
+  claim if succeeds { prefers_vertical(result.chords, polygon) }
 
   // The polygon is really cut along each of them.
   claim if succeeds {

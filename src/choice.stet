@@ -127,3 +127,18 @@ proof fn pins_limit_every_choice(candidates: [Chord], pins: [Point]) {
     pigeonhole_in_range(choice, chord => first_pin(chord, pins), 0, pins.size)
   }
 }
+
+// Two chords that meet have a point in common.
+pub proof fn apart_never_meet(chords: [Chord]) {
+  require never_meet(chords)
+
+  claim none_meet(chords)
+
+  prove every i, a in chords {
+    every j, b in chords { i == j or not meet(a, b) }
+  } by {
+    if meet(a, b) {
+      prove meeting_point(a, b) is some(point) and is_on(point, a) and is_on(point, b)
+    }
+  }
+}

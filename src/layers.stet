@@ -39,7 +39,9 @@ pub spec fn Matching.is_valid(self) -> Bool {
   @pairs_meet()
     and @partners.count(partner => partner is not none) + @unmatched.size == @horizontals.size
     and (every horizontal in @unmatched { 0 <= horizontal < @horizontals.size })
-    and every horizontal: Int { @uses(horizontal) <= 1 }
+    and every horizontal: Int {
+      @uses(horizontal) == Int(0 <= horizontal < @horizontals.size)
+    }
 }
 
 pub spec fn is_reached(layers: [List<Int>], vertical: Int) -> Bool {

@@ -4,11 +4,11 @@
 // in a matching has to lose one of its chords, and by König's theorem, nothing more need be lost if
 // the matching is a largest one. That's found by Hopcroft and Karp's method, in O(√n) rounds.
 
-import ./choice { is_matching, none_meet }
+import ./choice { apart_never_meet, is_matching, none_meet }
 import ./layers { Matching, are_layers, is_reached }
 import ./pool { Pool, is_upright_chord }
 import ./shapes { Chord }
-import ./terms { is_horizontal }
+import ./terms { is_horizontal, never_meet }
 
 part proofs/matching
 
@@ -22,6 +22,20 @@ pub spec fn are_parallel(horizontals: [Chord], verticals: [Chord]) -> Bool {
     and none_meet(verticals)
 }
 
+// All of the chords come from the two lists, and no two of them meet.
+pub spec fn is_choice(chords: [Chord], horizontals: [Chord], verticals: [Chord]) -> Bool {
+  never_meet(chords) and every chord in chords { horizontals.has(chord) or verticals.has(chord) }
+}
+
+// No other choice that's as large has a vertical chord that this one lacks.
+pub spec fn keeps_verticals(chosen: [Chord], horizontals: [Chord], verticals: [Chord]) -> Bool {
+  every other: List<Chord> {
+    if is_choice(other, horizontals, verticals) and other.size >= chosen.size {
+      every chord in other { is_horizontal(chord) or chosen.has(chord) }
+    }
+  }
+}
+
 pub fn select(horizontals: [Chord], verticals: [Chord]) -> Selection {
   proved require are_parallel(horizontals, verticals)
 
@@ -31,6 +45,7 @@ pub fn select(horizontals: [Chord], verticals: [Chord]) -> Selection {
   claim none_meet(result.chosen) and is_matching(result.partners, horizontals, verticals)
   claim result.chosen.size
     == horizontals.size + verticals.size - result.partners.count(partner => partner is not none)
+  claim keeps_verticals(result.chosen, horizontals, verticals)
 
   all_verticals = Pool.of(verticals, List.filled_by(verticals.size, index => index))
   var matching = Matching {
@@ -46,7 +61,9 @@ pub fn select(horizontals: [Chord], verticals: [Chord]) -> Selection {
     layers = matching.reach(copy all_verticals)
     if not grow(edit matching, layers) {
       proof partners_differ(matching)
-      return Selection { chosen: independent_chords(matching, layers), partners: matching.partners }
+      chosen = independent_chords(matching, layers)
+      proof unreached_are_enough(matching, layers, chosen)
+      return Selection { chosen, partners: matching.partners }
     }
   }
 }
@@ -285,6 +302,10 @@ fn independent_chords(matching: Matching, layers: [List<Int>]) -> List<Chord> {
   claim none_meet(result) and result.size == matching.verticals.size + matching.unmatched.size
   claim every chord in result {
     matching.horizontals.has(chord) or matching.verticals.has(chord)
+  }
+
+  claim every vertical, chord in matching.verticals {
+    is_reached(layers, vertical) or result.has(chord)
   }
 
   Matching { horizontals, verticals, partners, unmatched } = matching

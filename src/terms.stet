@@ -267,6 +267,15 @@ pub spec fn allows_at_most(polygon: Polygon, limit: Int) -> Bool {
   }
 }
 
+// No other choice of chords that's as large has a vertical one that this lacks.
+pub spec fn prefers_vertical(chosen: [Chord], polygon: Polygon) -> Bool {
+  every other: List<Chord> {
+    if can_be_chosen(other, polygon) and other.size >= chosen.size {
+      every chord in other { is_horizontal(chord) or chosen.has(chord) }
+    }
+  }
+}
+
 pub spec fn is_ascending(keys: [(Int, Int)]) -> Bool {
   every j in 0..keys.size {
     every i in 0..j { keys[i] <= keys[j] }
