@@ -75,7 +75,7 @@ matching between horizontal and vertical chords that meet, and gives up one chor
 - Each rectangle is as wide as the edges and the chosen vertical chords allow, and as tall as that
   width lasts. So the other cuts are horizontal.
 - The counts of inward corners, holes and chords are the polygon's own, and satisfy both equations
-  above.
+  above. `matched_pairs` is the most pairs of meeting chords that can be made with no chord in two.
 - The rectangles and the chords are each in order of their least y, and then their least x.
 
 The claims are at the top of `partition`. Their words, such as *sound*, *inside* and *chord*, are
@@ -94,7 +94,6 @@ equations. It's proved that these checks always pass.
 
 **Only tested:**
 
-- `matched_pairs` is the most pairs that can be made. The claims only tie it to the other counts.
 - How a `Problem` prints.
 - That the definitions mean what SPEC.md does. The answers are compared with a plain model and an
   exhaustive search on all 9,870 polygons of a 4 by 4 grid, and on random ones of an 8 by 8 grid.

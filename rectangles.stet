@@ -14,13 +14,14 @@ import ./src/problems
 import ./src/proofs/counting { blocks_fit_formula, chords_are_cut }
 import ./src/proofs/minimum { formula_is_lower_bound }
 import ./src/proofs/nesting { holes_are_left_out }
+import ./src/proofs/pairs { partners_are_most }
 import ./src/proofs/plain { best_is_itself, plain_is_sound }
 import ./src/proofs/spans { Layout, blocks_cover_exactly }
 import ./src/shapes
 import ./src/slicing
 import ./src/terms {
   allows_at_most, can_be_chosen, covers, covers_exactly, is_ascending, is_cut_along,
-  is_first_problem, is_in_outline_only, is_plain, is_slanted, is_sound, lists_chords,
+  is_first_problem, is_in_outline_only, is_most_pairs, is_plain, is_slanted, is_sound, lists_chords,
   lists_inward_corners, needs_at_least, prefers_vertical,
 }
 
@@ -119,6 +120,7 @@ pub fn partition(polygon: Polygon) -> Partition fails Problem {
 
   // The counts are the polygon's own, and add up.
   claim if succeeds { result.is_explained() and result.counts.describe(polygon) }
+  claim if succeeds { is_most_pairs(polygon, result.counts.matched_pairs) }
 
   // A polygon with a slanted edge is refused for that reason, and the edge that's named is slanted.
   claim every edge: EdgeId {
@@ -137,6 +139,7 @@ pub fn partition(polygon: Polygon) -> Partition fails Problem {
   verticals = chords.find_vertical(boundary)
   proof chords.chords_are_parallel(horizontals, verticals, polygon)
   selection = matching.select(horizontals, verticals)
+  proof partners_are_most(polygon, horizontals, verticals, selection)
   chosen = selection.chosen.sorted_by(chord => (chord.from.y, chord.from.x))
   if not choice.are_apart(chosen) { panic("two chosen chords meet") }
   if chosen.size != choice.upper_bound(horizontals, verticals, selection.partners) {

@@ -276,6 +276,27 @@ pub spec fn prefers_vertical(chosen: [Chord], polygon: Polygon) -> Bool {
   }
 }
 
+// Each pair is a horizontal chord and a vertical one that meet, and no chord is in two pairs.
+pub spec fn can_be_paired(pairs: [(Chord, Chord)], polygon: Polygon) -> Bool {
+  pairs.all_distinct(pair => pair.0)
+    and pairs.all_distinct(pair => pair.1)
+    and every pair in pairs {
+      is_chord_of(polygon, pair.0)
+        and is_chord_of(polygon, pair.1)
+        and is_horizontal(pair.0)
+        and not is_horizontal(pair.1)
+        and meet(pair.0, pair.1)
+    }
+}
+
+// The polygon's chords can make `count` pairs, and no more.
+pub spec fn is_most_pairs(polygon: Polygon, count: Int) -> Bool {
+  (any pairs: List<(Chord, Chord)> { can_be_paired(pairs, polygon) and pairs.size == count })
+    and every pairs: List<(Chord, Chord)> {
+      if can_be_paired(pairs, polygon) { pairs.size <= count }
+    }
+}
+
 pub spec fn is_ascending(keys: [(Int, Int)]) -> Bool {
   every j in 0..keys.size {
     every i in 0..j { keys[i] <= keys[j] }
