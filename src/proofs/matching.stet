@@ -115,14 +115,6 @@ proof fn reached_is_left_out(
       reached_is_left_out(matching, layers, other, depth - 1, earlier)
     }
   }
-
-  prove every horizontal, chord in matching.horizontals {
-    if matching.leads_to(layers, depth, horizontal) { other.has(chord) }
-  } by {
-    if depth == 0 and matching.unmatched.find(horizontal) is some(at) {
-      prove any each in other { is_in_slot(matching, each, matching.verticals.size + at) }
-    }
-  }
 }
 
 proof fn unreached_are_enough(matching: Matching, layers: [List<Int>], chosen: [Chord]) {

@@ -87,6 +87,8 @@ proof fn each_pair_loses_one(
   claim chosen.size + pairs.size <= candidates.size
 
   lost = pairs.map(pair => if chosen.has(pair.0) { pair.1 } else { pair.0 })
+
+  // The chords of a pair meet, so they weren't both chosen.
   prove every chord in lost { not chosen.has(chord) }
   pigeonhole(chosen + lost, chord => chord, candidates)
 }
