@@ -88,6 +88,8 @@ src/proofs/, where minimum.stet has the argument that no partition has fewer.
 - "No partition has fewer" is about rectangles whose corners are whole numbers.
 - They suppose that memory and time don't run out, and that Stet's sorts and its SortedMap keep
   their own claims.
+- Code under `must not panic` can't call `partition`, because Stet's SortedMap doesn't pass that
+  line. A caller can prove `claim never panics` instead.
 
 **Checked on every call,** as a second line of defense: the exact cover, the choice of chords and the
 equations. It's proved that these checks always pass.
