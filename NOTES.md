@@ -1,24 +1,35 @@
 # Notes
 
 ## Open questions
-- SPEC.md says that holes don't touch, but not what happens if they do. Such a polygon is refused,
-  even if they only share a corner, since the count of rectangles would no longer be explained. So is
-  one in which a hole touches the outline, or a ring touches itself.
-- SPEC.md doesn't say what a coordinate is. It's a whole number here, because a chord only exists
-  where two corners line up exactly.
+- A box's coordinates are "whole numbers of any size". That's taken to mean any Int, as for a
+  polygon, and not numbers beyond 64 bits.
 
 ## Rules that must always hold
-1. The rectangles cover all of my polygon and nothing else, and no two of them overlap.
-2. There's no way to cut my polygon into fewer rectangles, and the counts add up to their number.
+An *area* is given as boxes less cut-outs, or as a mask.
+
+1. The rectangles cover all of my polygon or area and nothing else, and no two of them overlap.
+2. There's no way to cut it into fewer rectangles, and the counts add up to their number.
 3. The chosen chords never cross or share an endpoint, and no more could have been chosen.
 4. If an edge is slanted, I'm told which one.
 5. A plain rectangle comes back as itself.
 6. A sound polygon is never refused, and I never get rectangles for one that isn't sound.
+7. The counts and the pieces are the area's own.
+8. The answer depends on the area alone. Any boxes or mask for the same area give the same answer,
+   and a sound polygon of that area gives the same rectangles, chords and counts.
+9. An area is refused only for a box or a cut-out whose least x or y exceeds its greatest, or for a
+   row whose length differs from row 0's.
 
 ## Other rules
+- Coordinates are whole numbers.
+- A polygon whose rings touch themselves or each other is refused, even if they only share a corner.
 - Where several partitions have the fewest rectangles, vertical chords are preferred to horizontal
   ones, and the remaining inward corners are cut horizontally.
-- Rectangles come back in order of their least y, and then their least x. So do chords.
+- Rectangles come back in order of their least y, and then their least x, across all of an area's
+  pieces. So do chords.
 - Only one problem is reported. Slanted edges are looked for first, then short rings, then edges that
   touch, and then misplaced holes. Of several slanted edges, the first is named, and the outline's
-  come before the holes'.
+  come before the holes'. For an area it's the first bad box, or else the first bad cut-out or row.
+- A box that's reversed one way is refused even if it has no width or height the other way.
+- Filled parts are one piece if they're joined along edges, and empty parts are joined by corners
+  too. A point where filled parts meet only diagonally isn't an inward corner.
+- For boxes, time and memory go by their number and the area's corners, never by the coordinates.
