@@ -3,7 +3,7 @@
 
 import ./edges
 import ./holes
-import ./problems { EdgeId, Problem }
+import ./problems { EdgeId, Problem, RingId }
 import ./proofs/jordan { look_around }
 import ./proofs/mirror { image_is_sound, mirrors }
 import ./proofs/nesting { is_allowed_by, ring_decides, ring_is_simple }
@@ -51,9 +51,12 @@ pub fn Boundary.of(polygon: Polygon) -> Boundary fails Problem {
   edges.check_simple(polygon)
 
   traced = trace_edges(polygon)
-  holes.check_places(polygon, traced)
-  prove every edge in traced { is_true_edge(edge, polygon) } by { ring_edge_is_true(edge, polygon) }
-  Boundary { polygon, edges: traced }
+  holes.check_places(polygon, traced.edges, traced.rings)
+  prove every index, edge in traced.edges { is_true_edge(edge, polygon) } by {
+    ring_edge_is_true(edge, polygon, traced.rings[index])
+  }
+
+  Boundary { polygon, edges: traced.edges }
 }
 
 pub fn Boundary.walls(self) -> List<Wall> { @edges.map(edge => edge.wall) }
@@ -128,6 +131,9 @@ pub fn Boundary.transposed(self) -> Boundary {
   polygon = @polygon.transposed()
   proof image_is_sound(polygon, @polygon)
   traced = trace_edges(polygon)
-  prove every edge in traced { is_true_edge(edge, polygon) } by { ring_edge_is_true(edge, polygon) }
-  Boundary { polygon, edges: traced }
+  prove every index, edge in traced.edges { is_true_edge(edge, polygon) } by {
+    ring_edge_is_true(edge, polygon, traced.rings[index])
+  }
+
+  Boundary { polygon, edges: traced.edges }
 }

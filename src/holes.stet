@@ -14,19 +14,19 @@ import ./shapes { Point, Polygon }
 import ./terms {
   has_ring, has_sound_edges, is_in_place, is_sound, is_true_of, lies_in, ring_of, stage, surrounds,
 }
-import ./tracing { Edge, edges_never_overlap, is_edge_of, line_the_walls, ray_is_clear }
+import ./tracing {
+  Edge, are_on_rings, edges_never_overlap, is_edge_of, line_the_walls, ray_is_clear,
+}
 import ./walls { cast_left, is_first_hit }
 
 part proofs/holes
 
 spec fn are_traced(edges: [Edge], polygon: Polygon) -> Bool {
-  has_sound_edges(polygon) and line_the_walls(edges, polygon) and every edge in edges {
-    has_ring(polygon, edge.ring) and is_edge_of(edge, ring_of(polygon, edge.ring))
-  }
+  has_sound_edges(polygon) and line_the_walls(edges, polygon)
 }
 
-pub fn check_places(polygon: Polygon, edges: [Edge]) fails Problem {
-  proved require are_traced(edges, polygon)
+pub fn check_places(polygon: Polygon, edges: [Edge], rings: [RingId]) fails Problem {
+  proved require are_traced(edges, polygon) and are_on_rings(edges, rings, polygon)
 
   claim never panics
   claim terminates
@@ -43,14 +43,14 @@ pub fn check_places(polygon: Polygon, edges: [Edge]) fails Problem {
   for hole, hit in cast_left(edges.map(edge => edge.wall), leftmost) {
     invariant every done in 0..hole { has_support(polygon, done) }
 
-    proof hole_sees(edges, polygon, hole, leftmost[hole], hit)
-    edge = edges[hit else fail Problem.hole_outside(hole)]
-    if edge.wall.inside is :right {
-      prove rests_on(polygon, hole, edge.ring)
+    proof hole_sees(edges, rings, polygon, hole, leftmost[hole], hit)
+    index = hit else fail Problem.hole_outside(hole)
+    if edges[index].wall.inside is :right {
+      prove rests_on(polygon, hole, rings[index])
       continue
     }
 
-    match edge.ring {
+    match rings[index] {
       :outline => fail Problem.hole_outside(hole)
       :hole(outer) => fail Problem.hole_in_hole(hole, outer)
     }

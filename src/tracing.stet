@@ -18,7 +18,10 @@ import ./walls { Side, Wall, is_first_hit, never_overlap }
 part proofs/tracing
 
 // A vertical edge from one corner to the next. A corner is inward if the inside spans 270 degrees.
-pub data Edge { wall: Wall, ring: RingId, is_bottom_inward: Bool, is_top_inward: Bool }
+pub data Edge { wall: Wall, is_bottom_inward: Bool, is_top_inward: Bool }
+
+// A polygon's vertical edges, and for each one, the ring that it's on.
+pub data Tracing { edges: List<Edge>, rings: List<RingId> }
 
 // Whether the wall runs along the left side of the cell (x, y).
 pub spec fn is_beside(wall: Wall, x: Int, y: Int) -> Bool {
@@ -37,9 +40,15 @@ pub spec fn describes(edge: Edge, has: fn(Int, Int) -> Bool) -> Bool {
     }
 }
 
-pub spec fn is_edge_of(edge: Edge, ring: [Point]) -> Bool {
+pub spec fn is_edge_of(edge: Edge, ring: [Point], id: RingId) -> Bool {
   opaque
-  describes(edge, (x, y) => is_allowed_by(ring, edge.ring, x, y))
+  describes(edge, (x, y) => is_allowed_by(ring, id, x, y))
+}
+
+pub spec fn are_on_rings(edges: [Edge], rings: [RingId], polygon: Polygon) -> Bool {
+  rings.size == edges.size and every index, id in rings {
+    has_ring(polygon, id) and is_edge_of(edges[index], ring_of(polygon, id), id)
+  }
 }
 
 // Each unit of wall is on exactly one of the edges, and no edge is anywhere else.
@@ -62,17 +71,17 @@ pub spec fn euler_share(edge: Edge) -> Int {
 }
 
 // Each edge's `inside` is the side that its own ring allows, wherever the other rings are.
-pub fn trace_edges(polygon: Polygon) -> List<Edge> {
+pub fn trace_edges(polygon: Polygon) -> Tracing {
   proved require has_sound_edges(polygon)
 
-  claim line_the_walls(result, polygon)
-  claim result.sum(edge => euler_share(edge)) == 1 - polygon.holes.size
-  claim every edge in result {
-    has_ring(polygon, edge.ring) and is_edge_of(edge, ring_of(polygon, edge.ring))
-  }
+  claim line_the_walls(result.edges, polygon)
+  claim result.edges.sum(edge => euler_share(edge)) == 1 - polygon.holes.size
+  claim are_on_rings(result.edges, result.rings, polygon)
 
   var edges = trace_ring(polygon.outline, :outline)
+  var rings = List.filled(edges.size, RingId.outline)
   for hole, ring in polygon.holes {
+    invariant are_on_rings(edges, rings, polygon)
     invariant edges.sum(edge => euler_share(edge)) == 1 - hole
     invariant every cell: Point {
       edges.count(edge => is_beside(edge.wall, cell.x, cell.y))
@@ -81,6 +90,7 @@ pub fn trace_edges(polygon: Polygon) -> List<Edge> {
 
     proof ring_is_simple(polygon, :hole(hole))
     edges.append(trace_ring(ring, :hole(hole)))
+    rings.grow_to(edges.size, :hole(hole))
   }
 
   prove every cell: Point {
@@ -90,14 +100,14 @@ pub fn trace_edges(polygon: Polygon) -> List<Edge> {
     steps_make_walls(polygon, cell.x, cell.y)
   }
 
-  edges
+  Tracing { edges, rings }
 }
 
 fn trace_ring(ring: [Point], id: RingId) -> List<Edge> {
   proved require is_simple(ring)
 
   claim result.sum(edge => euler_share(edge)) == if id is :outline { 1 } else { -1 }
-  claim every edge in result { edge.ring == id and is_edge_of(edge, ring) }
+  claim every edge in result { is_edge_of(edge, ring, id) }
   claim every cell: Point {
     result.count(edge => is_beside(edge.wall, cell.x, cell.y)) == steps_beside(ring, cell.x, cell.y)
   }
@@ -109,7 +119,7 @@ fn trace_ring(ring: [Point], id: RingId) -> List<Edge> {
   for index, run in runs {
     invariant edges.sum(edge => euler_share(edge))
       == bulges(runs, index, if is_inside_on_left { :south } else { :north })
-    invariant every edge in edges { edge.ring == id and is_edge_of(edge, ring) }
+    invariant every edge in edges { is_edge_of(edge, ring, id) }
     invariant every cell: Point {
       edges.count(edge => is_beside(edge.wall, cell.x, cell.y))
         == runs[..index].count(each => each.has(Step { x: cell.x, y: cell.y, heading: :north }))
@@ -124,8 +134,8 @@ fn trace_ring(ring: [Point], id: RingId) -> List<Edge> {
 
     before = if index == 0 { runs.size - 1 } else { index - 1 }
     after = if index + 1 == runs.size { 0 } else { index + 1 }
-    edge = edge_between(runs[before], run, runs[after], id, is_inside_on_left)
-    proof run_is_edge(runs, ring, before, index, after, edge)
+    edge = edge_between(runs[before], run, runs[after], is_inside_on_left)
+    proof run_is_edge(runs, ring, id, before, index, after, edge)
     prove euler_share(edge) == bulge(runs, index, if is_inside_on_left { :south } else { :north })
     edges.push(edge)
   }
@@ -134,7 +144,7 @@ fn trace_ring(ring: [Point], id: RingId) -> List<Edge> {
   edges
 }
 
-fn edge_between(before: Run, run: Run, after: Run, ring: RingId, is_inside_on_left: Bool) -> Edge {
+fn edge_between(before: Run, run: Run, after: Run, is_inside_on_left: Bool) -> Edge {
   require run.from.x == run.to.x
 
   is_rising = run.from.y < run.to.y
@@ -145,7 +155,6 @@ fn edge_between(before: Run, run: Run, after: Run, ring: RingId, is_inside_on_le
   // At an inward corner, the horizontal edge leads away from the inside.
   Edge {
     wall: Wall { x: bottom.x, min_y: bottom.y, max_y: top.y, inside },
-    ring,
     is_bottom_inward: (bottom_far.x < bottom.x) == (inside is :right),
     is_top_inward: (top_far.x < top.x) == (inside is :right),
   }

@@ -19,22 +19,20 @@ proof fn one_edge_has_corner(boundary: Boundary, point: Point) {
   }
 }
 
-proof fn ring_edge_is_true(edge: Edge, polygon: Polygon) {
-  require is_sound(polygon),
-    has_ring(polygon, edge.ring),
-    is_edge_of(edge, ring_of(polygon, edge.ring))
+proof fn ring_edge_is_true(edge: Edge, polygon: Polygon, id: RingId) {
+  require is_sound(polygon), has_ring(polygon, id), is_edge_of(edge, ring_of(polygon, id), id)
 
   claim is_true_edge(edge, polygon)
 
-  (ring, x) = (ring_of(polygon, edge.ring), edge.wall.x)
-  ring_is_simple(polygon, edge.ring)
+  (ring, x) = (ring_of(polygon, id), edge.wall.x)
+  ring_is_simple(polygon, id)
   prove every y in edge.wall.min_y - 1..edge.wall.max_y + 1 {
-    is_inside(polygon, x, y) == is_allowed_by(ring, edge.ring, x, y)
-      and is_inside(polygon, x - 1, y) == is_allowed_by(ring, edge.ring, x - 1, y)
+    is_inside(polygon, x, y) == is_allowed_by(ring, id, x, y)
+      and is_inside(polygon, x - 1, y) == is_allowed_by(ring, id, x - 1, y)
   } by {
     on_edge = max(y, edge.wall.min_y)
     look_around(ring, x, on_edge)
-    ring_decides(polygon, edge.ring, x, on_edge, x, y)
-    ring_decides(polygon, edge.ring, x, on_edge, x - 1, y)
+    ring_decides(polygon, id, x, on_edge, x, y)
+    ring_decides(polygon, id, x, on_edge, x - 1, y)
   }
 }

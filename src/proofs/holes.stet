@@ -26,23 +26,30 @@ proof fn ray_crosses_no_ring(
   }
 }
 
-proof fn hole_sees(edges: [Edge], polygon: Polygon, hole: Size, origin: Point, hit: Size?) {
-  require are_traced(edges, polygon), hole < polygon.holes.size
+proof fn hole_sees(
+  edges: [Edge],
+  rings: [RingId],
+  polygon: Polygon,
+  hole: Size,
+  origin: Point,
+  hit: Size?,
+) {
+  require are_traced(edges, polygon), are_on_rings(edges, rings, polygon), hole < polygon.holes.size
   require polygon.holes[hole].has(origin), origin.x == left_end(polygon.holes[hole])
   require is_first_hit(edges.map(edge => edge.wall), origin, hit)
 
   claim if hit is none { not lies_in(polygon, :hole(hole), :outline) }
   claim if hit is some(index) {
-    Edge { wall, ring, .. } = edges[index]
+    (wall, ring) = (edges[index].wall, rings[index])
     is_next_to(polygon, hole, ring)
       and lies_in(polygon, :hole(hole), ring) == ((wall.inside is :right) == (ring is :outline))
   }
 
   if polygon.holes[hole].find(origin) is some(at) { passes_its_points(polygon, :hole(hole), at) }
   if hit is some(index) {
-    (wall, id) = (edges[index].wall, edges[index].ring)
+    (wall, id) = (edges[index].wall, rings[index])
     row = min(origin.y, wall.max_y - 1)
-    unfold is_edge_of(edges[index], ring_of(polygon, id))
+    unfold is_edge_of(edges[index], ring_of(polygon, id), id)
     ring_is_simple(polygon, id)
     look_around(ring_of(polygon, id), wall.x, row)
     surrounds_nothing_further_left(ring_of(polygon, id), wall.x, row)

@@ -1,6 +1,14 @@
 part of tracing
 
-proof fn run_is_edge(runs: [Run], ring: [Point], before: Int, index: Int, after: Int, edge: Edge) {
+proof fn run_is_edge(
+  runs: [Run],
+  ring: [Point],
+  id: RingId,
+  before: Int,
+  index: Int,
+  after: Int,
+  edge: Edge,
+) {
   require is_simple(ring), retrace(runs, ring)
   require 0 <= before < runs.size, 0 <= index < runs.size, 0 <= after < runs.size
   require turns_into(runs[before], runs[index]), turns_into(runs[index], runs[after])
@@ -9,16 +17,15 @@ proof fn run_is_edge(runs: [Run], ring: [Point], before: Int, index: Int, after:
     runs[before],
     runs[index],
     runs[after],
-    edge.ring,
-    is_counterclockwise(ring) == (edge.ring is :outline),
+    is_counterclockwise(ring) == (id is :outline),
   )
 
-  claim is_edge_of(edge, ring)
+  claim is_edge_of(edge, ring, id)
 
   (from, to, heading) = (runs[index].from, runs[index].to, runs[index].heading())
   prove every y in edge.wall.min_y..edge.wall.max_y {
-    is_allowed_by(ring, edge.ring, from.x - 1, y) == (edge.wall.inside is :left)
-      and is_allowed_by(ring, edge.ring, from.x, y) == (edge.wall.inside is :right)
+    is_allowed_by(ring, id, from.x - 1, y) == (edge.wall.inside is :left)
+      and is_allowed_by(ring, id, from.x, y) == (edge.wall.inside is :right)
   } by {
     step = Step { x: from.x, y: if heading is :north { y } else { y + 1 }, heading }
     takes_step(runs, ring, index, step)
