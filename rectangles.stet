@@ -6,23 +6,17 @@
 pub module
 
 import ./src/boundary { Boundary }
-import ./src/choice
-import ./src/chords
 import ./src/cover
-import ./src/matching
+import ./src/cutting { Cutting, cut_up }
 import ./src/problems
-import ./src/proofs/counting { blocks_fit_formula, chords_are_cut }
-import ./src/proofs/minimum { formula_is_lower_bound }
 import ./src/proofs/nesting { holes_are_left_out }
-import ./src/proofs/pairs { partners_are_most }
 import ./src/proofs/plain { best_is_itself, plain_is_sound }
-import ./src/proofs/spans { Layout, blocks_cover_exactly }
-import ./src/shapes
-import ./src/slicing
+import ./src/proofs/spans { Layout }
+import ./src/shapes { Region }
 import ./src/terms {
-  allows_at_most, can_be_chosen, covers, covers_exactly, is_ascending, is_cut_along,
-  is_first_problem, is_in_outline_only, is_most_pairs, is_plain, is_slanted, is_sound, lists_chords,
-  lists_inward_corners, needs_at_least, prefers_vertical,
+  allows_at_most, can_be_chosen, covers, covers_exactly, has_chords, has_inward_corners,
+  is_ascending, is_cut_along, is_first_problem, is_in_outline_only, is_most_pairs, is_plain,
+  is_slanted, is_sound, needs_at_least, prefers_vertical,
 }
 
 pub type Point = shapes.Point
@@ -61,11 +55,13 @@ pub data Counts {
 // Returns the fewest rectangles that cover the polygon exactly, with no overlap. As a second line
 // of defense it also checks its own answer, though it's proved that those checks always pass.
 pub fn partition(polygon: Polygon) -> Partition fails Problem {
+  spec region = Region.polygon(polygon)
+
   // Every call comes to an end, with an answer or a Problem.
   claim never panics
   claim terminates
 
-  claim if succeeds { covers_exactly(result.rectangles, polygon) }
+  claim if succeeds { covers_exactly(result.rectangles, region) }
 
   // So no rectangle reaches outside the outline or into a hole, and nothing else is left bare.
   claim every cell: Point {
@@ -78,28 +74,28 @@ pub fn partition(polygon: Polygon) -> Partition fails Problem {
   }
 
   // No partition has fewer.
-  claim if succeeds { needs_at_least(polygon, result.rectangles.size) }
+  claim if succeeds { needs_at_least(region, result.rectangles.size) }
 
   // A plain rectangle comes back as itself, and so does any polygon that has a rectangle's shape.
   claim every rectangle: Rectangle {
     if is_plain(polygon, rectangle) { succeeds and result.rectangles == [rectangle] }
   } by {
     plain_is_sound(polygon, rectangle)
-    if succeeds { best_is_itself(polygon, rectangle, result.rectangles) }
+    if succeeds { best_is_itself(region, rectangle, result.rectangles) }
   }
 
   claim every rectangle: Rectangle {
-    if succeeds and covers_exactly([rectangle], polygon) { result.rectangles == [rectangle] }
+    if succeeds and covers_exactly([rectangle], region) { result.rectangles == [rectangle] }
   } by {
-    if succeeds { best_is_itself(polygon, rectangle, result.rectangles) }
+    if succeeds { best_is_itself(region, rectangle, result.rectangles) }
   }
 
   // The chosen chords are real ones that don't meet, and no more could have been chosen.
-  claim if succeeds { can_be_chosen(result.chords, polygon) }
-  claim if succeeds { allows_at_most(polygon, result.chords.size) }
+  claim if succeeds { can_be_chosen(result.chords, region) }
+  claim if succeeds { allows_at_most(region, result.chords.size) }
 
   // They include each vertical chord that's in any largest set.
-  claim if succeeds { prefers_vertical(result.chords, polygon) }
+  claim if succeeds { prefers_vertical(result.chords, region) }
 
   // The polygon is really cut along each of them.
   claim if succeeds {
@@ -109,7 +105,7 @@ pub fn partition(polygon: Polygon) -> Partition fails Problem {
   // Each rectangle is as wide as the walls and the chosen vertical chords allow, and as tall as
   // that width lasts. So the other cuts are horizontal.
   claim if succeeds {
-    Layout { polygon, chords: result.chords }.lists_blocks(result.rectangles)
+    Layout { region, chords: result.chords }.lists_blocks(result.rectangles)
   }
 
   // The rectangles and the chords are each in order of their least y, and then their least x.
@@ -120,7 +116,7 @@ pub fn partition(polygon: Polygon) -> Partition fails Problem {
 
   // The counts are the polygon's own, and add up.
   claim if succeeds { result.is_explained() and result.counts.describe(polygon) }
-  claim if succeeds { is_most_pairs(polygon, result.counts.matched_pairs) }
+  claim if succeeds { is_most_pairs(region, result.counts.matched_pairs) }
 
   // A polygon with a slanted edge is refused for that reason, and the edge that's named is slanted.
   claim every edge: EdgeId {
@@ -135,45 +131,25 @@ pub fn partition(polygon: Polygon) -> Partition fails Problem {
   claim if fails problem { is_first_problem(problem, polygon) }
 
   boundary = Boundary.of(polygon)
-  horizontals = chords.find_horizontal(boundary)
-  verticals = chords.find_vertical(boundary)
-  proof chords.chords_are_parallel(horizontals, verticals, polygon)
-  selection = matching.select(horizontals, verticals)
-  proof partners_are_most(polygon, horizontals, verticals, selection)
-  chosen = selection.chosen.sorted_by(chord => (chord.from.y, chord.from.x))
-  if not choice.are_apart(chosen) { panic("two chosen chords meet") }
-  if chosen.size != choice.upper_bound(horizontals, verticals, selection.partners) {
-    panic("the chosen chords aren't a largest set")
-  }
-
-  rectangles = slicing.slice(boundary, chosen)
-  spec layout = Layout { polygon, chords: chosen }
-  proof blocks_cover_exactly(layout, rectangles)
-  prove every chord in chosen { is_cut_along(rectangles, chord) } by {
-    chords_are_cut(layout, rectangles, chord)
-  }
-
-  if not cover.is_exact(rectangles, polygon) {
+  cut = cut_up(boundary, Boundary.image_of(polygon))
+  if not cover.is_exact(cut.rectangles, polygon) {
     panic("the rectangles don't cover the polygon exactly")
   }
 
-  corners = boundary.inward_corners()
-  proof {
-    formula_is_lower_bound(boundary, corners.map(corner => corner.point), chosen.size)
-    blocks_fit_formula(boundary, layout, rectangles)
-  }
+  counts = Counts.of(cut, polygon.holes.size)
+  if not counts.add_up_to(cut.rectangles.size) { panic("the counts don't explain the rectangles") }
+  Partition { rectangles: cut.rectangles, chords: cut.chords, counts }
+}
 
-  counts = Counts {
-    inward_corners: corners.size,
-    holes: polygon.holes.size,
-    horizontal_chords: horizontals.size,
-    vertical_chords: verticals.size,
-    matched_pairs: selection.partners.count(partner => partner is not none),
-    chosen_chords: chosen.size,
+fn Counts.of(cut: Cutting, holes: Size) -> Counts {
+  Counts {
+    inward_corners: cut.inward_corners,
+    holes,
+    horizontal_chords: cut.horizontal_chords,
+    vertical_chords: cut.vertical_chords,
+    matched_pairs: cut.matched_pairs,
+    chosen_chords: cut.chords.size,
   }
-
-  if not counts.add_up_to(rectangles.size) { panic("the counts don't explain the rectangles") }
-  Partition { rectangles, chords: chosen, counts }
 }
 
 fn Counts.add_up_to(self, rectangle_count: Size) -> Bool {
@@ -189,13 +165,7 @@ pub spec fn Partition.is_explained(self) -> Bool {
 
 pub spec fn Counts.describe(self, polygon: Polygon) -> Bool {
   @holes == polygon.holes.size
-    and (any points: List<Point> {
-      lists_inward_corners(points, polygon) and points.size == @inward_corners
-    })
-    and (any list: List<Chord> {
-      lists_chords(list, polygon, true) and list.size == @horizontal_chords
-    })
-    and any list: List<Chord> {
-      lists_chords(list, polygon, false) and list.size == @vertical_chords
-    }
+    and has_inward_corners(:polygon(polygon), @inward_corners)
+    and has_chords(:polygon(polygon), true, @horizontal_chords)
+    and has_chords(:polygon(polygon), false, @vertical_chords)
 }

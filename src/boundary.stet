@@ -1,16 +1,17 @@
-// A polygon that has been checked, in the form that the cutting works on. Here x grows to the right
+// A region that has been checked, in the form that the cutting works on. Here x grows to the right
 // and y grows upward.
 
 import ./edges
 import ./holes
 import ./problems { EdgeId, Problem, RingId }
 import ./proofs/jordan { look_around }
-import ./proofs/mirror { image_is_sound, mirrors }
+import ./proofs/mirror { image_is_sound, inside_is_mirrored }
 import ./proofs/nesting { is_allowed_by, ring_decides, ring_is_simple }
+import ./proofs/regions { can_be_cut, is_image_of }
 import ./proofs/tallies { have_no_repeats }
-import ./shapes { Point, Polygon }
+import ./shapes { Point, Polygon, Region }
 import ./terms {
-  has_ring, is_first_problem, is_inside, is_inward_corner, is_slanted, is_sound,
+  has_ring, is_filled, is_first_problem, is_inside, is_inward_corner, is_slanted, is_sound,
   lists_inward_corners, ring_of,
 }
 import ./tracing {
@@ -21,15 +22,14 @@ import ./walls { Side, Wall }
 
 part proofs/boundary
 
-// A polygon's vertical edges are enough to describe it, since each corner is at the end of one.
-pub type Boundary { pub readonly polygon: Polygon, pub readonly edges: List<Edge> }
-  claim is_sound(@polygon) and line_the_walls(@edges, @polygon)
-  claim @edges.sum(edge => euler_share(edge)) == 1 - @polygon.holes.size
-  claim every edge in @edges { is_true_edge(edge, @polygon) }
+// A region's vertical edges are enough to describe it, since each corner is at the end of one.
+pub type Boundary { pub readonly region: Region, pub readonly edges: List<Edge> }
+  claim can_be_cut(@region) and line_the_walls(@edges, @region)
+  claim every edge in @edges { is_true_edge(edge, @region) }
 
-pub spec fn is_true_edge(edge: Edge, polygon: Polygon) -> Bool {
+pub spec fn is_true_edge(edge: Edge, region: Region) -> Bool {
   opaque
-  describes(edge, (x, y) => is_inside(polygon, x, y))
+  describes(edge, (x, y) => is_filled(region, x, y))
 }
 
 // A corner at which the inside spans 270 degrees. `open_side` is the way that a horizontal cut from
@@ -44,7 +44,10 @@ pub fn Boundary.of(polygon: Polygon) -> Boundary fails Problem {
   }
 
   claim succeeds == is_sound(polygon)
-  claim if succeeds { result.polygon == polygon }
+  claim if succeeds {
+    result.region == :polygon(polygon) and result.euler_number() == 1 - polygon.holes.size
+  }
+
   claim if fails problem { is_first_problem(problem, polygon) }
 
   if edges.find_slanted(polygon) is some(edge) { fail Problem.slanted_edge(edge) }
@@ -52,11 +55,11 @@ pub fn Boundary.of(polygon: Polygon) -> Boundary fails Problem {
 
   traced = trace_edges(polygon)
   holes.check_places(polygon, traced.edges, traced.rings)
-  prove every index, edge in traced.edges { is_true_edge(edge, polygon) } by {
+  prove every index, edge in traced.edges { is_true_edge(edge, :polygon(polygon)) } by {
     ring_edge_is_true(edge, polygon, traced.rings[index])
   }
 
-  Boundary { polygon, edges: traced.edges }
+  Boundary { region: :polygon(polygon), edges: traced.edges }
 }
 
 pub fn Boundary.walls(self) -> List<Wall> { @edges.map(edge => edge.wall) }
@@ -65,11 +68,14 @@ pub spec fn inward_ends(edge: Edge) -> Int { Int(edge.is_bottom_inward) + Int(ed
 
 pub spec fn Boundary.inward_count(self) -> Int { @edges.sum(edge => inward_ends(edge)) }
 
+// The number of pieces less the number of holes.
+pub spec fn Boundary.euler_number(self) -> Int { @edges.sum(edge => euler_share(edge)) }
+
 pub fn Boundary.inward_corners(self) -> List<InwardCorner> {
   claim result.size == @inward_count()
-  claim lists_inward_corners(result.map(corner => corner.point), @polygon)
+  claim lists_inward_corners(result.map(corner => corner.point), @region)
   claim every corner in result {
-    (corner.open_side is :left) == opens_left(@polygon, corner.point)
+    (corner.open_side is :left) == opens_left(@region, corner.point)
   }
 
   var corners = List<InwardCorner>()
@@ -82,10 +88,10 @@ pub fn Boundary.inward_corners(self) -> List<InwardCorner> {
     }
 
     invariant every corner in corners {
-      (corner.open_side is :left) == opens_left(@polygon, corner.point)
+      (corner.open_side is :left) == opens_left(@region, corner.point)
     }
 
-    proof unfold is_true_edge(edge, @polygon)
+    proof unfold is_true_edge(edge, @region)
     Wall { x, min_y, max_y, inside } = edge.wall
     if edge.is_bottom_inward {
       corners.push(InwardCorner { point: Point { x, y: min_y }, open_side: inside })
@@ -97,7 +103,7 @@ pub fn Boundary.inward_corners(self) -> List<InwardCorner> {
   }
 
   prove every point: Point {
-    corners.count(corner => corner.point == point) == Int(is_inward_corner(@polygon, point))
+    corners.count(corner => corner.point == point) == Int(is_inward_corner(@region, point))
   } by {
     one_edge_has_corner(self, point)
   }
@@ -112,8 +118,8 @@ pub fn Boundary.inward_corners(self) -> List<InwardCorner> {
 }
 
 // Both of the cells to the left of the point are inside.
-pub spec fn opens_left(polygon: Polygon, point: Point) -> Bool {
-  is_inside(polygon, point.x - 1, point.y) and is_inside(polygon, point.x - 1, point.y - 1)
+pub spec fn opens_left(region: Region, point: Point) -> Bool {
+  is_filled(region, point.x - 1, point.y) and is_filled(region, point.x - 1, point.y - 1)
 }
 
 spec fn starts_inward(edge: Edge, point: Point) -> Bool {
@@ -124,16 +130,26 @@ spec fn ends_inward(edge: Edge, point: Point) -> Bool {
   edge.is_top_inward and edge.wall.x == point.x and edge.wall.max_y == point.y
 }
 
-// Returns the boundary with x and y swapped.
-pub fn Boundary.transposed(self) -> Boundary {
-  claim mirrors(result.polygon, @polygon)
+// Returns the boundary of the polygon with x and y swapped.
+pub fn Boundary.image_of(original: Polygon) -> Boundary {
+  proved require is_sound(original)
 
-  polygon = @polygon.transposed()
-  proof image_is_sound(polygon, @polygon)
+  claim is_image_of(result.region, :polygon(original))
+
+  polygon = original.transposed()
+  proof image_is_sound(polygon, original)
+  prove every x: Int {
+    every y: Int {
+      is_filled(:polygon(polygon), y, x) == is_filled(:polygon(original), x, y)
+    }
+  } by {
+    inside_is_mirrored(polygon, original, x, y)
+  }
+
   traced = trace_edges(polygon)
-  prove every index, edge in traced.edges { is_true_edge(edge, polygon) } by {
+  prove every index, edge in traced.edges { is_true_edge(edge, :polygon(polygon)) } by {
     ring_edge_is_true(edge, polygon, traced.rings[index])
   }
 
-  Boundary { polygon, edges: traced.edges }
+  Boundary { region: :polygon(polygon), edges: traced.edges }
 }

@@ -1,15 +1,19 @@
 import ./shapes { Polygon }
 import /tests/samples { box, ell, horizontal, plus, vertical }
 
+fn verticals_of(polygon: Polygon) -> List<Chord> {
+  find_vertical(Boundary.image_of(polygon), proof_only(:polygon(polygon)))
+}
+
 test "an L has no chords" {
   boundary = Boundary.of(Polygon.of(ell))
-  expect find_horizontal(boundary).is_empty() and find_vertical(boundary).is_empty()
+  expect find_horizontal(boundary).is_empty() and verticals_of(Polygon.of(ell)).is_empty()
 }
 
 test "a plus has a chord across each arm" {
   boundary = Boundary.of(Polygon.of(plus))
   expect Set.of(find_horizontal(boundary)) == Set.of([horizontal(1, 1, 2), horizontal(2, 1, 2)])
-  expect Set.of(find_vertical(boundary)) == Set.of([vertical(1, 1, 2), vertical(2, 1, 2)])
+  expect Set.of(verticals_of(Polygon.of(plus))) == Set.of([vertical(1, 1, 2), vertical(2, 1, 2)])
 }
 
 test "a chord joins the top of one hole to the bottom of another, unless a third is between" {

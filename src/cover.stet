@@ -12,7 +12,7 @@ import ./terms { covers, covers_exactly, crossings, is_crossed, is_inside, next_
 pub fn is_exact(rectangles: [Rectangle], polygon: Polygon) -> Bool {
   claim never panics
   claim terminates
-  claim result == covers_exactly(rectangles, polygon)
+  claim result == covers_exactly(rectangles, :polygon(polygon))
 
   are_disjoint(rectangles) and pair_off(rectangle_corners(rectangles) + polygon_corners(polygon))
 }

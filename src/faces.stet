@@ -34,12 +34,12 @@ pub spec fn list_changes(ends: [WallEnd], layout: Layout) -> Bool {
 
 // Returns both ends of each edge, and of each side of each vertical chord.
 pub fn wall_ends(boundary: Boundary, chords: [Chord]) -> List<WallEnd> {
-  proved require can_be_chosen(chords, boundary.polygon)
+  proved require can_be_chosen(chords, boundary.region)
 
   claim never panics
-  claim list_changes(result, Layout { polygon: boundary.polygon, chords })
+  claim list_changes(result, Layout { region: boundary.region, chords })
 
-  spec layout = Layout { polygon: boundary.polygon, chords }
+  spec layout = Layout { region: boundary.region, chords }
   var ends = List<WallEnd>()
   for done, edge in boundary.edges {
     invariant every end: WallEnd {
@@ -101,13 +101,13 @@ spec fn chords_with(chords: [Chord], face: Face, y: Int) -> Int {
 }
 
 proof fn one_wall_has_face(boundary: Boundary, layout: Layout, face: Face, y: Int) {
-  require layout.polygon == boundary.polygon, layout.is_valid(), y <= Int.max_value()
+  require layout.region == boundary.region, layout.is_valid(), y <= Int.max_value()
 
   claim edges_with(boundary.edges, face, y) + chords_with(layout.chords, face, y)
     == Int(has_face(layout, face, y))
 
   x = face.x
-  count_edges_beside(boundary.edges, boundary.polygon, x, y)
+  count_edges_beside(boundary.edges, boundary.region, x, y)
   prove every edge in boundary.edges {
     if is_beside(edge.wall, x, y) { (edge.wall.inside is :right) == layout.has(x, y) }
   }

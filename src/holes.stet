@@ -22,7 +22,7 @@ import ./walls { cast_left, is_first_hit }
 part proofs/holes
 
 spec fn are_traced(edges: [Edge], polygon: Polygon) -> Bool {
-  has_sound_edges(polygon) and line_the_walls(edges, polygon)
+  has_sound_edges(polygon) and line_the_walls(edges, :polygon(polygon))
 }
 
 pub fn check_places(polygon: Polygon, edges: [Edge], rings: [RingId]) fails Problem {
@@ -39,7 +39,7 @@ pub fn check_places(polygon: Polygon, edges: [Edge], rings: [RingId]) fails Prob
 
   prove every hole in polygon.holes { hole.size > 0 }
   leftmost = polygon.holes.map(hole => hole.min() else panic("a checked ring has corners"))
-  proof edges_never_overlap(edges, polygon)
+  proof edges_never_overlap(edges, :polygon(polygon))
   for hole, hit in cast_left(edges.map(edge => edge.wall), leftmost) {
     invariant every done in 0..hole { has_support(polygon, done) }
 

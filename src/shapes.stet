@@ -8,6 +8,9 @@ pub Point is Ordered
 // is each hole.
 pub data Polygon { outline: List<Point>, holes: List<List<Point>> = [] }
 
+// Whatever is being cut, as it was given.
+pub type Region = | polygon(Polygon)
+
 pub data Rectangle { min_x: Int, min_y: Int, max_x: Int, max_y: Int }
   where min_x < max_x and min_y < max_y
 

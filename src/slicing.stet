@@ -1,4 +1,4 @@
-// Cuts a polygon into rectangles.
+// Cuts a region into rectangles.
 //
 // The chosen vertical chords become walls. A sweep then goes upward, and lets each rectangle grow
 // until its walls change. That's the same as cutting horizontally from every other inward corner to
@@ -25,14 +25,14 @@ type Spans = SortedMap<Face, Span>
 
 // Returns the rectangles in order of min_y, and then of min_x.
 pub fn slice(boundary: Boundary, chords: [Chord]) -> List<Rectangle> {
-  proved require can_be_chosen(chords, boundary.polygon)
+  proved require can_be_chosen(chords, boundary.region)
 
   claim never panics
   claim terminates
-  claim Layout { polygon: boundary.polygon, chords }.lists_blocks(result)
+  claim Layout { region: boundary.region, chords }.lists_blocks(result)
   claim is_ascending(result.map(piece => (piece.min_y, piece.min_x)))
 
-  spec layout = Layout { polygon: boundary.polygon, chords }
+  spec layout = Layout { region: boundary.region, chords }
   ends = wall_ends(boundary, chords)
   var spans = Spans.new(), rectangles = List<Rectangle>(), start = 0
   spec var level = Int.min_value()

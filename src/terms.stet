@@ -1,7 +1,7 @@
 // The terms in which the package's claims are stated. They use none of its code.
 
 import ./problems { EdgeId, Problem, RingId }
-import ./shapes { Chord, Point, Polygon, Rectangle }
+import ./shapes { Chord, Point, Polygon, Rectangle, Region }
 
 // The point that follows `ring[index]`.
 pub spec fn next_point(ring: [Point], index: Int) -> Point { ring[(index + 1) % ring.size] }
@@ -158,11 +158,18 @@ pub spec fn is_first_problem(problem: Problem, polygon: Polygon) -> Bool {
   }
 }
 
-// Each cell of the polygon is in one rectangle, and every other cell is in none.
-pub spec fn covers_exactly(rectangles: [Rectangle], polygon: Polygon) -> Bool {
+// Whether the region has the cell (x, y). The terms below know nothing else of a region.
+pub spec fn is_filled(region: Region, x: Int, y: Int) -> Bool {
+  opaque
+  match region {
+    :polygon(polygon) => is_inside(polygon, x, y)
+  }
+}
+
+// Each cell of the region is in one rectangle, and every other cell is in none.
+pub spec fn covers_exactly(rectangles: [Rectangle], region: Region) -> Bool {
   every cell: Point {
-    rectangles.count(rectangle => covers(rectangle, cell))
-      == Int(is_inside(polygon, cell.x, cell.y))
+    rectangles.count(rectangle => covers(rectangle, cell)) == Int(is_filled(region, cell.x, cell.y))
   }
 }
 
@@ -171,10 +178,10 @@ pub spec fn is_in_outline_only(polygon: Polygon, x: Int, y: Int) -> Bool {
   surrounds(polygon.outline, x, y) and every hole in polygon.holes { not surrounds(hole, x, y) }
 }
 
-// Every way to cut the polygon into rectangles has at least `count` of them.
-pub spec fn needs_at_least(polygon: Polygon, count: Int) -> Bool {
+// Every way to cut the region into rectangles has at least `count` of them.
+pub spec fn needs_at_least(region: Region, count: Int) -> Bool {
   every rectangles: List<Rectangle> {
-    if covers_exactly(rectangles, polygon) { rectangles.size >= count }
+    if covers_exactly(rectangles, region) { rectangles.size >= count }
   }
 }
 
@@ -192,40 +199,52 @@ pub spec fn is_plain(polygon: Polygon, rectangle: Rectangle) -> Bool {
 }
 
 // Three of the four cells around the point are inside.
-pub spec fn is_inward_corner(polygon: Polygon, point: Point) -> Bool {
+pub spec fn is_inward_corner(region: Region, point: Point) -> Bool {
   Point { x, y } = point
-  Int(is_inside(polygon, x, y))
-      + Int(is_inside(polygon, x - 1, y))
-      + Int(is_inside(polygon, x, y - 1))
-      + Int(is_inside(polygon, x - 1, y - 1))
+  Int(is_filled(region, x, y))
+      + Int(is_filled(region, x - 1, y))
+      + Int(is_filled(region, x, y - 1))
+      + Int(is_filled(region, x - 1, y - 1))
     == 3
 }
 
 pub spec fn is_horizontal(chord: Chord) -> Bool { chord.from.y == chord.to.y }
 
 // It joins two inward corners, and has the inside on both sides all the way.
-pub spec fn is_chord_of(polygon: Polygon, chord: Chord) -> Bool {
+pub spec fn is_chord_of(region: Region, chord: Chord) -> Bool {
   Chord { from, to } = chord
-  is_inward_corner(polygon, from)
-    and is_inward_corner(polygon, to)
+  is_inward_corner(region, from)
+    and is_inward_corner(region, to)
     and (every x in from.x..to.x {
-      is_inside(polygon, x, from.y) and is_inside(polygon, x, from.y - 1)
+      is_filled(region, x, from.y) and is_filled(region, x, from.y - 1)
     })
     and every y in from.y..to.y {
-      is_inside(polygon, from.x, y) and is_inside(polygon, from.x - 1, y)
+      is_filled(region, from.x, y) and is_filled(region, from.x - 1, y)
     }
 }
 
-// The list has each of the polygon's inward corners once, and nothing else.
-pub spec fn lists_inward_corners(points: [Point], polygon: Polygon) -> Bool {
+// The list has each of the region's inward corners once, and nothing else.
+pub spec fn lists_inward_corners(points: [Point], region: Region) -> Bool {
   points.all_distinct(point => point)
-    and every point: Point { points.has(point) == is_inward_corner(polygon, point) }
+    and every point: Point { points.has(point) == is_inward_corner(region, point) }
 }
 
 // The same, of its horizontal chords or else its vertical ones.
-pub spec fn lists_chords(chords: [Chord], polygon: Polygon, are_horizontal: Bool) -> Bool {
+pub spec fn lists_chords(chords: [Chord], region: Region, are_horizontal: Bool) -> Bool {
   chords.all_distinct(chord => chord) and every chord: Chord {
-    chords.has(chord) == (is_horizontal(chord) == are_horizontal and is_chord_of(polygon, chord))
+    chords.has(chord) == (is_horizontal(chord) == are_horizontal and is_chord_of(region, chord))
+  }
+}
+
+pub spec fn has_inward_corners(region: Region, count: Int) -> Bool {
+  any points: List<Point> {
+    lists_inward_corners(points, region) and points.size == count
+  }
+}
+
+pub spec fn has_chords(region: Region, are_horizontal: Bool, count: Int) -> Bool {
+  any list: List<Chord> {
+    lists_chords(list, region, are_horizontal) and list.size == count
   }
 }
 
@@ -246,8 +265,8 @@ pub spec fn never_meet(chords: [Chord]) -> Bool {
   }
 }
 
-pub spec fn can_be_chosen(chords: [Chord], polygon: Polygon) -> Bool {
-  never_meet(chords) and every chord in chords { is_chord_of(polygon, chord) }
+pub spec fn can_be_chosen(chords: [Chord], region: Region) -> Bool {
+  never_meet(chords) and every chord in chords { is_chord_of(region, chord) }
 }
 
 // The chord runs between the rectangles, and through none of them.
@@ -260,40 +279,40 @@ pub spec fn is_cut_along(rectangles: [Rectangle], chord: Chord) -> Bool {
   }
 }
 
-// No more than `limit` of the polygon's chords can be chosen.
-pub spec fn allows_at_most(polygon: Polygon, limit: Int) -> Bool {
+// No more than `limit` of the region's chords can be chosen.
+pub spec fn allows_at_most(region: Region, limit: Int) -> Bool {
   every chords: List<Chord> {
-    if can_be_chosen(chords, polygon) { chords.size <= limit }
+    if can_be_chosen(chords, region) { chords.size <= limit }
   }
 }
 
 // No other choice of chords that's as large has a vertical one that this lacks.
-pub spec fn prefers_vertical(chosen: [Chord], polygon: Polygon) -> Bool {
+pub spec fn prefers_vertical(chosen: [Chord], region: Region) -> Bool {
   every other: List<Chord> {
-    if can_be_chosen(other, polygon) and other.size >= chosen.size {
+    if can_be_chosen(other, region) and other.size >= chosen.size {
       every chord in other { is_horizontal(chord) or chosen.has(chord) }
     }
   }
 }
 
 // Each pair is a horizontal chord and a vertical one that meet, and no chord is in two pairs.
-pub spec fn can_be_paired(pairs: [(Chord, Chord)], polygon: Polygon) -> Bool {
+pub spec fn can_be_paired(pairs: [(Chord, Chord)], region: Region) -> Bool {
   pairs.all_distinct(pair => pair.0)
     and pairs.all_distinct(pair => pair.1)
     and every pair in pairs {
-      is_chord_of(polygon, pair.0)
-        and is_chord_of(polygon, pair.1)
+      is_chord_of(region, pair.0)
+        and is_chord_of(region, pair.1)
         and is_horizontal(pair.0)
         and not is_horizontal(pair.1)
         and meet(pair.0, pair.1)
     }
 }
 
-// The polygon's chords can make `count` pairs, and no more.
-pub spec fn is_most_pairs(polygon: Polygon, count: Int) -> Bool {
-  (any pairs: List<(Chord, Chord)> { can_be_paired(pairs, polygon) and pairs.size == count })
+// The region's chords can make `count` pairs, and no more.
+pub spec fn is_most_pairs(region: Region, count: Int) -> Bool {
+  (any pairs: List<(Chord, Chord)> { can_be_paired(pairs, region) and pairs.size == count })
     and every pairs: List<(Chord, Chord)> {
-      if can_be_paired(pairs, polygon) { pairs.size <= count }
+      if can_be_paired(pairs, region) { pairs.size <= count }
     }
 }
 

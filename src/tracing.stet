@@ -4,14 +4,12 @@ import ./problems { RingId }
 import ./proofs/jordan {
   is_counterclockwise, is_simple, keeps_inside_on_one_hand, look_around, steps_part_cells,
 }
-import ./proofs/nesting {
-  all_steps_beside, has_wall_beside, is_allowed_by, nothing_is_off_grid, ring_is_simple,
-  steps_make_walls,
-}
+import ./proofs/nesting { all_steps_beside, is_allowed_by, ring_is_simple, steps_make_walls }
+import ./proofs/regions { has_wall_beside, nothing_is_off_grid }
 import ./proofs/steps { steps_beside }
 import ./proofs/turning { bulge, bulges, bulges_add_up }
 import ./runs { Run, Step, retrace, runs_of, takes_its_steps, takes_step, turns_into }
-import ./shapes { Point, Polygon }
+import ./shapes { Point, Polygon, Region }
 import ./terms { has_ring, has_sound_edges, ring_of }
 import ./walls { Side, Wall, is_first_hit, never_overlap }
 
@@ -52,11 +50,11 @@ pub spec fn are_on_rings(edges: [Edge], rings: [RingId], polygon: Polygon) -> Bo
 }
 
 // Each unit of wall is on exactly one of the edges, and no edge is anywhere else.
-pub spec fn line_the_walls(edges: [Edge], polygon: Polygon) -> Bool {
+pub spec fn line_the_walls(edges: [Edge], region: Region) -> Bool {
   opaque
   every cell: Point {
     edges.count(edge => is_beside(edge.wall, cell.x, cell.y))
-      == Int(has_wall_beside(polygon, cell.x, cell.y))
+      == Int(has_wall_beside(region, cell.x, cell.y))
   }
 }
 
@@ -74,7 +72,7 @@ pub spec fn euler_share(edge: Edge) -> Int {
 pub fn trace_edges(polygon: Polygon) -> Tracing {
   proved require has_sound_edges(polygon)
 
-  claim line_the_walls(result.edges, polygon)
+  claim line_the_walls(result.edges, :polygon(polygon))
   claim result.edges.sum(edge => euler_share(edge)) == 1 - polygon.holes.size
   claim are_on_rings(result.edges, result.rings, polygon)
 
@@ -95,7 +93,7 @@ pub fn trace_edges(polygon: Polygon) -> Tracing {
 
   prove every cell: Point {
     edges.count(edge => is_beside(edge.wall, cell.x, cell.y))
-      == Int(has_wall_beside(polygon, cell.x, cell.y))
+      == Int(has_wall_beside(:polygon(polygon), cell.x, cell.y))
   } by {
     steps_make_walls(polygon, cell.x, cell.y)
   }

@@ -1,28 +1,28 @@
 part of boundary
 
 proof fn one_edge_has_corner(boundary: Boundary, point: Point) {
-  spec (edges, polygon) = (boundary.edges, boundary.polygon)
+  spec (edges, region) = (boundary.edges, boundary.region)
 
   claim edges.count(edge => starts_inward(edge, point))
       + edges.count(edge => ends_inward(edge, point))
-    == Int(is_inward_corner(polygon, point))
+    == Int(is_inward_corner(region, point))
 
   Point { x, y } = point
-  count_edges_beside(edges, polygon, x, y)
-  count_edges_beside(edges, polygon, x, y - 1)
+  count_edges_beside(edges, region, x, y)
+  count_edges_beside(edges, region, x, y - 1)
   prove every edge in edges {
-    starts_inward(edge, point) == (is_beside(edge.wall, x, y) and is_inward_corner(polygon, point))
+    starts_inward(edge, point) == (is_beside(edge.wall, x, y) and is_inward_corner(region, point))
       and ends_inward(edge, point)
-        == (is_beside(edge.wall, x, y - 1) and is_inward_corner(polygon, point))
+        == (is_beside(edge.wall, x, y - 1) and is_inward_corner(region, point))
   } by {
-    unfold is_true_edge(edge, polygon)
+    unfold is_true_edge(edge, region)
   }
 }
 
 proof fn ring_edge_is_true(edge: Edge, polygon: Polygon, id: RingId) {
   require is_sound(polygon), has_ring(polygon, id), is_edge_of(edge, ring_of(polygon, id), id)
 
-  claim is_true_edge(edge, polygon)
+  claim is_true_edge(edge, :polygon(polygon))
 
   (ring, x) = (ring_of(polygon, id), edge.wall.x)
   ring_is_simple(polygon, id)

@@ -1,33 +1,33 @@
 part of chords
 
 proof fn ray_stays_inside(boundary: Boundary, origin: Point, hit: Size?, x: Int) {
-  require opens_left(boundary.polygon, origin),
+  require opens_left(boundary.region, origin),
     is_first_hit(boundary.edges.map(edge => edge.wall), origin, hit)
   require hit is not some(index) or boundary.edges[index].wall.x <= x, x < origin.x
   decreases origin.x - x
 
-  claim is_inside(boundary.polygon, x, origin.y) and is_inside(boundary.polygon, x, origin.y - 1)
+  claim is_filled(boundary.region, x, origin.y) and is_filled(boundary.region, x, origin.y - 1)
 
   if x + 1 < origin.x {
     ray_stays_inside(boundary, origin, hit, x + 1)
-    ray_is_clear(boundary.edges, boundary.polygon, origin, hit, x + 1, origin.y)
-    ray_is_clear(boundary.edges, boundary.polygon, origin, hit, x + 1, origin.y - 1)
+    ray_is_clear(boundary.edges, boundary.region, origin, hit, x + 1, origin.y)
+    ray_is_clear(boundary.edges, boundary.region, origin, hit, x + 1, origin.y - 1)
   }
 }
 
 // A horizontal chord ends at the origin just if the ray hits the end of a wall, where it starts.
 proof fn ray_finds_chord(boundary: Boundary, origin: Point, hit: Size?) {
-  require is_inward_corner(boundary.polygon, origin), opens_left(boundary.polygon, origin)
+  require is_inward_corner(boundary.region, origin), opens_left(boundary.region, origin)
   require is_first_hit(boundary.edges.map(edge => edge.wall), origin, hit)
 
-  spec polygon = boundary.polygon
+  spec region = boundary.region
 
   claim hit is not none
   claim if hit is some(index) {
     wall = boundary.edges[index].wall
     every chord: Chord {
       if chord.to == origin and is_horizontal(chord) {
-        is_chord_of(polygon, chord)
+        is_chord_of(region, chord)
           == (chord.from.x == wall.x and (origin.y == wall.min_y or origin.y == wall.max_y))
       }
     }
@@ -36,42 +36,42 @@ proof fn ray_finds_chord(boundary: Boundary, origin: Point, hit: Size?) {
   if hit is some(index) {
     left = boundary.edges[index].wall.x
     prove every x in left..origin.x {
-      is_inside(polygon, x, origin.y) and is_inside(polygon, x, origin.y - 1)
+      is_filled(region, x, origin.y) and is_filled(region, x, origin.y - 1)
     } by {
       ray_stays_inside(boundary, origin, hit, x)
     }
 
-    unfold is_true_edge(boundary.edges[index], polygon)
+    unfold is_true_edge(boundary.edges[index], region)
   } else {
     // A ray that hit nothing would still be inside when it left the grid.
     ray_stays_inside(boundary, origin, hit, Int.min_value() - 1)
-    nothing_is_off_grid(polygon, Int.min_value() - 1, origin.y)
+    nothing_is_off_grid(region, Int.min_value() - 1, origin.y)
   }
 }
 
-proof fn chord_is_mirrored(image: Polygon, polygon: Polygon, chord: Chord) {
-  require mirrors(image, polygon), has_sound_edges(polygon)
+proof fn chord_is_mirrored(image: Region, region: Region, chord: Chord) {
+  require is_image_of(image, region)
 
   claim if not is_horizontal(chord) {
-    is_chord_of(image, chord.transposed()) == is_chord_of(polygon, chord)
+    is_chord_of(image, chord.transposed()) == is_chord_of(region, chord)
   }
 
   x = chord.from.x
   prove every y in chord.from.y..chord.to.y {
-    is_inside(image, y, x) == is_inside(polygon, x, y)
-      and is_inside(image, y, x - 1) == is_inside(polygon, x - 1, y)
+    is_filled(image, y, x) == is_filled(region, x, y)
+      and is_filled(image, y, x - 1) == is_filled(region, x - 1, y)
   } by {
-    inside_is_mirrored(image, polygon, x, y)
+    cell_is_mirrored(image, region, x, y)
   }
 }
 
-pub proof fn chords_are_parallel(horizontals: [Chord], verticals: [Chord], polygon: Polygon) {
-  require lists_chords(horizontals, polygon, true), lists_chords(verticals, polygon, false)
+pub proof fn chords_are_parallel(horizontals: [Chord], verticals: [Chord], region: Region) {
+  require lists_chords(horizontals, region, true), lists_chords(verticals, region, false)
 
   claim are_parallel(horizontals, verticals)
 
   prove every chord in verticals { is_upright_chord(chord) } by {
-    nothing_is_at_top(polygon, chord.to.x)
-    nothing_is_at_top(polygon, chord.to.x - 1)
+    nothing_is_at_top(region, chord.to.x)
+    nothing_is_at_top(region, chord.to.x - 1)
   }
 }

@@ -4,7 +4,7 @@ import ../boundary { Boundary }
 import ./minimum { is_seed, lists_seeds, seeds_of }
 import ./spans { Layout, blocks_are_apart, lists_only_blocks, look_in_span }
 import ../shapes { Chord, Point, Rectangle }
-import ../terms { is_chord_of, is_cut_along, is_horizontal, is_inside, is_inward_corner, is_on }
+import ../terms { is_chord_of, is_cut_along, is_horizontal, is_filled, is_inward_corner, is_on }
 
 // A block's seed is on its bottom, at the first place where its span differs from the one below.
 spec fn seed_of(layout: Layout, block: Rectangle) -> Point {
@@ -15,10 +15,10 @@ spec fn seed_of(layout: Layout, block: Rectangle) -> Point {
 
 // The inside never narrows to a point.
 proof fn is_never_pinched(boundary: Boundary, point: Point) {
-  spec (polygon, x, y) = (boundary.polygon, point.x, point.y)
+  spec (region, x, y) = (boundary.region, point.x, point.y)
 
-  claim if is_inside(polygon, x, y) and not is_inside(polygon, x - 1, y) {
-    is_inside(polygon, x, y - 1) or not is_inside(polygon, x - 1, y - 1)
+  claim if is_filled(region, x, y) and not is_filled(region, x - 1, y) {
+    is_filled(region, x, y - 1) or not is_filled(region, x - 1, y - 1)
   }
 }
 
@@ -30,9 +30,7 @@ proof fn look_at_cuts(layout: Layout, point: Point) {
 
   claim if layout.is_cut(x, y) { layout.has(x - 1, y) and layout.has(x, y) }
   claim if layout.is_cut(x, y - 1) { layout.has(x - 1, y - 1) and layout.has(x, y - 1) }
-  claim if layout.is_cut(x, y) != layout.is_cut(x, y - 1) {
-    is_inward_corner(layout.polygon, point)
-  }
+  claim if layout.is_cut(x, y) != layout.is_cut(x, y - 1) { is_inward_corner(layout.region, point) }
 
   claim if layout.is_cut(x, y) or layout.is_cut(x, y - 1) {
     every chord in layout.chords { not (is_horizontal(chord) and is_on(point, chord)) }
@@ -40,11 +38,11 @@ proof fn look_at_cuts(layout: Layout, point: Point) {
 }
 
 proof fn block_has_seed(boundary: Boundary, layout: Layout, block: Rectangle) {
-  require layout.polygon == boundary.polygon, layout.is_valid(), layout.is_block(block)
+  require layout.region == boundary.region, layout.is_valid(), layout.is_block(block)
 
   spec seed = seed_of(layout, block)
 
-  claim is_seed(layout.polygon, seed)
+  claim is_seed(layout.region, seed)
   claim layout.starts_span(seed.x, seed.y) == (seed.x == block.min_x)
   claim every chord in layout.chords { chord.to != seed } by {
     look_at_bottom(layout, block, chord.from.x)
@@ -72,7 +70,7 @@ proof fn look_at_bottom(layout: Layout, block: Rectangle, x: Int) {
 }
 
 proof fn seeds_differ(boundary: Boundary, layout: Layout, a: Rectangle, b: Rectangle) {
-  require layout.polygon == boundary.polygon,
+  require layout.region == boundary.region,
     layout.is_valid(),
     layout.is_block(a),
     layout.is_block(b)
@@ -90,16 +88,15 @@ proof fn seeds_differ(boundary: Boundary, layout: Layout, a: Rectangle, b: Recta
 }
 
 pub proof fn blocks_fit_formula(boundary: Boundary, layout: Layout, blocks: [Rectangle]) {
-  require layout.polygon == boundary.polygon, layout.is_valid(), layout.lists_blocks(blocks)
+  require layout.region == boundary.region, layout.is_valid(), layout.lists_blocks(blocks)
 
-  claim blocks.size + layout.chords.size
-    <= boundary.inward_count() - boundary.polygon.holes.size + 1
+  claim blocks.size + layout.chords.size <= boundary.inward_count() + boundary.euler_number()
 
   chords = layout.chords
   (of_blocks, of_chords) =
     (blocks.map(block => seed_of(layout, block)), chords.map(chord => chord.to))
   prove every index, block in blocks {
-    is_seed(layout.polygon, of_blocks[index]) and not of_chords.has(of_blocks[index])
+    is_seed(layout.region, of_blocks[index]) and not of_chords.has(of_blocks[index])
   } by {
     block_has_seed(boundary, layout, block)
   }
@@ -120,7 +117,7 @@ pub proof fn chords_are_cut(layout: Layout, blocks: [Rectangle], chord: Chord) {
   claim is_cut_along(blocks, chord)
 
   lists_only_blocks(layout, blocks)
-  prove is_chord_of(layout.polygon, chord)
+  prove is_chord_of(layout.region, chord)
   prove every block in blocks { is_cut_along([block], chord) } by {
     unfold layout.is_stack(block.min_x, block.max_x, block.min_y, block.max_y)
     point = Point { x: max(chord.from.x, block.min_x), y: max(chord.from.y, block.min_y) }

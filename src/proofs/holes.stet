@@ -21,7 +21,7 @@ proof fn ray_crosses_no_ring(
 
   if x + 1 < origin.x {
     ray_crosses_no_ring(edges, polygon, id, origin, hit, x + 1, y)
-    ray_is_clear(edges, polygon, origin, hit, x + 1, y)
+    ray_is_clear(edges, :polygon(polygon), origin, hit, x + 1, y)
     no_ring_without_wall(polygon, id, x + 1, y)
   }
 }

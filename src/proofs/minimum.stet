@@ -1,16 +1,16 @@
 // The proof that no partition has fewer rectangles.
 //
-// Some of a polygon's corners are *seeds*. In any partition, a seed is either the lower left corner
+// Some of a region's corners are *seeds*. In any partition, a seed is either the lower left corner
 // of a piece, or has a cut that leads left or down from it. That cut ends at the lower left corner
 // of a piece, or else it's a chord. No two seeds lead to the same piece, or to chords that meet. So
 // there are at least as many pieces as there are seeds, less the most chords that can be chosen.
 
 import ../boundary { Boundary, inward_ends, is_true_edge }
-import ./nesting { has_wall_beside }
+import ./regions { has_wall_beside }
 import ./tallies { have_no_repeats }
-import ../shapes { Chord, Point, Polygon, Rectangle }
+import ../shapes { Chord, Point, Region, Rectangle }
 import ../terms {
-  allows_at_most, covers_exactly, is_chord_of, is_inside, is_inward_corner, is_on,
+  allows_at_most, covers_exactly, is_chord_of, is_filled, is_inward_corner, is_on,
   lists_inward_corners, needs_at_least,
 }
 import ../tracing { Edge, count_edges_beside, euler_share, is_beside }
@@ -18,29 +18,29 @@ import ../walls { Wall }
 
 // No partition beats the formula, given the most chords that can be chosen.
 pub proof fn formula_is_lower_bound(boundary: Boundary, corners: [Point], chord_limit: Int) {
-  require allows_at_most(boundary.polygon, chord_limit)
-  require lists_inward_corners(corners, boundary.polygon), corners.size <= Size.max_items()
+  require allows_at_most(boundary.region, chord_limit)
+  require lists_inward_corners(corners, boundary.region), corners.size <= Size.max_items()
 
-  spec polygon = boundary.polygon
+  spec region = boundary.region
 
-  claim needs_at_least(polygon, boundary.inward_count() - chord_limit - polygon.holes.size + 1)
+  claim needs_at_least(region, boundary.inward_count() - chord_limit + boundary.euler_number())
 
   seeds = seeds_of(boundary.edges)
   lists_seeds(boundary)
   prove every pieces: List<Rectangle> {
-    if covers_exactly(pieces, polygon) { seeds.size <= pieces.size + chord_limit }
+    if covers_exactly(pieces, region) { seeds.size <= pieces.size + chord_limit }
   } by {
-    with_chords = seeds.filter(seed => leads_to_chord(pieces, polygon, seed))
+    with_chords = seeds.filter(seed => leads_to_chord(pieces, region, seed))
     prove every seed in with_chords { corners.has(seed) } by {
-      seed_leads_somewhere(pieces, polygon, seed)
+      seed_leads_somewhere(pieces, region, seed)
     }
 
     pigeonhole(with_chords, seed => seed, corners)
-    chords_are_enough(pieces, polygon, with_chords, chord_limit)
+    chords_are_enough(pieces, region, with_chords, chord_limit)
     pieces_are_enough(
       pieces,
-      polygon,
-      seeds.filter(seed => not leads_to_chord(pieces, polygon, seed)),
+      region,
+      seeds.filter(seed => not leads_to_chord(pieces, region, seed)),
     )
   }
 }
@@ -57,18 +57,18 @@ pub spec fn seeds_of(edges: [Edge]) -> [Point] {
 }
 
 pub proof fn lists_seeds(boundary: Boundary) {
-  spec (polygon, seeds) = (boundary.polygon, seeds_of(boundary.edges))
+  spec (region, seeds) = (boundary.region, seeds_of(boundary.edges))
 
   claim seeds.all_distinct(seed => seed)
-    and every point: Point { seeds.has(point) == is_seed(polygon, point) }
-  claim seeds.size == boundary.inward_count() - polygon.holes.size + 1
+    and every point: Point { seeds.has(point) == is_seed(region, point) }
+  claim seeds.size == boundary.inward_count() + boundary.euler_number()
 
   count_seeds(boundary.edges)
   prove every point: Point {
-    seeds.count(seed => seed == point) == Int(is_seed(polygon, point))
+    seeds.count(seed => seed == point) == Int(is_seed(region, point))
   } by {
-    count_seeds_at(boundary.edges, polygon, point)
-    count_edges_beside(boundary.edges, polygon, point.x, row_of(polygon, point))
+    count_seeds_at(boundary.edges, region, point)
+    count_edges_beside(boundary.edges, region, point.x, row_of(region, point))
   }
 
   have_no_repeats(seeds)
@@ -83,36 +83,36 @@ proof fn count_seeds(edges: [Edge]) {
   if edges.size > 0 { count_seeds(edges[..edges.size - 1]) }
 }
 
-proof fn count_seeds_at(edges: [Edge], polygon: Polygon, point: Point) {
-  require every edge in edges { is_true_edge(edge, polygon) }
+proof fn count_seeds_at(edges: [Edge], region: Region, point: Point) {
+  require every edge in edges { is_true_edge(edge, region) }
   decreases edges.size
 
   claim seeds_of(edges).count(seed => seed == point)
-    == if is_seed(polygon, point) {
-      edges.count(edge => is_beside(edge.wall, point.x, row_of(polygon, point)))
+    == if is_seed(region, point) {
+      edges.count(edge => is_beside(edge.wall, point.x, row_of(region, point)))
     } else {
       0
     }
 
   if edges.last() is some(edge) {
-    count_seeds_at(edges[..edges.size - 1], polygon, point)
-    unfold is_true_edge(edge, polygon)
+    count_seeds_at(edges[..edges.size - 1], region, point)
+    unfold is_true_edge(edge, region)
   }
 }
 
 // The row of cells, above a corner or below it, in which its vertical edge is.
-spec fn row_of(polygon: Polygon, corner: Point) -> Int {
-  if has_wall_beside(polygon, corner.x, corner.y) { corner.y } else { corner.y - 1 }
+spec fn row_of(region: Region, corner: Point) -> Int {
+  if has_wall_beside(region, corner.x, corner.y) { corner.y } else { corner.y - 1 }
 }
 
 // A seed is the bottom of an edge that has the inside on its right, or an inward corner that has
 // the inside on its left.
-pub spec fn is_seed(polygon: Polygon, point: Point) -> Bool {
+pub spec fn is_seed(region: Region, point: Point) -> Bool {
   Point { x, y } = point
-  if is_inside(polygon, x - 1, y) {
-    is_inside(polygon, x - 1, y - 1) and is_inward_corner(polygon, point)
+  if is_filled(region, x - 1, y) {
+    is_filled(region, x - 1, y - 1) and is_inward_corner(region, point)
   } else {
-    is_inside(polygon, x, y) and is_inside(polygon, x - 1, y - 1) == is_inside(polygon, x, y - 1)
+    is_filled(region, x, y) and is_filled(region, x - 1, y - 1) == is_filled(region, x, y - 1)
   }
 }
 
@@ -184,17 +184,17 @@ spec fn end_of(pieces: [Rectangle], seed: Point) -> Point {
 }
 
 // If two cuts end at one inward corner, the horizontal one is the chord.
-spec fn leads_to_chord(pieces: [Rectangle], polygon: Polygon, seed: Point) -> Bool {
+spec fn leads_to_chord(pieces: [Rectangle], region: Region, seed: Point) -> Bool {
   end = end_of(pieces, seed)
   end != seed
-    and is_inward_corner(polygon, end)
+    and is_inward_corner(region, end)
     and (end.y == seed.y or not is_cut_under(pieces, end.x, end.y))
 }
 
-proof fn owns_its_cells(pieces: [Rectangle], polygon: Polygon, x: Int, y: Int) {
-  require covers_exactly(pieces, polygon), x <= Int.max_value(), y <= Int.max_value()
+proof fn owns_its_cells(pieces: [Rectangle], region: Region, x: Int, y: Int) {
+  require covers_exactly(pieces, region), x <= Int.max_value(), y <= Int.max_value()
 
-  claim (owner(pieces, x, y) >= 0) == is_inside(polygon, x, y)
+  claim (owner(pieces, x, y) >= 0) == is_filled(region, x, y)
   claim every index, piece in pieces {
     if has_cell(piece, x, y) { owner(pieces, x, y) == index }
   }
@@ -203,17 +203,17 @@ proof fn owns_its_cells(pieces: [Rectangle], polygon: Polygon, x: Int, y: Int) {
 }
 
 // What the pieces can be like around a point. A piece that has two opposite cells has all four.
-proof fn look_at(pieces: [Rectangle], polygon: Polygon, point: Point) {
-  require covers_exactly(pieces, polygon)
+proof fn look_at(pieces: [Rectangle], region: Region, point: Point) {
+  require covers_exactly(pieces, region)
 
   spec (x, y) = (point.x, point.y)
   spec (upper_left, upper_right) = (owner(pieces, x - 1, y), owner(pieces, x, y))
   spec (lower_left, lower_right) = (owner(pieces, x - 1, y - 1), owner(pieces, x, y - 1))
 
-  claim (upper_left >= 0) == is_inside(polygon, x - 1, y),
-    (upper_right >= 0) == is_inside(polygon, x, y)
-  claim (lower_left >= 0) == is_inside(polygon, x - 1, y - 1),
-    (lower_right >= 0) == is_inside(polygon, x, y - 1)
+  claim (upper_left >= 0) == is_filled(region, x - 1, y),
+    (upper_right >= 0) == is_filled(region, x, y)
+  claim (lower_left >= 0) == is_filled(region, x - 1, y - 1),
+    (lower_right >= 0) == is_filled(region, x, y - 1)
   claim if upper_left == lower_right >= 0 or upper_right == lower_left >= 0 {
     upper_left == upper_right == lower_left == lower_right
   }
@@ -222,10 +222,10 @@ proof fn look_at(pieces: [Rectangle], polygon: Polygon, point: Point) {
     pieces[upper_right].min_x == x and pieces[upper_right].min_y == y
   }
 
-  owns_its_cells(pieces, polygon, x, y)
-  owns_its_cells(pieces, polygon, x - 1, y)
-  owns_its_cells(pieces, polygon, x, y - 1)
-  owns_its_cells(pieces, polygon, x - 1, y - 1)
+  owns_its_cells(pieces, region, x, y)
+  owns_its_cells(pieces, region, x - 1, y)
+  owns_its_cells(pieces, region, x, y - 1)
+  owns_its_cells(pieces, region, x - 1, y - 1)
 }
 
 spec fn piece_of(pieces: [Rectangle], seed: Point) -> Int {
@@ -233,28 +233,28 @@ spec fn piece_of(pieces: [Rectangle], seed: Point) -> Int {
   owner(pieces, end.x, end.y)
 }
 
-proof fn seed_leads_somewhere(pieces: [Rectangle], polygon: Polygon, seed: Point) {
-  require covers_exactly(pieces, polygon), is_seed(polygon, seed)
+proof fn seed_leads_somewhere(pieces: [Rectangle], region: Region, seed: Point) {
+  require covers_exactly(pieces, region), is_seed(region, seed)
 
   spec end = end_of(pieces, seed)
 
-  claim if leads_to_chord(pieces, polygon, seed) {
-    is_chord_of(polygon, Chord { from: end, to: seed })
+  claim if leads_to_chord(pieces, region, seed) {
+    is_chord_of(region, Chord { from: end, to: seed })
   } else {
     starts_piece(pieces, end.x, end.y)
   }
 
-  look_at(pieces, polygon, end)
+  look_at(pieces, region, end)
   prove every x in end.x..seed.x {
-    is_inside(polygon, x, end.y) and is_inside(polygon, x, end.y - 1)
+    is_filled(region, x, end.y) and is_filled(region, x, end.y - 1)
   } by {
-    look_at(pieces, polygon, Point { x, y: end.y })
+    look_at(pieces, region, Point { x, y: end.y })
   }
 
   prove every y in end.y..seed.y {
-    is_inside(polygon, end.x, y) and is_inside(polygon, end.x - 1, y)
+    is_filled(region, end.x, y) and is_filled(region, end.x - 1, y)
   } by {
-    look_at(pieces, polygon, Point { x: end.x, y })
+    look_at(pieces, region, Point { x: end.x, y })
   }
 }
 
@@ -278,32 +278,32 @@ proof fn look_along(pieces: [Rectangle], seed: Point, point: Point) {
 
 proof fn ways_meet_harmlessly(
   pieces: [Rectangle],
-  polygon: Polygon,
+  region: Region,
   a: Point,
   b: Point,
   point: Point,
 ) {
-  require covers_exactly(pieces, polygon), is_seed(polygon, a), is_seed(polygon, b), a != b
+  require covers_exactly(pieces, region), is_seed(region, a), is_seed(region, b), a != b
   require is_on_way(pieces, a, point), is_on_way(pieces, b, point)
 
-  claim not (leads_to_chord(pieces, polygon, a) and leads_to_chord(pieces, polygon, b))
+  claim not (leads_to_chord(pieces, region, a) and leads_to_chord(pieces, region, b))
   claim if end_of(pieces, a) == point == end_of(pieces, b) {
-    leads_to_chord(pieces, polygon, a) or leads_to_chord(pieces, polygon, b)
+    leads_to_chord(pieces, region, a) or leads_to_chord(pieces, region, b)
   }
 
-  look_at(pieces, polygon, a)
-  look_at(pieces, polygon, b)
-  look_at(pieces, polygon, point)
+  look_at(pieces, region, a)
+  look_at(pieces, region, b)
+  look_at(pieces, region, point)
   look_along(pieces, a, point)
   look_along(pieces, b, point)
   if is_on_way(pieces, a, b) { look_along(pieces, a, b) }
   if is_on_way(pieces, b, a) { look_along(pieces, b, a) }
 }
 
-proof fn pieces_are_enough(pieces: [Rectangle], polygon: Polygon, seeds: [Point]) {
-  require covers_exactly(pieces, polygon), seeds.all_distinct(seed => seed)
+proof fn pieces_are_enough(pieces: [Rectangle], region: Region, seeds: [Point]) {
+  require covers_exactly(pieces, region), seeds.all_distinct(seed => seed)
   require every seed in seeds {
-    is_seed(polygon, seed) and not leads_to_chord(pieces, polygon, seed)
+    is_seed(region, seed) and not leads_to_chord(pieces, region, seed)
   }
 
   claim seeds.size <= pieces.size
@@ -311,28 +311,28 @@ proof fn pieces_are_enough(pieces: [Rectangle], polygon: Polygon, seeds: [Point]
   prove every i in 0..seeds.size {
     every j in 0..i { piece_of(pieces, seeds[i]) != piece_of(pieces, seeds[j]) }
   } by {
-    seed_leads_somewhere(pieces, polygon, seeds[j])
-    look_at(pieces, polygon, end_of(pieces, seeds[i]))
-    look_at(pieces, polygon, end_of(pieces, seeds[j]))
-    ways_meet_harmlessly(pieces, polygon, seeds[i], seeds[j], end_of(pieces, seeds[i]))
+    seed_leads_somewhere(pieces, region, seeds[j])
+    look_at(pieces, region, end_of(pieces, seeds[i]))
+    look_at(pieces, region, end_of(pieces, seeds[j]))
+    ways_meet_harmlessly(pieces, region, seeds[i], seeds[j], end_of(pieces, seeds[i]))
   }
 
   pigeonhole_in_range(seeds, seed => piece_of(pieces, seed), 0, pieces.size)
 }
 
-proof fn chords_are_enough(pieces: [Rectangle], polygon: Polygon, seeds: [Point], limit: Int) {
-  require covers_exactly(pieces, polygon), seeds.all_distinct(seed => seed), seeds.size <= 1 << 48
+proof fn chords_are_enough(pieces: [Rectangle], region: Region, seeds: [Point], limit: Int) {
+  require covers_exactly(pieces, region), seeds.all_distinct(seed => seed), seeds.size <= 1 << 48
   require every seed in seeds {
-    is_seed(polygon, seed) and leads_to_chord(pieces, polygon, seed)
+    is_seed(region, seed) and leads_to_chord(pieces, region, seed)
   }
 
-  require allows_at_most(polygon, limit)
+  require allows_at_most(region, limit)
 
   claim seeds.size <= limit
 
   chords = seeds.map(seed => Chord { from: end_of(pieces, seed), to: seed })
-  prove every index in 0..seeds.size { is_chord_of(polygon, chords[index]) } by {
-    seed_leads_somewhere(pieces, polygon, seeds[index])
+  prove every index in 0..seeds.size { is_chord_of(region, chords[index]) } by {
+    seed_leads_somewhere(pieces, region, seeds[index])
   }
 
   prove every j in 0..chords.size {
@@ -340,6 +340,6 @@ proof fn chords_are_enough(pieces: [Rectangle], polygon: Polygon, seeds: [Point]
       every point: Point { not (is_on(point, chords[i]) and is_on(point, chords[j])) }
     }
   } by {
-    ways_meet_harmlessly(pieces, polygon, seeds[i], seeds[j], point)
+    ways_meet_harmlessly(pieces, region, seeds[i], seeds[j], point)
   }
 }

@@ -4,6 +4,7 @@ import ../problems { EdgeId, RingId }
 import ./jordan {
   is_level_at, is_simple, look_around, never_touch, stays_on_one_side, steps_part_cells,
 }
+import ./regions { has_wall_beside }
 import ./steps {
   crossings_rise_at_steps, departures, departures_are_passes, is_upright, steps_beside,
 }
@@ -143,15 +144,11 @@ proof fn steps_beside_so_far(polygon: Polygon, count: Int, x: Int, y: Int) {
   if count > 0 { steps_beside_so_far(polygon, count - 1, x, y) }
 }
 
-// Whether just one of the cell (x, y) and the one to its left is inside.
-pub spec fn has_wall_beside(polygon: Polygon, x: Int, y: Int) -> Bool {
-  is_inside(polygon, x, y) != is_inside(polygon, x - 1, y)
-}
-
 pub proof fn steps_make_walls(polygon: Polygon, x: Int, y: Int) {
   require has_sound_edges(polygon)
 
-  claim all_steps_beside(polygon, polygon.holes.size, x, y) == Int(has_wall_beside(polygon, x, y))
+  claim all_steps_beside(polygon, polygon.holes.size, x, y)
+    == Int(has_wall_beside(:polygon(polygon), x, y))
 
   steps_beside_so_far(polygon, polygon.holes.size, x, y)
   crossings_rise_at_steps(polygon.outline, x, y)
@@ -167,7 +164,9 @@ pub proof fn steps_make_walls(polygon: Polygon, x: Int, y: Int) {
 }
 
 pub proof fn no_ring_without_wall(polygon: Polygon, id: RingId, x: Int, y: Int) {
-  require has_sound_edges(polygon), has_ring(polygon, id), not has_wall_beside(polygon, x, y)
+  require has_sound_edges(polygon),
+    has_ring(polygon, id),
+    not has_wall_beside(:polygon(polygon), x, y)
 
   claim surrounds(ring_of(polygon, id), x, y) == surrounds(ring_of(polygon, id), x - 1, y)
 

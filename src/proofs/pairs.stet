@@ -2,11 +2,11 @@
 
 import ../choice { is_matching, none_meet }
 import ../matching { Selection }
-import ../shapes { Chord, Polygon }
+import ../shapes { Chord, Region }
 import ../terms { can_be_paired, is_most_pairs, lists_chords }
 
 pub proof fn partners_are_most(
-  polygon: Polygon,
+  region: Region,
   horizontals: [Chord],
   verticals: [Chord],
   selection: Selection,
@@ -14,18 +14,18 @@ pub proof fn partners_are_most(
   spec (chosen, partners) = (selection.chosen, selection.partners)
   spec matched = partners.count(partner => partner is not none)
 
-  require lists_chords(horizontals, polygon, true), lists_chords(verticals, polygon, false)
+  require lists_chords(horizontals, region, true), lists_chords(verticals, region, false)
   require is_matching(partners, horizontals, verticals), none_meet(chosen)
   require every chord in chosen { horizontals.has(chord) or verticals.has(chord) }
   require chosen.size == horizontals.size + verticals.size - matched
 
-  claim is_most_pairs(polygon, matched)
+  claim is_most_pairs(region, matched)
 
-  partners_make_pairs(polygon, horizontals, verticals, partners, partners.size)
+  partners_make_pairs(region, horizontals, verticals, partners, partners.size)
   prove every pairs: List<(Chord, Chord)> {
-    if can_be_paired(pairs, polygon) { pairs.size <= matched }
+    if can_be_paired(pairs, region) { pairs.size <= matched }
   } by {
-    each_pair_loses_one(polygon, horizontals + verticals, chosen, pairs)
+    each_pair_loses_one(region, horizontals + verticals, chosen, pairs)
   }
 }
 
@@ -48,13 +48,13 @@ spec fn pairs_of(
 }
 
 proof fn partners_make_pairs(
-  polygon: Polygon,
+  region: Region,
   horizontals: [Chord],
   verticals: [Chord],
   partners: [Int?],
   count: Int,
 ) {
-  require lists_chords(horizontals, polygon, true), lists_chords(verticals, polygon, false)
+  require lists_chords(horizontals, region, true), lists_chords(verticals, region, false)
   require is_matching(partners, horizontals, verticals), 0 <= count <= partners.size
   decreases count
 
@@ -67,20 +67,20 @@ proof fn partners_make_pairs(
     }
   }
 
-  claim can_be_paired(pairs, polygon)
+  claim can_be_paired(pairs, region)
 
   if count > 0 {
-    partners_make_pairs(polygon, horizontals, verticals, partners, count - 1)
+    partners_make_pairs(region, horizontals, verticals, partners, count - 1)
   }
 }
 
 proof fn each_pair_loses_one(
-  polygon: Polygon,
+  region: Region,
   candidates: [Chord],
   chosen: [Chord],
   pairs: [(Chord, Chord)],
 ) {
-  require can_be_paired(pairs, polygon), none_meet(chosen)
+  require can_be_paired(pairs, region), none_meet(chosen)
   require every chord in chosen { candidates.has(chord) }
   require every pair in pairs { candidates.has(pair.0) and candidates.has(pair.1) }
 

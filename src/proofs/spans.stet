@@ -1,18 +1,18 @@
 // What slicing should produce, for proofs. The walls and the chosen vertical chords divide each row
 // of cells into *spans*. A *block* is a stack of equal spans that can grow neither up nor down, and
-// the blocks cover the polygon exactly.
+// the blocks cover the region exactly.
 
-import ./nesting { nothing_is_at_right, nothing_is_at_top, nothing_is_off_grid }
-import ../shapes { Chord, Point, Polygon, Rectangle }
-import ../terms { can_be_chosen, covers, covers_exactly, has_sound_edges, is_inside }
+import ./regions { can_be_cut, nothing_is_at_right, nothing_is_at_top, nothing_is_off_grid }
+import ../shapes { Chord, Point, Region, Rectangle }
+import ../terms { can_be_chosen, covers, covers_exactly, is_filled }
 
-pub spec data Layout { polygon: Polygon, chords: List<Chord> }
+pub spec data Layout { region: Region, chords: List<Chord> }
 
 pub spec fn Layout.is_valid(self) -> Bool {
-  has_sound_edges(@polygon) and can_be_chosen(@chords, @polygon)
+  can_be_cut(@region) and can_be_chosen(@chords, @region)
 }
 
-pub spec fn Layout.has(self, x: Int, y: Int) -> Bool { is_inside(@polygon, x, y) }
+pub spec fn Layout.has(self, x: Int, y: Int) -> Bool { is_filled(@region, x, y) }
 
 // Whether the chord runs along the left side of the cell (x, y).
 pub spec fn cuts(chord: Chord, x: Int, y: Int) -> Bool {
@@ -148,9 +148,9 @@ pub proof fn cell_is_in_span(layout: Layout, x: Int, y: Int) {
 
   claim layout.is_span(start, end, y) and Int.min_value() <= start and end <= Int.max_value()
 
-  nothing_is_off_grid(layout.polygon, x, y)
-  nothing_is_off_grid(layout.polygon, start - 1, y)
-  nothing_is_at_right(layout.polygon, y)
+  nothing_is_off_grid(layout.region, x, y)
+  nothing_is_off_grid(layout.region, start - 1, y)
+  nothing_is_at_right(layout.region, y)
 }
 
 spec fn Layout.stack_bottom(self, start: Int, end: Int, y: Int) -> Int {
@@ -205,8 +205,8 @@ proof fn blocks_cover_cell(layout: Layout, pieces: [Rectangle], cell: Point) {
     cell_is_in_span(layout, x, y)
     (start, end) = (layout.span_start(x, y), layout.span_end(x, y))
     (bottom, top) = (layout.stack_bottom(start, end, y), layout.stack_top(start, end, y))
-    nothing_is_off_grid(layout.polygon, start, bottom - 1)
-    nothing_is_at_top(layout.polygon, start)
+    nothing_is_off_grid(layout.region, start, bottom - 1)
+    nothing_is_at_top(layout.region, start)
     block = Rectangle { min_x: start, min_y: bottom, max_x: end, max_y: top }
     prove layout.is_block(block)
     prove every piece in pieces { covers(piece, cell) == (piece == block) } by {
@@ -222,7 +222,7 @@ proof fn blocks_cover_cell(layout: Layout, pieces: [Rectangle], cell: Point) {
 pub proof fn blocks_cover_exactly(layout: Layout, pieces: [Rectangle]) {
   require layout.is_valid(), layout.lists_blocks(pieces)
 
-  claim covers_exactly(pieces, layout.polygon)
+  claim covers_exactly(pieces, layout.region)
 
   prove every cell: Point {
     pieces.count(piece => covers(piece, cell)) == Int(layout.has(cell.x, cell.y))

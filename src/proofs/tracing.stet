@@ -40,17 +40,17 @@ proof fn run_is_edge(
   look_around(ring, to.x, to.y)
 }
 
-pub proof fn count_edges_beside(edges: [Edge], polygon: Polygon, x: Int, y: Int) {
-  require line_the_walls(edges, polygon), x <= Int.max_value(), y <= Int.max_value()
+pub proof fn count_edges_beside(edges: [Edge], region: Region, x: Int, y: Int) {
+  require line_the_walls(edges, region), x <= Int.max_value(), y <= Int.max_value()
 
-  claim edges.count(edge => is_beside(edge.wall, x, y)) == Int(has_wall_beside(polygon, x, y))
+  claim edges.count(edge => is_beside(edge.wall, x, y)) == Int(has_wall_beside(region, x, y))
 
-  nothing_is_off_grid(polygon, x, y)
-  nothing_is_off_grid(polygon, x - 1, y)
+  nothing_is_off_grid(region, x, y)
+  nothing_is_off_grid(region, x - 1, y)
 }
 
-pub proof fn edges_never_overlap(edges: [Edge], polygon: Polygon) {
-  require line_the_walls(edges, polygon)
+pub proof fn edges_never_overlap(edges: [Edge], region: Region) {
+  require line_the_walls(edges, region)
 
   claim never_overlap(edges.map(edge => edge.wall))
 
@@ -59,27 +59,27 @@ pub proof fn edges_never_overlap(edges: [Edge], polygon: Polygon) {
       i == j or a.wall.x != b.wall.x or a.wall.max_y <= b.wall.min_y or b.wall.max_y <= a.wall.min_y
     }
   } by {
-    count_edges_beside(edges, polygon, a.wall.x, max(a.wall.min_y, b.wall.min_y))
+    count_edges_beside(edges, region, a.wall.x, max(a.wall.min_y, b.wall.min_y))
   }
 }
 
 // A ray passes no wall before the one that it hits, in the row of cells above it or the one below.
 pub proof fn ray_is_clear(
   edges: [Edge],
-  polygon: Polygon,
+  region: Region,
   origin: Point,
   hit: Size?,
   x: Int,
   y: Int,
 ) {
-  require line_the_walls(edges, polygon), is_first_hit(edges.map(edge => edge.wall), origin, hit)
+  require line_the_walls(edges, region), is_first_hit(edges.map(edge => edge.wall), origin, hit)
   require hit is not some(index) or edges[index].wall.x < x,
     x < origin.x,
     origin.y - 1 <= y <= origin.y
 
-  claim not has_wall_beside(polygon, x, y)
+  claim not has_wall_beside(region, x, y)
 
-  count_edges_beside(edges, polygon, x, y)
+  count_edges_beside(edges, region, x, y)
   prove every at, edge in edges { not is_beside(edge.wall, x, y) } by {
     prove edges.map(each => each.wall)[at] == edge.wall
   }
