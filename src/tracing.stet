@@ -26,13 +26,15 @@ pub spec fn is_beside(wall: Wall, x: Int, y: Int) -> Bool {
   wall.x == x and wall.min_y <= y < wall.max_y
 }
 
-// The edge describes the cells that `has` picks: those along it, and the two beyond each end.
+// The edge describes the cells that `has` picks: those along it, and those beyond each end. Past
+// a corner that isn't inward, the far cell may be picked, since parts may meet diagonally.
 pub spec fn describes(edge: Edge, has: fn(Int, Int) -> Bool) -> Bool {
   Wall { x, min_y, max_y, inside } = edge.wall
-  has(x - 1, min_y - 1) == edge.is_bottom_inward
-    and has(x, min_y - 1) == edge.is_bottom_inward
-    and has(x - 1, max_y) == edge.is_top_inward
-    and has(x, max_y) == edge.is_top_inward
+  (near, far) = if inside is :right { (x, x - 1) } else { (x - 1, x) }
+  has(near, min_y - 1) == edge.is_bottom_inward
+    and (has(far, min_y - 1) or not edge.is_bottom_inward)
+    and has(near, max_y) == edge.is_top_inward
+    and (has(far, max_y) or not edge.is_top_inward)
     and every y in min_y..max_y {
       has(x - 1, y) == (inside is :left) and has(x, y) == (inside is :right)
     }

@@ -4,22 +4,13 @@ import ../boundary { Boundary }
 import ./minimum { is_seed, lists_seeds, seeds_of }
 import ./spans { Layout, blocks_are_apart, lists_only_blocks, look_in_span }
 import ../shapes { Chord, Point, Rectangle }
-import ../terms { is_chord_of, is_cut_along, is_horizontal, is_filled, is_inward_corner, is_on }
+import ../terms { is_chord_of, is_cut_along, is_horizontal, is_inward_corner, is_on }
 
 // A block's seed is on its bottom, at the first place where its span differs from the one below.
 spec fn seed_of(layout: Layout, block: Rectangle) -> Point {
   Rectangle { min_x, min_y, max_x, .. } = block
   if not layout.starts_span(min_x, min_y - 1) { return Point { x: min_x, y: min_y } }
   Point { x: min(max_x, layout.span_end(min_x, min_y - 1)), y: min_y }
-}
-
-// The inside never narrows to a point.
-proof fn is_never_pinched(boundary: Boundary, point: Point) {
-  spec (region, x, y) = (boundary.region, point.x, point.y)
-
-  claim if is_filled(region, x, y) and not is_filled(region, x - 1, y) {
-    is_filled(region, x, y - 1) or not is_filled(region, x - 1, y - 1)
-  }
 }
 
 // What a chosen vertical chord above a point or below it says about the point.
@@ -37,8 +28,8 @@ proof fn look_at_cuts(layout: Layout, point: Point) {
   }
 }
 
-proof fn block_has_seed(boundary: Boundary, layout: Layout, block: Rectangle) {
-  require layout.region == boundary.region, layout.is_valid(), layout.is_block(block)
+proof fn block_has_seed(layout: Layout, block: Rectangle) {
+  require layout.is_valid(), layout.is_block(block)
 
   spec seed = seed_of(layout, block)
 
@@ -51,7 +42,6 @@ proof fn block_has_seed(boundary: Boundary, layout: Layout, block: Rectangle) {
 
   look_at_bottom(layout, block, seed.x)
   look_at_cuts(layout, seed)
-  is_never_pinched(boundary, seed)
 }
 
 // From a block's lower left corner to its seed, the rows above and below are alike.
@@ -69,11 +59,8 @@ proof fn look_at_bottom(layout: Layout, block: Rectangle, x: Int) {
   }
 }
 
-proof fn seeds_differ(boundary: Boundary, layout: Layout, a: Rectangle, b: Rectangle) {
-  require layout.region == boundary.region,
-    layout.is_valid(),
-    layout.is_block(a),
-    layout.is_block(b)
+proof fn seeds_differ(layout: Layout, a: Rectangle, b: Rectangle) {
+  require layout.is_valid(), layout.is_block(a), layout.is_block(b)
 
   claim if seed_of(layout, a) == seed_of(layout, b) { a == b }
 
@@ -81,8 +68,8 @@ proof fn seeds_differ(boundary: Boundary, layout: Layout, a: Rectangle, b: Recta
 
   // Two blocks with one seed would share the cell above it.
   if seed == seed_of(layout, b) {
-    block_has_seed(boundary, layout, a)
-    block_has_seed(boundary, layout, b)
+    block_has_seed(layout, a)
+    block_has_seed(layout, b)
     blocks_are_apart(layout, a, b, Point { x: max(a.min_x, seed.x - 1), y: seed.y })
   }
 }
@@ -98,13 +85,13 @@ pub proof fn blocks_fit_formula(boundary: Boundary, layout: Layout, blocks: [Rec
   prove every index, block in blocks {
     is_seed(layout.region, of_blocks[index]) and not of_chords.has(of_blocks[index])
   } by {
-    block_has_seed(boundary, layout, block)
+    block_has_seed(layout, block)
   }
 
   prove every i in 0..blocks.size {
     every j in 0..i { of_blocks[i] != of_blocks[j] }
   } by {
-    seeds_differ(boundary, layout, blocks[i], blocks[j])
+    seeds_differ(layout, blocks[i], blocks[j])
   }
 
   lists_seeds(boundary)

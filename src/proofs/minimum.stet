@@ -112,7 +112,7 @@ pub spec fn is_seed(region: Region, point: Point) -> Bool {
   if is_filled(region, x - 1, y) {
     is_filled(region, x - 1, y - 1) and is_inward_corner(region, point)
   } else {
-    is_filled(region, x, y) and is_filled(region, x - 1, y - 1) == is_filled(region, x, y - 1)
+    is_filled(region, x, y) and (is_filled(region, x - 1, y - 1) or not is_filled(region, x, y - 1))
   }
 }
 
