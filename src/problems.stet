@@ -1,4 +1,4 @@
-// The reasons for which a polygon is refused. Every index counts from 0.
+// The reasons for which a polygon or an area is refused. Every index counts from 0.
 
 pub type RingId = outline | hole(Size)
 
@@ -16,6 +16,15 @@ pub type Problem =
   | hole_outside(Size)
   // The first hole is inside the second.
   | hole_in_hole(Size, Size)
+
+// This isn't part of Problem, since a new case there would break each caller's `match`.
+pub type AreaProblem =
+  // The box's least x or y exceeds its greatest.
+  | reversed_box(Size)
+  // The same, of a cut-out.
+  | reversed_cut_out(Size)
+  // The row's length differs from row 0's.
+  | uneven_row(Size)
 
 RingId is Shown {
   fn text(self) -> LogLine {
@@ -38,6 +47,16 @@ Problem is Shown {
       :edges_touch(first, second) => "{first} touches {second}"
       :hole_outside(hole) => "hole {hole} isn't inside the outline"
       :hole_in_hole(inner, outer) => "hole {inner} is inside hole {outer}"
+    }
+  }
+}
+
+AreaProblem is Shown {
+  fn text(self) -> LogLine {
+    match self {
+      :reversed_box(index) => "box {index} has a least x or y that exceeds its greatest"
+      :reversed_cut_out(index) => "cut-out {index} has a least x or y that exceeds its greatest"
+      :uneven_row(index) => "row {index} isn't the same length as row 0"
     }
   }
 }

@@ -8,8 +8,16 @@ pub Point is Ordered
 // is each hole.
 pub data Polygon { outline: List<Point>, holes: List<List<Point>> = [] }
 
+// A box or a cut-out. Unlike a Rectangle, it may have no width or no height, or be reversed.
+pub data Bounds { min_x: Int, min_y: Int, max_x: Int, max_y: Int }
+
+// All that's in some box and in no cut-out.
+pub data Floor { boxes: List<Bounds>, cut_outs: List<Bounds> }
+
+pub type Area = floor(Floor) | mask(List<List<Bool>>)
+
 // Whatever is being cut, as it was given.
-pub type Region = | polygon(Polygon)
+pub type Region = polygon(Polygon) | area(Area)
 
 pub data Rectangle { min_x: Int, min_y: Int, max_x: Int, max_y: Int }
   where min_x < max_x and min_y < max_y
@@ -30,6 +38,27 @@ pub fn Polygon.of(outline: [(Int, Int)], holes: [List<(Int, Int)>] = []) -> Poly
 
 fn points_of(pairs: [(Int, Int)]) -> List<Point> { pairs.map(((x, y)) => Point { x, y }) }
 
+// Builds the area that's in some box and in no cut-out. Each is (least x, least y, greatest x,
+// greatest y).
+pub fn Area.of_boxes(boxes: [(Int, Int, Int, Int)], cut_outs: [(Int, Int, Int, Int)] = []) -> Area {
+  claim result is :floor(floor)
+    and floor.boxes.map(box => (box.min_x, box.min_y, box.max_x, box.max_y)) == boxes
+    and floor.cut_outs.map(box => (box.min_x, box.min_y, box.max_x, box.max_y)) == cut_outs
+
+  :floor(Floor { boxes: bounds_of(boxes), cut_outs: bounds_of(cut_outs) })
+}
+
+fn bounds_of(boxes: [(Int, Int, Int, Int)]) -> List<Bounds> {
+  boxes.map(((min_x, min_y, max_x, max_y)) => Bounds { min_x, min_y, max_x, max_y })
+}
+
+// Builds the area that has the square from (x, y) to (x + 1, y + 1) wherever `rows[y][x]` is true.
+pub fn Area.of_mask(rows: [List<Bool>]) -> Area {
+  claim result is :mask(kept) and kept == rows
+
+  :mask(rows)
+}
+
 // Returns the point with x and y swapped.
 internal fn Point.transposed(self) -> Point { Point { x: @y, y: @x } }
 
@@ -41,6 +70,17 @@ internal fn Polygon.transposed(self) -> Polygon {
   Polygon {
     outline: @outline.map(point => point.transposed()),
     holes: @holes.map(hole => hole.map(point => point.transposed())),
+  }
+}
+
+internal fn Bounds.transposed(self) -> Bounds {
+  Bounds { min_x: @min_y, min_y: @min_x, max_x: @max_y, max_y: @max_x }
+}
+
+internal fn Floor.transposed(self) -> Floor {
+  Floor {
+    boxes: @boxes.map(box => box.transposed()),
+    cut_outs: @cut_outs.map(box => box.transposed()),
   }
 }
 

@@ -1,7 +1,7 @@
 // The terms in which the package's claims are stated. They use none of its code.
 
-import ./problems { EdgeId, Problem, RingId }
-import ./shapes { Chord, Point, Polygon, Rectangle, Region }
+import ./problems { AreaProblem, EdgeId, Problem, RingId }
+import ./shapes { Area, Bounds, Chord, Floor, Point, Polygon, Rectangle, Region }
 
 // The point that follows `ring[index]`.
 pub spec fn next_point(ring: [Point], index: Int) -> Point { ring[(index + 1) % ring.size] }
@@ -158,11 +158,55 @@ pub spec fn is_first_problem(problem: Problem, polygon: Polygon) -> Bool {
   }
 }
 
+pub spec fn is_reversed_at(boxes: [Bounds], index: Int) -> Bool {
+  boxes.get(index) is some(box) and (box.min_x > box.max_x or box.min_y > box.max_y)
+}
+
+pub spec fn has_problem(area: Area, problem: AreaProblem) -> Bool {
+  match problem {
+    :reversed_box(index) => area is :floor(floor) and is_reversed_at(floor.boxes, index)
+    :reversed_cut_out(index) => area is :floor(floor) and is_reversed_at(floor.cut_outs, index)
+    :uneven_row(index) =>
+      area is :mask(rows) and index < rows.size and rows[index].size != rows[0].size
+  }
+}
+
+// Problems go by index, with boxes before cut-outs.
+pub spec fn rank(problem: AreaProblem) -> (Int, Int) {
+  match problem {
+    :reversed_box(index) | :uneven_row(index) => (0, index)
+    :reversed_cut_out(index) => (1, index)
+  }
+}
+
+pub spec fn has_first_problem(area: Area, problem: AreaProblem) -> Bool {
+  has_problem(area, problem) and every other: AreaProblem {
+    if rank(other) < rank(problem) { not has_problem(area, other) }
+  }
+}
+
+pub spec fn is_in_box(box: Bounds, x: Int, y: Int) -> Bool {
+  box.min_x <= x < box.max_x and box.min_y <= y < box.max_y
+}
+
+// Whether the cell (x, y) is in some box and in no cut-out.
+pub spec fn is_on_floor(floor: Floor, x: Int, y: Int) -> Bool {
+  opaque
+  (any box in floor.boxes { is_in_box(box, x, y) })
+    and not any cut_out in floor.cut_outs { is_in_box(cut_out, x, y) }
+}
+
+pub spec fn is_in_mask(rows: [List<Bool>], x: Int, y: Int) -> Bool {
+  0 <= y < rows.size and 0 <= x < rows[y].size and rows[y][x]
+}
+
 // Whether the region has the cell (x, y). The terms below know nothing else of a region.
 pub spec fn is_filled(region: Region, x: Int, y: Int) -> Bool {
   opaque
   match region {
     :polygon(polygon) => is_inside(polygon, x, y)
+    :area(:floor(floor)) => is_on_floor(floor, x, y)
+    :area(:mask(rows)) => is_in_mask(rows, x, y)
   }
 }
 

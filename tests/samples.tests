@@ -1,7 +1,7 @@
 // Shapes that several test files use.
 
 import random { Rng }
-import /src/shapes { Chord, Point, Rectangle }
+import /src/shapes { Area, Chord, Point, Rectangle }
 
 pub const ell: List<(Int, Int)> = [(0, 0), (4, 0), (4, 2), (2, 2), (2, 4), (0, 4)]
 
@@ -52,4 +52,9 @@ pub fn parallel_chords(edit rng: Rng, count: Int, make: fn(Int, Int, Int) -> Cho
 
 pub fn share_a_point(a: Chord, b: Chord) -> Bool {
   max(a.from.x, b.from.x) <= min(a.to.x, b.to.x) and max(a.from.y, b.from.y) <= min(a.to.y, b.to.y)
+}
+
+// Reads rows in which `#` is a filled cell.
+pub fn mask(rows: [Str]) -> Area {
+  Area.of_mask(rows.map(row => row.bytes.map(cell => cell == '#')))
 }

@@ -7,9 +7,7 @@ import ../terms { is_filled, is_sound }
 // If it's a polygon, it's a sound one.
 pub spec fn can_be_cut(region: Region) -> Bool {
   opaque
-  match region {
-    :polygon(polygon) => is_sound(polygon)
-  }
+  region is not :polygon(polygon) or is_sound(polygon)
 }
 
 // Whether just one of the cell (x, y) and the one to its left is inside.
