@@ -15,7 +15,7 @@ import ./terms {
   lists_inward_corners, ring_of,
 }
 import ./tracing {
-  Edge, count_edges_beside, describes, euler_share, is_beside, is_edge_of, line_the_walls,
+  Edge, count_edges_beside, euler_share, is_beside, is_edge_of, is_true_edge, line_the_walls,
   trace_edges,
 }
 import ./walls { Side, Wall }
@@ -26,11 +26,6 @@ part proofs/boundary
 pub type Boundary { pub readonly region: Region, pub readonly edges: List<Edge> }
   claim can_be_cut(@region) and line_the_walls(@edges, @region)
   claim every edge in @edges { is_true_edge(edge, @region) }
-
-pub spec fn is_true_edge(edge: Edge, region: Region) -> Bool {
-  opaque
-  describes(edge, (x, y) => is_filled(region, x, y))
-}
 
 // A corner at which the inside spans 270 degrees. `open_side` is the way that a horizontal cut from
 // it would go.

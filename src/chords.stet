@@ -1,13 +1,13 @@
 // Finds a region's chords. An inward corner has at most one each way, so two chords that run the
 // same way never meet.
 
-import ./boundary { Boundary, is_true_edge, opens_left }
+import ./boundary { Boundary, opens_left }
 import ./matching { are_parallel }
 import ./pool { is_upright_chord }
 import ./proofs/regions { cell_is_mirrored, is_image_of, nothing_is_at_top, nothing_is_off_grid }
 import ./shapes { Chord, Point, Region }
 import ./terms { is_chord_of, is_horizontal, is_filled, is_inward_corner, lists_chords }
-import ./tracing { edges_never_overlap, ray_is_clear }
+import ./tracing { edges_never_overlap, is_true_edge, ray_is_clear }
 import ./walls { cast_left, is_first_hit }
 
 part proofs/chords

@@ -10,7 +10,7 @@ import ./proofs/steps { steps_beside }
 import ./proofs/turning { bulge, bulges, bulges_add_up }
 import ./runs { Run, Step, retrace, runs_of, takes_its_steps, takes_step, turns_into }
 import ./shapes { Point, Polygon, Region }
-import ./terms { has_ring, has_sound_edges, ring_of }
+import ./terms { has_ring, has_sound_edges, is_filled, ring_of }
 import ./walls { Side, Wall, is_first_hit, never_overlap }
 
 part proofs/tracing
@@ -38,6 +38,11 @@ pub spec fn describes(edge: Edge, has: fn(Int, Int) -> Bool) -> Bool {
     and every y in min_y..max_y {
       has(x - 1, y) == (inside is :left) and has(x, y) == (inside is :right)
     }
+}
+
+pub spec fn is_true_edge(edge: Edge, region: Region) -> Bool {
+  opaque
+  describes(edge, (x, y) => is_filled(region, x, y))
 }
 
 pub spec fn is_edge_of(edge: Edge, ring: [Point], id: RingId) -> Bool {

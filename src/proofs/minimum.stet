@@ -5,7 +5,7 @@
 // of a piece, or else it's a chord. No two seeds lead to the same piece, or to chords that meet. So
 // there are at least as many pieces as there are seeds, less the most chords that can be chosen.
 
-import ../boundary { Boundary, inward_ends, is_true_edge }
+import ../boundary { Boundary, inward_ends }
 import ./regions { has_wall_beside }
 import ./tallies { have_no_repeats }
 import ../shapes { Chord, Point, Region, Rectangle }
@@ -13,7 +13,7 @@ import ../terms {
   allows_at_most, covers_exactly, is_chord_of, is_filled, is_inward_corner, is_on,
   lists_inward_corners, needs_at_least,
 }
-import ../tracing { Edge, count_edges_beside, euler_share, is_beside }
+import ../tracing { Edge, count_edges_beside, euler_share, is_beside, is_true_edge }
 import ../walls { Wall }
 
 // No partition beats the formula, given the most chords that can be chosen.
