@@ -73,6 +73,10 @@ internal fn Polygon.transposed(self) -> Polygon {
   }
 }
 
+internal fn Rectangle.transposed(self) -> Rectangle {
+  Rectangle { min_x: @min_y, min_y: @min_x, max_x: @max_y, max_y: @max_x }
+}
+
 internal fn Bounds.transposed(self) -> Bounds {
   Bounds { min_x: @min_y, min_y: @min_x, max_x: @max_y, max_y: @max_x }
 }

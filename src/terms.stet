@@ -365,3 +365,38 @@ pub spec fn is_ascending(keys: [(Int, Int)]) -> Bool {
     every i in 0..j { keys[i] <= keys[j] }
   }
 }
+
+// `b` is against the right side of `a`, along more than a point.
+pub spec fn abuts(a: Rectangle, b: Rectangle) -> Bool {
+  a.max_x == b.min_x and max(a.min_y, b.min_y) < min(a.max_y, b.max_y)
+}
+
+// The same, against its right side or its top.
+pub spec fn share_an_edge(a: Rectangle, b: Rectangle) -> Bool {
+  abuts(a, b) or (a.max_y == b.min_y and max(a.min_x, b.min_x) < min(a.max_x, b.max_x))
+}
+
+// Each rectangle has a label, and any two that share an edge have the same one.
+pub spec fn keeps_together(labels: [Size], rectangles: [Rectangle]) -> Bool {
+  labels.size == rectangles.size and every i, a in rectangles {
+    every j, b in rectangles {
+      if share_an_edge(a, b) { labels[i] == labels[j] }
+    }
+  }
+}
+
+// Shared edges lead from one rectangle to the other, so no such labels can tell them apart.
+pub spec fn are_joined(rectangles: [Rectangle], i: Int, j: Int) -> Bool {
+  opaque
+  every labels: List<Size> {
+    if keeps_together(labels, rectangles) { labels.get(i) == labels.get(j) }
+  }
+}
+
+// The numbers are all of those below `count`, and each first comes after all the lesser ones.
+pub spec fn are_numbered_in_order(numbers: [Size], count: Int) -> Bool {
+  (every number: Size { numbers.has(number) == (number < count) })
+    and every index, number in numbers {
+      every lesser in 0..number { numbers[..index].has(lesser) }
+    }
+}
