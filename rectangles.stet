@@ -1,32 +1,42 @@
-// Cuts a right-angled polygon with holes into the fewest possible rectangles.
+// Cuts a right-angled polygon with holes, or an area of boxes or cells, into the fewest possible
+// rectangles.
 //
 //     room = Polygon.of([(0, 0), (4, 0), (4, 2), (2, 2), (2, 4), (0, 4)])
 //     for piece in partition(room).rectangles { … }
 
 pub module
 
+import ./src/areas
 import ./src/boundary { Boundary }
 import ./src/cover
 import ./src/cutting { Cutting, cut_up }
+import ./src/pieces { Pieces, exact_cover_is_disjoint }
 import ./src/problems
 import ./src/proofs/nesting { holes_are_left_out }
 import ./src/proofs/plain { best_is_itself, plain_is_sound }
 import ./src/proofs/spans { Layout }
 import ./src/shapes { Region }
 import ./src/terms {
-  allows_at_most, can_be_chosen, covers, covers_exactly, has_chords, has_inward_corners,
-  is_ascending, is_cut_along, is_first_problem, is_in_outline_only, is_most_pairs, is_plain,
-  is_slanted, is_sound, needs_at_least, prefers_vertical,
+  allows_at_most, are_joined, are_numbered_in_order, can_be_chosen, covers, covers_exactly,
+  has_chords, has_first_problem, has_problem, has_inward_corners, is_ascending, is_cut_along,
+  is_first_problem, is_in_outline_only, is_most_pairs, is_plain, is_slanted, is_sound,
+  needs_at_least, prefers_vertical,
 }
+
+pub type Bounds = shapes.Bounds
+
+pub type Floor = shapes.Floor
 
 pub type Point = shapes.Point
 pub type Polygon = shapes.Polygon
+pub type Area = shapes.Area
 pub type Rectangle = shapes.Rectangle
 pub type Chord = shapes.Chord
 
 pub type Problem = problems.Problem
 pub type RingId = problems.RingId
 pub type EdgeId = problems.EdgeId
+pub type AreaProblem = problems.AreaProblem
 
 pub data Partition {
   // These are in order of min_y, and then of min_x.
@@ -36,9 +46,20 @@ pub data Partition {
   counts: Counts,
 }
 
-// The counts that explain a partition's size:
+// The first three fields are as in a Partition, and their order runs across the whole area.
+pub data AreaPartition {
+  rectangles: List<Rectangle>,
+  chords: List<Chord>,
+  counts: Counts,
+  // Filled parts are one piece if they're joined along edges. A shared corner doesn't join them.
+  pieces: Size,
+  // The piece that each rectangle is in. They're numbered in the order of their first rectangles.
+  piece_of: List<Size>,
+}
+
+// The counts that explain a partition's size. A polygon is one piece.
 //
-//     rectangles    = inward_corners - chosen_chords - holes + 1
+//     rectangles    = inward_corners - chosen_chords - holes + pieces
 //     chosen_chords = horizontal_chords + vertical_chords - matched_pairs
 pub data Counts {
   // The corners at which the inside spans 270 degrees. Each needs a cut.
@@ -141,6 +162,81 @@ pub fn partition(polygon: Polygon) -> Partition fails Problem {
   Partition { rectangles: cut.rectangles, chords: cut.chords, counts }
 }
 
+// Returns the fewest rectangles that cover the area exactly, with no overlap. It may have separate
+// pieces, islands inside holes, and parts that meet at a corner.
+pub fn partition_area(area: Area) -> AreaPartition fails AreaProblem {
+  spec region = Region.area(area)
+
+  claim terminates
+
+  // An area is refused just if a box or a cut-out is reversed or a row is uneven. The first is
+  // named.
+  claim every problem: AreaProblem {
+    if has_problem(area, problem) { fails }
+  }
+
+  claim if fails problem { has_first_problem(area, problem) }
+
+  // The rectangles cover the area exactly, and no partition has fewer.
+  claim if succeeds { covers_exactly(result.rectangles, region) }
+  claim if succeeds { needs_at_least(region, result.rectangles.size) }
+
+  // The chords are chosen, the cuts are made and both are ordered just as for a polygon.
+  claim if succeeds { can_be_chosen(result.chords, region) }
+  claim if succeeds { allows_at_most(region, result.chords.size) }
+  claim if succeeds { prefers_vertical(result.chords, region) }
+  claim if succeeds {
+    every chord in result.chords { is_cut_along(result.rectangles, chord) }
+  }
+
+  claim if succeeds {
+    Layout { region, chords: result.chords }.lists_blocks(result.rectangles)
+  }
+
+  claim if succeeds {
+    is_ascending(result.rectangles.map(piece => (piece.min_y, piece.min_x)))
+      and is_ascending(result.chords.map(chord => (chord.from.y, chord.from.x)))
+  }
+
+  // Two rectangles are in one piece just if shared edges lead from one to the other.
+  claim if succeeds {
+    result.piece_of.size == result.rectangles.size and every i, a in result.piece_of {
+      every j, b in result.piece_of { (a == b) == are_joined(result.rectangles, i, j) }
+    }
+  }
+
+  claim if succeeds { are_numbered_in_order(result.piece_of, result.pieces) }
+
+  // The counts add up, and those of corners, chords and pairs are the area's own.
+  // - The holes are worked out from the equation. That they're the area's own is only tested.
+  claim if succeeds { result.is_explained() }
+  claim if succeeds {
+    has_inward_corners(region, result.counts.inward_corners)
+      and has_chords(region, true, result.counts.horizontal_chords)
+      and has_chords(region, false, result.counts.vertical_chords)
+      and is_most_pairs(region, result.counts.matched_pairs)
+  }
+
+  floor = areas.floor_of(area)
+  cut = cut_up(
+    Boundary.of_floor(floor, proof_only(region)),
+    Boundary.image_of_floor(floor, proof_only(region)),
+  )
+  proof exact_cover_is_disjoint(cut.rectangles, region)
+  grouped = Pieces.of(cut.rectangles)
+
+  // By Euler's formula, each cut either makes one more rectangle or opens up a hole.
+  cuts = cut.inward_corners - cut.chords.size
+  counts = Counts.of(cut, cuts - (cut.rectangles.size - grouped.count))
+  AreaPartition {
+    rectangles: cut.rectangles,
+    chords: cut.chords,
+    counts,
+    pieces: grouped.count,
+    piece_of: grouped.of_rectangle,
+  }
+}
+
 fn Counts.of(cut: Cutting, holes: Size) -> Counts {
   Counts {
     inward_corners: cut.inward_corners,
@@ -159,6 +255,12 @@ fn Counts.add_up_to(self, rectangle_count: Size) -> Bool {
 
 pub spec fn Partition.is_explained(self) -> Bool {
   @rectangles.size == @counts.inward_corners - @counts.chosen_chords - @counts.holes + 1
+    and @chords.size == @counts.chosen_chords
+    and @chords.size == @counts.horizontal_chords + @counts.vertical_chords - @counts.matched_pairs
+}
+
+pub spec fn AreaPartition.is_explained(self) -> Bool {
+  @rectangles.size == @counts.inward_corners - @counts.chosen_chords - @counts.holes + @pieces
     and @chords.size == @counts.chosen_chords
     and @chords.size == @counts.horizontal_chords + @counts.vertical_chords - @counts.matched_pairs
 }

@@ -1,6 +1,7 @@
 // A region that has been checked, in the form that the cutting works on. Here x grows to the right
 // and y grows upward.
 
+import ./areas { is_floor_of }
 import ./edges
 import ./holes
 import ./problems { EdgeId, Problem, RingId }
@@ -9,10 +10,11 @@ import ./proofs/mirror { image_is_sound, inside_is_mirrored }
 import ./proofs/nesting { is_allowed_by, ring_decides, ring_is_simple }
 import ./proofs/regions { can_be_cut, is_image_of }
 import ./proofs/tallies { have_no_repeats }
-import ./shapes { Point, Polygon, Region }
+import ./shapes { Floor, Point, Polygon, Region }
+import ./sweep
 import ./terms {
-  has_ring, is_filled, is_first_problem, is_inside, is_inward_corner, is_slanted, is_sound,
-  lists_inward_corners, ring_of,
+  has_ring, is_filled, is_first_problem, is_inside, is_inward_corner, is_on_floor, is_slanted,
+  is_sound, lists_inward_corners, ring_of,
 }
 import ./tracing {
   Edge, count_edges_beside, euler_share, is_beside, is_edge_of, is_true_edge, line_the_walls,
@@ -23,7 +25,7 @@ import ./walls { Side, Wall }
 part proofs/boundary
 
 // A region's vertical edges are enough to describe it, since each corner is at the end of one.
-pub type Boundary { pub readonly region: Region, pub readonly edges: List<Edge> }
+pub type Boundary { pub readonly region: ProofOnly<Region>, pub readonly edges: List<Edge> }
   claim can_be_cut(@region) and line_the_walls(@edges, @region)
   claim every edge in @edges { is_true_edge(edge, @region) }
 
@@ -54,7 +56,15 @@ pub fn Boundary.of(polygon: Polygon) -> Boundary fails Problem {
     ring_edge_is_true(edge, polygon, traced.rings[index])
   }
 
-  Boundary { region: :polygon(polygon), edges: traced.edges }
+  Boundary { region: proof_only(:polygon(polygon)), edges: traced.edges }
+}
+
+pub fn Boundary.of_floor(floor: Floor, region: ProofOnly<Region>) -> Boundary {
+  proved require region is :area(_) and is_floor_of(floor, region)
+
+  claim result.region == region
+
+  Boundary { region, edges: sweep.find_edges(floor, region) }
 }
 
 pub fn Boundary.walls(self) -> List<Wall> { @edges.map(edge => edge.wall) }
@@ -146,5 +156,22 @@ pub fn Boundary.image_of(original: Polygon) -> Boundary {
     ring_edge_is_true(edge, polygon, traced.rings[index])
   }
 
-  Boundary { region: :polygon(polygon), edges: traced.edges }
+  Boundary { region: proof_only(:polygon(polygon)), edges: traced.edges }
+}
+
+pub fn Boundary.image_of_floor(original: Floor, region: ProofOnly<Region>) -> Boundary {
+  proved require is_floor_of(original, region)
+
+  claim is_image_of(result.region, region)
+
+  floor = original.transposed()
+  prove every x: Int {
+    every y: Int {
+      is_filled(:area(:floor(floor)), y, x) == is_filled(region, x, y)
+    }
+  } by {
+    prove is_on_floor(floor, y, x) == is_on_floor(original, x, y)
+  }
+
+  Boundary.of_floor(floor, proof_only(:area(:floor(floor))))
 }
