@@ -1,5 +1,5 @@
 import random { Rng }
-import rectangles { Chord, Counts, Point, Polygon, partition }
+import rectangles { Area, Chord, Counts, Partition, Point, Polygon, partition, partition_area }
 import ./grid { Grid }
 import ./samples { rectangle, share_a_point }
 
@@ -17,6 +17,27 @@ fn best_choice(chords: [Chord]) -> (Int, Int) {
 
 fn expect_best_partition(shape: Grid, polygon: Polygon) {
   cut = partition(polygon)
+  expect_best(shape, cut, polygon.holes.size, 1)
+
+  same = partition_area(shape.mask())
+  expect cut == Partition { rectangles: same.rectangles, chords: same.chords, counts: same.counts }
+}
+
+fn expect_best_of_area(shape: Grid, area: Area) {
+  cut = partition_area(area)
+  pieces = shape.groups(true)
+  expect cut.pieces == pieces.size and cut.piece_of.size == cut.rectangles.size
+  for index, part in cut.rectangles {
+    expect pieces[cut.piece_of[index]].has(Point { x: part.min_x, y: part.min_y })
+  }
+
+  expect cut.chords.map(chord => (chord.from.y, chord.from.x)).is_sorted()
+  expect cut.rectangles.map(part => (part.min_y, part.min_x)).is_sorted()
+  plain = Partition { rectangles: cut.rectangles, chords: cut.chords, counts: cut.counts }
+  expect_best(shape, plain, shape.groups(false).size - 1, pieces.size)
+}
+
+fn expect_best(shape: Grid, cut: Partition, holes: Size, pieces: Size) {
   expect cut.rectangles.size == shape.fewest_rectangles()
 
   var uncovered = shape
@@ -48,7 +69,7 @@ fn expect_best_partition(shape: Grid, polygon: Polygon) {
 
   counts = Counts {
     inward_corners: shape.inward_corners().size,
-    holes: polygon.holes.size,
+    holes,
     horizontal_chords: chords.count(chord => chord.from.y == chord.to.y),
     vertical_chords: chords.count(chord => chord.from.x == chord.to.x),
     matched_pairs: chords.size - cut.chords.size,
@@ -56,7 +77,7 @@ fn expect_best_partition(shape: Grid, polygon: Polygon) {
   }
 
   expect cut.counts == counts
-  expect cut.rectangles.size == counts.inward_corners - counts.chosen_chords - counts.holes + 1
+  expect cut.rectangles.size == counts.inward_corners - counts.chosen_chords - counts.holes + pieces
 }
 
 test "every polygon on a 4 by 4 grid gets a best partition" {
@@ -120,4 +141,66 @@ test "spacing the grid's lines unevenly only stretches the rectangles" (seed: u3
   })
 
   expect partition(stretched).rectangles == expected
+}
+
+test "every mask of 4 by 4 cells gets a best partition, and its own counts and pieces" {
+  set_time_limit(240s)
+
+  for cells in 0..1 << 16 {
+    shape = Grid { side: 4, cells: u64(cells) }
+    expect_best_of_area(shape, shape.mask())
+  }
+}
+
+test "a mask of 8 by 8 cells gets a best partition, and its own counts and pieces" (seed: u32) {
+  set_time_limit(120s)
+
+  var rng = random.new(seed), shape = Grid { side: 8, cells: ~u64(0) }
+  for _ in 0..rng.below(40) { shape.cells &= ~shape.bit(rng.below(8), rng.below(8)) }
+  expect_best_of_area(shape, shape.mask())
+}
+
+fn random_boxes(edit rng: Rng, count: Int, reach: Int) -> List<(Int, Int, Int, Int)> {
+  List.filled_by(count, _ => {
+    (width, height) = (rng.below(reach + 1), rng.below(reach + 1))
+    (x, y) = (rng.below(9 - width), rng.below(9 - height))
+    (x, y, x + width, y + height)
+  })
+}
+
+fn has_cell(boxes: [(Int, Int, Int, Int)], x: Int, y: Int) -> Bool {
+  boxes.any(box => box.0 <= x < box.2 and box.1 <= y < box.3)
+}
+
+test "boxes and cut-outs get their mask's answer, however far apart the grid's lines are" (
+  seed: u32,
+) {
+  set_time_limit(120s)
+
+  var rng = random.new(seed), shape = Grid { side: 8, cells: 0 }
+  boxes = random_boxes(edit rng, rng.below(16), 7)
+  cut_outs = random_boxes(edit rng, rng.below(12), 3)
+  for x in 0..8 {
+    for y in 0..8 {
+      if has_cell(boxes, x, y) and not has_cell(cut_outs, x, y) { shape.cells |= shape.bit(x, y) }
+    }
+  }
+
+  expect_best_of_area(shape, Area.of_boxes(boxes, cut_outs))
+  cut = partition_area(shape.mask())
+  expect partition_area(Area.of_boxes(boxes, cut_outs)) == cut
+
+  (low, high) = (Int.min_value(), Int.max_value())
+  at = [low, low + 1, low / 2, -1, 0, 7, high / 2, high - 1, high]
+  stretched = partition_area(
+    Area.of_boxes(
+      boxes.map(box => (at[box.0], at[box.1], at[box.2], at[box.3])),
+      cut_outs.map(box => (at[box.0], at[box.1], at[box.2], at[box.3])),
+    )
+  )
+
+  expect stretched.counts == cut.counts and stretched.piece_of == cut.piece_of
+  expect stretched.rectangles == cut.rectangles.map(
+    part => rectangle(at[part.min_x], at[part.min_y], at[part.max_x], at[part.max_y])
+  )
 }

@@ -1,7 +1,7 @@
 // A slow, plain model of the package, on shapes that are made of unit cells. It's written from the
 // spec, and shares only types with the real code.
 
-import rectangles { Chord, Point, Polygon }
+import rectangles { Area, Chord, Point, Polygon }
 
 // Bit `y * side + x` is set if the cell whose lower left corner is (x, y) is in the shape.
 pub data Grid { side: Int, cells: u64 } where 1 <= side <= 8
@@ -42,6 +42,38 @@ pub fn Grid.polygon(self) -> Polygon? {
 
   [outline] = outlines else return none
   Polygon { outline, holes }
+}
+
+pub fn Grid.mask(self) -> Area {
+  Area.of_mask(List.filled_by(@side, y => List.filled_by(@side, x => @has(x, y))))
+}
+
+// Floods the filled cells, which edges join, or else the empty ones, which corners join too. Those
+// include a border around the grid, so the first empty group is the outside.
+pub fn Grid.groups(self, are_filled: Bool) -> List<List<Point>> {
+  var seen = Set<Point>(), groups = List<List<Point>>()
+  for y in -1..=@side {
+    for x in -1..=@side {
+      var waiting: List<Point> = [Point { x, y }], group = List<Point>()
+      while waiting.pop() is some(cell) {
+        if not (-1 <= cell.x <= @side and -1 <= cell.y <= @side) { continue }
+        if @has(cell.x, cell.y) != are_filled or seen.has(cell) { continue }
+
+        seen.add(cell)
+        group.push(cell)
+        for (dx, dy) in [(1, 0), (0, 1), (-1, 0), (0, -1)] {
+          waiting.push(Point { x: cell.x + dx, y: cell.y + dy })
+          if not are_filled {
+            waiting.push(Point { x: cell.x + dx - dy, y: cell.y + dy + dx })
+          }
+        }
+      }
+
+      if not group.is_empty() { groups.push(group) }
+    }
+  }
+
+  groups
 }
 
 pub fn Grid.inward_corners(self) -> List<Point> {
