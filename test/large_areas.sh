@@ -1,0 +1,17 @@
+#!/bin/sh
+# Runs the largest areas through an optimized build. They take about 15 s in all, so the time limit
+# only catches work that has grown out of proportion.
+set -eu
+folder=$(mktemp -d)
+trap 'rm -r "$folder"' EXIT
+
+stet build bench/areas/main.stet -o "$folder/areas"
+timeout 180 "$folder/areas" > "$folder/timed"
+sed 's/, [0-9]* ms$//' "$folder/timed" > "$folder/counts"
+diff - "$folder/counts" <<END
+mask 5% empty: 48282 rectangles, 11 pieces, 40602 holes
+checkerboard: 500000 rectangles, 500000 pieces, 0 holes
+separate: 100000 rectangles, 100000 pieces, 0 holes
+diagonal: 199999 rectangles, 1 pieces, 0 holes
+hidden lattice: 1 rectangles, 1 pieces, 0 holes
+END
