@@ -210,6 +210,13 @@ pub spec fn is_filled(region: Region, x: Int, y: Int) -> Bool {
   }
 }
 
+pub spec fn have_same_cells(a: Region, b: Region) -> Bool {
+  opaque
+  every x: Int {
+    every y: Int { is_filled(a, x, y) == is_filled(b, x, y) }
+  }
+}
+
 // Each cell of the region is in one rectangle, and every other cell is in none.
 pub spec fn covers_exactly(rectangles: [Rectangle], region: Region) -> Bool {
   every cell: Point {

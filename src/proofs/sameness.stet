@@ -1,0 +1,269 @@
+// The proof that the claims about an answer leave no freedom, so the cells alone decide it.
+
+import ../choice { apart_never_meet }
+import ./regions { nothing_is_off_grid }
+import ./spans { Layout, blocks_are_apart, cuts, lists_only_blocks }
+import ../shapes { Chord, Point, Rectangle, Region }
+import ../terms {
+  allows_at_most, are_numbered_in_order, can_be_chosen, can_be_paired, has_chords,
+  has_inward_corners, have_same_cells, is_ascending, is_chord_of, is_filled, is_horizontal,
+  is_inward_corner, is_most_pairs, lists_chords, lists_inward_corners, meet, prefers_vertical,
+}
+
+proof fn cell_is_same(a: Region, b: Region, x: Int, y: Int) {
+  require have_same_cells(a, b), x <= Int.max_value(), y <= Int.max_value()
+
+  claim is_filled(a, x, y) == is_filled(b, x, y)
+
+  nothing_is_off_grid(a, x, y)
+  nothing_is_off_grid(b, x, y)
+}
+
+proof fn corner_is_same(a: Region, b: Region, point: Point) {
+  require have_same_cells(a, b)
+
+  claim is_inward_corner(a, point) == is_inward_corner(b, point)
+
+  cell_is_same(a, b, point.x, point.y)
+  cell_is_same(a, b, point.x - 1, point.y)
+  cell_is_same(a, b, point.x, point.y - 1)
+  cell_is_same(a, b, point.x - 1, point.y - 1)
+}
+
+proof fn chord_is_same(a: Region, b: Region, chord: Chord) {
+  require have_same_cells(a, b)
+
+  claim is_chord_of(a, chord) == is_chord_of(b, chord)
+
+  Chord { from, to } = chord
+  corner_is_same(a, b, from)
+  corner_is_same(a, b, to)
+  prove every x in from.x - 1..to.x + 1 {
+    every y in from.y - 1..to.y + 1 { is_filled(a, x, y) == is_filled(b, x, y) }
+  } by {
+    cell_is_same(a, b, x, y)
+  }
+}
+
+pub proof fn corner_counts_agree(a: Region, b: Region, first: Int, second: Int) {
+  require have_same_cells(a, b), has_inward_corners(a, first), has_inward_corners(b, second)
+
+  claim first == second
+
+  prove every point: Point { is_inward_corner(a, point) == is_inward_corner(b, point) } by {
+    corner_is_same(a, b, point)
+  }
+
+  prove every ours: List<Point> {
+    every theirs: List<Point> {
+      if lists_inward_corners(ours, a) and lists_inward_corners(theirs, b) {
+        ours.size == theirs.size
+      }
+    }
+  } by {
+    pigeonhole(ours, point => point, theirs)
+    pigeonhole(theirs, point => point, ours)
+  }
+}
+
+pub proof fn chord_counts_agree(
+  a: Region,
+  b: Region,
+  are_horizontal: Bool,
+  first: Int,
+  second: Int,
+) {
+  require have_same_cells(a, b),
+    has_chords(a, are_horizontal, first),
+    has_chords(b, are_horizontal, second)
+
+  claim first == second
+
+  prove every chord: Chord { is_chord_of(a, chord) == is_chord_of(b, chord) } by {
+    chord_is_same(a, b, chord)
+  }
+
+  prove every ours: List<Chord> {
+    every theirs: List<Chord> {
+      if lists_chords(ours, a, are_horizontal) and lists_chords(theirs, b, are_horizontal) {
+        ours.size == theirs.size
+      }
+    }
+  } by {
+    pigeonhole(ours, chord => chord, theirs)
+    pigeonhole(theirs, chord => chord, ours)
+  }
+}
+
+pub proof fn pair_counts_agree(a: Region, b: Region, first: Int, second: Int) {
+  require have_same_cells(a, b), is_most_pairs(a, first), is_most_pairs(b, second)
+
+  claim first == second
+
+  prove every chord: Chord { is_chord_of(a, chord) == is_chord_of(b, chord) } by {
+    chord_is_same(a, b, chord)
+  }
+
+  prove every pairs: List<(Chord, Chord)> { can_be_paired(pairs, a) == can_be_paired(pairs, b) }
+}
+
+// The chords are a largest set, with the vertical ones preferred, and are in order.
+pub spec fn is_best_choice(chords: [Chord], region: Region) -> Bool {
+  can_be_chosen(chords, region)
+    and allows_at_most(region, chords.size)
+    and prefers_vertical(chords, region)
+    and is_ascending(chords.map(chord => (chord.from.y, chord.from.x)))
+}
+
+// A list could hold one more chord, since each has two inward corners of its own.
+pub proof fn choice_has_room(region: Region, chords: [Chord], corner_count: Int) {
+  require can_be_chosen(chords, region), has_inward_corners(region, corner_count)
+
+  claim chords.size < Size.max_items()
+
+  apart_never_meet(chords)
+  prove every corners: List<Point> {
+    if lists_inward_corners(corners, region) and chords.size > 0 { chords.size < corners.size }
+  } by {
+    pigeonhole(chords.map(chord => chord.from) + [chords[0].to], point => point, corners)
+  }
+}
+
+// Each choice has the other's vertical chords. So a horizontal chord of one meets none of the
+// other's, which would be no largest set without it.
+proof fn is_chosen_by_both(a: Region, b: Region, ours: [Chord], theirs: [Chord], chord: Chord) {
+  require have_same_cells(a, b), is_best_choice(ours, a), is_best_choice(theirs, b), ours.has(chord)
+  require max(ours.size, theirs.size) < Size.max_items()
+
+  claim theirs.has(chord)
+
+  prove every each: Chord { is_chord_of(a, each) == is_chord_of(b, each) } by {
+    chord_is_same(a, b, each)
+  }
+
+  prove can_be_chosen(ours, b) and can_be_chosen(theirs, a)
+  prove ours.size == theirs.size
+
+  if not theirs.has(chord) {
+    apart_never_meet(ours)
+    prove is_horizontal(chord)
+    prove every other in theirs { is_horizontal(other) or ours.has(other) }
+    prove every other in theirs { not meet(chord, other) } by {
+      level_chords_are_apart(b, chord, other)
+    }
+
+    prove can_be_chosen(theirs + [chord], b)
+  }
+}
+
+proof fn level_chords_are_apart(region: Region, a: Chord, b: Chord) {
+  require is_chord_of(region, a), is_chord_of(region, b)
+
+  claim if is_horizontal(a) and is_horizontal(b) and meet(a, b) { a == b }
+}
+
+pub proof fn choices_agree(a: Region, b: Region, ours: [Chord], theirs: [Chord]) {
+  require have_same_cells(a, b), is_best_choice(ours, a), is_best_choice(theirs, b)
+  require max(ours.size, theirs.size) < Size.max_items()
+
+  claim ours == theirs
+
+  prove every chord in ours { theirs.has(chord) } by {
+    is_chosen_by_both(a, b, ours, theirs, chord)
+  }
+
+  prove every chord in theirs { ours.has(chord) } by {
+    is_chosen_by_both(b, a, theirs, ours, chord)
+  }
+
+  apart_never_meet(ours)
+  apart_never_meet(theirs)
+  same_members_sorted(ours, theirs, (c, d) => (c.from.y, c.from.x) < (d.from.y, d.from.x))
+}
+
+proof fn block_is_same(a: Layout, b: Layout, block: Rectangle) {
+  require have_same_cells(a.region, b.region), a.chords == b.chords
+
+  claim a.is_block(block) == b.is_block(block)
+
+  Rectangle { min_x, min_y, max_x, max_y } = block
+  prove every y in min_y - 1..max_y + 1 {
+    a.is_span(min_x, max_x, y) == b.is_span(min_x, max_x, y)
+  } by {
+    prove every x in min_x - 1..max_x + 1 {
+      a.has(x, y) == b.has(x, y) and a.is_cut(x, y) == b.is_cut(x, y)
+    } by {
+      cell_is_same(a.region, b.region, x, y)
+    }
+  }
+}
+
+pub spec fn lists_blocks_in_order(blocks: [Rectangle], layout: Layout) -> Bool {
+  layout.lists_blocks(blocks) and is_ascending(blocks.map(block => (block.min_y, block.min_x)))
+}
+
+spec fn starts_before(a: Rectangle, b: Rectangle) -> Bool {
+  (a.min_y, a.min_x) < (b.min_y, b.min_x)
+}
+
+proof fn blocks_never_tie(blocks: [Rectangle], layout: Layout) {
+  require lists_blocks_in_order(blocks, layout)
+
+  claim every j in 0..blocks.size {
+    every i in 0..j { starts_before(blocks[i], blocks[j]) }
+  } by {
+    lists_only_blocks(layout, blocks)
+    if blocks[i].min_x == blocks[j].min_x and blocks[i].min_y == blocks[j].min_y {
+      blocks_are_apart(layout, blocks[i], blocks[j], Point {
+        x: blocks[i].min_x,
+        y: blocks[i].min_y,
+      })
+    }
+  }
+}
+
+pub proof fn blocks_agree(a: Layout, b: Layout, ours: [Rectangle], theirs: [Rectangle]) {
+  require have_same_cells(a.region, b.region), a.chords == b.chords
+  require lists_blocks_in_order(ours, a), lists_blocks_in_order(theirs, b)
+
+  claim ours == theirs
+
+  prove every block: Rectangle { ours.has(block) == theirs.has(block) } by {
+    block_is_same(a, b, block)
+  }
+
+  blocks_never_tie(ours, a)
+  blocks_never_tie(theirs, b)
+  same_members_sorted(ours, theirs, (c, d) => starts_before(c, d))
+}
+
+// Two numberings of the same groups, each in order, have the same first `length` numbers.
+pub proof fn numberings_agree(
+  ours: [Size],
+  theirs: [Size],
+  first: Size,
+  second: Size,
+  length: Int,
+) {
+  require are_numbered_in_order(ours, first), are_numbered_in_order(theirs, second)
+  require 0 <= length <= ours.size, ours.size == theirs.size
+  require every i in 0..ours.size {
+    every j in 0..ours.size { (ours[i] == ours[j]) == (theirs[i] == theirs[j]) }
+  }
+
+  decreases length
+
+  claim ours[..length] == theirs[..length]
+  claim if length == ours.size { first == second }
+
+  if length > 0 {
+    last = length - 1
+    numberings_agree(ours, theirs, first, second, last)
+    prove ours[..last].has(theirs[last]) or ours[last] <= theirs[last]
+    prove theirs[..last].has(ours[last]) or theirs[last] <= ours[last]
+    prove ours[last] == theirs[last]
+  }
+
+  prove not ours.has(first) and not theirs.has(second)
+  prove ours.has(second) == (second < first) and theirs.has(first) == (first < second)
+}
