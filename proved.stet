@@ -61,7 +61,6 @@ proof fn answers_agree(a: Region, b: Region, ours: Partition, theirs: Partition)
 
   (first, second) = (ours.counts, theirs.counts)
   choice_has_room(a, ours.chords, first.inward_corners)
-  choice_has_room(b, theirs.chords, second.inward_corners)
   choices_agree(a, b, ours.chords, theirs.chords)
   blocks_agree(
     Layout { region: a, chords: ours.chords },

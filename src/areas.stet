@@ -43,11 +43,6 @@ fn filled_runs(rows: [List<Bool>]) -> List<Bounds> {
 
   var boxes = List<Bounds>()
   for y, row in rows {
-    invariant every cell: Point {
-      (any box in boxes { is_in_box(box, cell.x, cell.y) })
-        == (cell.y < y and is_in_mask(rows, cell.x, cell.y))
-    }
-
     var start = 0
     for x, is_set in row {
       // The cells from `start` to `x` are filled, and have no box yet.

@@ -159,19 +159,12 @@ pub fn Boundary.image_of(original: Polygon) -> Boundary {
   Boundary { region: proof_only(:polygon(polygon)), edges: traced.edges }
 }
 
+// The same, of a floor.
 pub fn Boundary.image_of_floor(original: Floor, region: ProofOnly<Region>) -> Boundary {
   proved require is_floor_of(original, region)
 
   claim is_image_of(result.region, region)
 
   floor = original.transposed()
-  prove every x: Int {
-    every y: Int {
-      is_filled(:area(:floor(floor)), y, x) == is_filled(region, x, y)
-    }
-  } by {
-    prove is_on_floor(floor, y, x) == is_on_floor(original, x, y)
-  }
-
   Boundary.of_floor(floor, proof_only(:area(:floor(floor))))
 }

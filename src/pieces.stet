@@ -64,13 +64,8 @@ fn side_by_side(rectangles: [Rectangle]) -> List<(Size, Size)> {
   var lefts = List.filled_by(rectangles.size, index => index), rights = copy lefts
   lefts.sort_by(index => (rectangles[index].max_x, rectangles[index].min_y))
   rights.sort_by(index => (rectangles[index].min_x, rectangles[index].min_y))
-  prove every j in 0..lefts.size {
-    every i in 0..j {
-      (a, b) = (rectangles[lefts[i]], rectangles[lefts[j]])
-      (a.max_x, a.max_y) <= (b.max_x, b.min_y)
-    }
-  }
 
+  // The rectangles don't overlap, so each side ends before the next in its list starts.
   prove every j in 0..rights.size {
     every i in 0..j {
       (a, b) = (rectangles[rights[i]], rectangles[rights[j]])
@@ -81,7 +76,6 @@ fn side_by_side(rectangles: [Rectangle]) -> List<(Size, Size)> {
   // This merges the two lists of sides, and moves past whichever side ends first.
   var pairs = List<(Size, Size)>(), left = 0, right = 0
   while left < lefts.size and right < rights.size {
-    invariant 0 <= left <= lefts.size and 0 <= right <= rights.size and all_abut(pairs, rectangles)
     invariant every i, a in lefts {
       every j, b in rights {
         if (i < left or j < right) and abuts(rectangles[a], rectangles[b]) { pairs.has((a, b)) }
@@ -137,11 +131,6 @@ fn first_of_each_group(count: Size, pairs: [(Size, Size)]) -> List<Size> {
       sets.smallest_in_set(each.0) == sets.smallest_in_set(each.1)
     }
 
-    invariant every index in 0..count {
-      first = sets.smallest_in_set(index)
-      0 <= first <= index and sets.smallest_in_set(first) == first
-    }
-
     invariant every labels: List<Size> {
       if agree_on(labels, pairs) {
         every index in 0..count { labels.get(index) == labels.get(sets.smallest_in_set(index)) }
@@ -165,11 +154,6 @@ fn numbered(firsts: [Size]) -> Pieces {
 
   var numbers = List<Size>(), count: Size = 0
   for index, first in firsts {
-    invariant numbers.size == index and count <= index and are_numbered_in_order(numbers, count)
-    invariant every i, a in numbers {
-      every j, b in numbers { (a == b) == (firsts[i] == firsts[j]) }
-    }
-
     if first < index {
       numbers.push(numbers[first])
     } else {

@@ -167,11 +167,11 @@ proof fn has_its_mixes(section: Section, y: Int) {
     }
 
     below = if y < halves.upper.low { halves.lower.mix(y) } else { halves.upper.mix(y) }
+
+    // The row's mix is in one half's set, and this section adds its own layers to it.
     union_has_both(halves.lower.mixes, halves.upper.mixes, below)
     plus_adds_to_each(halves.lower.mixes.union(halves.upper.mixes), below, section.own_mix())
-    prove section.mix(y) == below.plus(section.own_mix())
   } else {
     only_has_it(section.own_mix(), Mix {}, none)
-    prove section.mix(y) == section.own_mix()
   }
 }

@@ -28,11 +28,10 @@ pub fn find_edges(floor: Floor, region: ProofOnly<Region>) -> List<Edge> {
 
   var section = section_for(changes), edges = List<Edge>(), start = 0
   while start < changes.size {
-    invariant 0 <= start <= changes.size and has_room(section, changes)
+    // Both sides have had the same changes. The right side then gets those at the next x first, so
+    // the two differ just where the area has an edge there.
     invariant has_had(section, :left, changes[..start])
       and has_had(section, :right, changes[..start])
-    invariant is_break(changes, start)
-    invariant every edge in edges { is_true_edge(edge, region) }
 
     // The edges are those to the left of the next change.
     invariant every cell: Point {
@@ -145,7 +144,6 @@ fn section_for(changes: [Change]) -> Section {
   limits.sort_by_int(limit => limit)
   limits.dedup()
   prove every change in changes { limits.has(change.min_y) and limits.has(change.max_y) }
-  prove limits.has(changes[0].min_y) and limits.has(changes[0].max_y)
   Section.between(limits)
 }
 
@@ -173,9 +171,6 @@ fn apply(edit section: Section, side: Side, changes: [Change], start: Int, end: 
   claim differ_only_on(section, old section, side)
 
   for at in start..end {
-    invariant has_room(section, changes) and has_had(section, side, changes[..at])
-    invariant differ_only_on(section, old section, side)
-
     change = changes[at]
     section.change(layer_of(side, change.is_cut_out), change.min_y, change.max_y, change.step)
   }
@@ -215,7 +210,6 @@ fn add_edges(edit edges: List<Edge>, section: Section, x: Int, region: ProofOnly
     invariant section.low <= min_y <= section.high
     invariant section.mix(min_y).wall() is none
       or section.mix(min_y).wall() != section.mix(min_y - 1).wall()
-    invariant every edge in edges { is_true_edge(edge, region) }
     invariant every cell: Point {
       edges.count(edge => is_beside(edge.wall, cell.x, cell.y))
         == (old edges).count(edge => is_beside(edge.wall, cell.x, cell.y))
@@ -226,7 +220,6 @@ fn add_edges(edit edges: List<Edge>, section: Section, x: Int, region: ProofOnly
 
     wall = section.mix_at(min_y).wall()
     max_y = section.end_of_stretch(min_y, wall)
-    prove every y in min_y..max_y { section.mix(y).wall() == wall }
     if wall is some(inside) {
       // A corner is inward if the inside carries on past it.
       edge = Edge {

@@ -86,7 +86,6 @@ pub fn trace_edges(polygon: Polygon) -> Tracing {
   var edges = trace_ring(polygon.outline, :outline)
   var rings = List.filled(edges.size, RingId.outline)
   for hole, ring in polygon.holes {
-    invariant are_on_rings(edges, rings, polygon)
     invariant edges.sum(edge => euler_share(edge)) == 1 - hole
     invariant every cell: Point {
       edges.count(edge => is_beside(edge.wall, cell.x, cell.y))

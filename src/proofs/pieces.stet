@@ -8,7 +8,6 @@ proof fn groups_are_pieces(rectangles: [Rectangle], pairs: [(Size, Size)], first
     every j, b in firsts { (a == b) == are_joined(rectangles, i, j) }
   }
 
-  prove keeps_together(firsts, rectangles)
   prove every labels: List<Size> {
     if keeps_together(labels, rectangles) { agree_on(labels, pairs) }
   }

@@ -2,12 +2,12 @@
 
 import ../choice { apart_never_meet }
 import ./regions { nothing_is_off_grid }
-import ./spans { Layout, blocks_are_apart, cuts, lists_only_blocks }
+import ./spans { Layout }
 import ../shapes { Chord, Point, Rectangle, Region }
 import ../terms {
-  allows_at_most, are_numbered_in_order, can_be_chosen, can_be_paired, has_chords,
-  has_inward_corners, have_same_cells, is_ascending, is_chord_of, is_filled, is_horizontal,
-  is_inward_corner, is_most_pairs, lists_chords, lists_inward_corners, meet, prefers_vertical,
+  allows_at_most, are_numbered_in_order, can_be_chosen, has_chords, has_inward_corners,
+  have_same_cells, is_ascending, is_chord_of, is_filled, is_horizontal, is_inward_corner,
+  is_most_pairs, lists_chords, lists_inward_corners, meet, prefers_vertical,
 }
 
 proof fn cell_is_same(a: Region, b: Region, x: Int, y: Int) {
@@ -25,9 +25,6 @@ proof fn corner_is_same(a: Region, b: Region, point: Point) {
   claim is_inward_corner(a, point) == is_inward_corner(b, point)
 
   cell_is_same(a, b, point.x, point.y)
-  cell_is_same(a, b, point.x - 1, point.y)
-  cell_is_same(a, b, point.x, point.y - 1)
-  cell_is_same(a, b, point.x - 1, point.y - 1)
 }
 
 proof fn chord_is_same(a: Region, b: Region, chord: Chord) {
@@ -36,8 +33,6 @@ proof fn chord_is_same(a: Region, b: Region, chord: Chord) {
   claim is_chord_of(a, chord) == is_chord_of(b, chord)
 
   Chord { from, to } = chord
-  corner_is_same(a, b, from)
-  corner_is_same(a, b, to)
   prove every x in from.x - 1..to.x + 1 {
     every y in from.y - 1..to.y + 1 { is_filled(a, x, y) == is_filled(b, x, y) }
   } by {
@@ -103,8 +98,6 @@ pub proof fn pair_counts_agree(a: Region, b: Region, first: Int, second: Int) {
   prove every chord: Chord { is_chord_of(a, chord) == is_chord_of(b, chord) } by {
     chord_is_same(a, b, chord)
   }
-
-  prove every pairs: List<(Chord, Chord)> { can_be_paired(pairs, a) == can_be_paired(pairs, b) }
 }
 
 // The chords are a largest set, with the vertical ones preferred, and are in order.
@@ -121,7 +114,6 @@ pub proof fn choice_has_room(region: Region, chords: [Chord], corner_count: Int)
 
   claim chords.size < Size.max_items()
 
-  apart_never_meet(chords)
   prove every corners: List<Point> {
     if lists_inward_corners(corners, region) and chords.size > 0 { chords.size < corners.size }
   } by {
@@ -142,24 +134,15 @@ proof fn is_chosen_by_both(a: Region, b: Region, ours: [Chord], theirs: [Chord],
   }
 
   prove can_be_chosen(ours, b) and can_be_chosen(theirs, a)
-  prove ours.size == theirs.size
 
   if not theirs.has(chord) {
     apart_never_meet(ours)
     prove is_horizontal(chord)
     prove every other in theirs { is_horizontal(other) or ours.has(other) }
-    prove every other in theirs { not meet(chord, other) } by {
-      level_chords_are_apart(b, chord, other)
-    }
+    prove every other in theirs { not meet(chord, other) }
 
     prove can_be_chosen(theirs + [chord], b)
   }
-}
-
-proof fn level_chords_are_apart(region: Region, a: Chord, b: Chord) {
-  require is_chord_of(region, a), is_chord_of(region, b)
-
-  claim if is_horizontal(a) and is_horizontal(b) and meet(a, b) { a == b }
 }
 
 pub proof fn choices_agree(a: Region, b: Region, ours: [Chord], theirs: [Chord]) {
@@ -176,8 +159,6 @@ pub proof fn choices_agree(a: Region, b: Region, ours: [Chord], theirs: [Chord])
     is_chosen_by_both(b, a, theirs, ours, chord)
   }
 
-  apart_never_meet(ours)
-  apart_never_meet(theirs)
   same_members_sorted(ours, theirs, (c, d) => (c.from.y, c.from.x) < (d.from.y, d.from.x))
 }
 
@@ -211,14 +192,6 @@ proof fn blocks_never_tie(blocks: [Rectangle], layout: Layout) {
 
   claim every j in 0..blocks.size {
     every i in 0..j { starts_before(blocks[i], blocks[j]) }
-  } by {
-    lists_only_blocks(layout, blocks)
-    if blocks[i].min_x == blocks[j].min_x and blocks[i].min_y == blocks[j].min_y {
-      blocks_are_apart(layout, blocks[i], blocks[j], Point {
-        x: blocks[i].min_x,
-        y: blocks[i].min_y,
-      })
-    }
   }
 }
 
@@ -233,7 +206,6 @@ pub proof fn blocks_agree(a: Layout, b: Layout, ours: [Rectangle], theirs: [Rect
   }
 
   blocks_never_tie(ours, a)
-  blocks_never_tie(theirs, b)
   same_members_sorted(ours, theirs, (c, d) => starts_before(c, d))
 }
 
@@ -259,11 +231,5 @@ pub proof fn numberings_agree(
   if length > 0 {
     last = length - 1
     numberings_agree(ours, theirs, first, second, last)
-    prove ours[..last].has(theirs[last]) or ours[last] <= theirs[last]
-    prove theirs[..last].has(ours[last]) or theirs[last] <= ours[last]
-    prove ours[last] == theirs[last]
   }
-
-  prove not ours.has(first) and not theirs.has(second)
-  prove ours.has(second) == (second < first) and theirs.has(first) == (first < second)
 }

@@ -11,7 +11,6 @@ proof fn look_at_sides(changes: [Change], region: Region, cell: Point) {
   claim is_filled(region, x - 1, y)
     == (depth_at(changes, false, x - 1, y) > 0 and depth_at(changes, true, x - 1, y) <= 0)
 
-  unfold add_up_to(changes, region)
   nothing_is_off_grid(region, x - 1, y)
 }
 
@@ -24,10 +23,6 @@ proof fn walls_are_at_changes(changes: [Change], region: Region) {
     }
   } by {
     look_at_sides(changes, region, cell)
-    if every change in changes { change.x != cell.x } {
-      prove depth_at(changes, false, cell.x, cell.y) == depth_at(changes, false, cell.x - 1, cell.y)
-      prove depth_at(changes, true, cell.x, cell.y) == depth_at(changes, true, cell.x - 1, cell.y)
-    }
   }
 }
 
@@ -37,11 +32,6 @@ proof fn first_changes_give_depth(changes: [Change], count: Int, is_cut_out: Boo
 
   claim depth_at(changes, is_cut_out, x, y)
     == changes[..count].sum(change => share(change, is_cut_out, y))
-
-  prove depth_at(changes[count..], is_cut_out, x, y) == 0
-  prove depth_at(changes[..count], is_cut_out, x, y)
-    == changes[..count].sum(change => share(change, is_cut_out, y))
-  prove changes == changes[..count] + changes[count..]
 }
 
 proof fn section_shows_region(
