@@ -1,6 +1,7 @@
 # rectangles
 
-A Stet package that cuts a right-angled polygon with holes into the fewest possible rectangles.
+A Stet package that cuts a right-angled polygon with holes into the fewest possible rectangles. It
+does the same for [boxes or a mask](#boxes-and-masks).
 
 Add it to a program with `stet add PATH/TO/THIS/FOLDER local/rectangles`, and then:
 
@@ -57,6 +58,58 @@ matching between horizontal and vertical chords that meet, and gives up one chor
     chosen_chords = horizontal_chords + vertical_chords - matched_pairs
     rectangles    = inward_corners - chosen_chords - holes + 1
 
+## Boxes and masks
+
+`partition_area` takes an *area* as it comes, with no rings to trace. Separate pieces, islands inside
+holes and contact at corners are all fine.
+
+```stet
+import local/rectangles { Area, partition_area }
+
+fn main() {
+  room = Area.of_boxes([(0, 0, 6, 2), (0, 0, 4, 4)], cut_outs: [(1, 1, 2, 2)])
+  Console.print("the room takes {partition_area(room).rectangles.size} rectangles")
+
+  rows = ["##.", "..#"].map(row => row.bytes.map(cell => cell == '#'))
+  cut = partition_area(Area.of_mask(rows))
+  for index, part in cut.rectangles {
+    piece = cut.piece_of[index]
+    Console.print("({part.min_x}, {part.min_y}) to ({part.max_x}, {part.max_y}) in piece {piece}")
+  }
+}
+```
+
+```text
+the room takes 4 rectangles
+(0, 0) to (2, 1) in piece 0
+(2, 1) to (3, 2) in piece 1
+```
+
+- **`Area.of_boxes`** gives all that's in some box and in no cut-out. Each is (least x, least y,
+  greatest x, greatest y), in any Ints. They may overlap, touch, repeat and come in any order, and one
+  with no width or no height changes nothing. The cut-outs can be left out.
+- **`Area.of_mask`** takes rows of Bools. If `rows[y][x]` is true, the area has the square from (x, y)
+  to (x + 1, y + 1).
+
+It fails only with an `AreaProblem`, which prints as, say, "row 2 isn't the same length as row 0". The
+first is named, and boxes come before cut-outs.
+
+| AreaProblem | Meaning |
+|-|-|
+| `:reversed_box(index)` | The box's least x or y exceeds its greatest. |
+| `:reversed_cut_out(index)` | The same, of a cut-out. |
+| `:uneven_row(index)` | The row's length differs from row 0's. |
+
+An `AreaPartition` has `rectangles`, `chords` and `counts` as a `Partition` does, in one order across
+the whole area. It also has the number of `pieces`, and `piece_of`, which gives each rectangle's piece.
+An empty area has no rectangles, and every count is 0.
+
+    rectangles = inward_corners - chosen_chords - holes + pieces
+
+Filled parts are one *piece* if they're joined along edges, and pieces are numbered from 0 in the order
+of their first rectangles. Empty parts are joined by a corner too, and a *hole* is a joined empty region
+that doesn't reach the outside. A point where filled parts meet only diagonally isn't an inward corner.
+
 ## What's proved, checked and tested
 
 **Proved,** of `partition` and for every polygon:
@@ -78,25 +131,43 @@ matching between horizontal and vertical chords that meet, and gives up one chor
   above. `matched_pairs` is the most pairs of meeting chords that can be made with no chord in two.
 - The rectangles and the chords are each in order of their least y, and then their least x.
 
-The claims are at the top of `partition`. Their words, such as *sound*, *inside* and *chord*, are
-defined in src/terms.stet and src/proofs/spans.stet, without the package's code. The lemmas are in
-src/proofs/, where minimum.stet has the argument that no partition has fewer.
+**Proved,** of `partition_area`, for all boxes and masks. It always comes to an end. That it never
+panics is only tested, and the rest holds of each call that doesn't.
+
+- An area is refused just if it has one of the three problems, and the first is named.
+- The rectangles cover exactly the area, with no overlap, and no partition has fewer.
+- All that's said above about the chosen chords, the other cuts and the order holds here too.
+- Two rectangles are in the same piece just if shared edges lead from one to the other. The pieces are
+  numbered in the order of their first rectangles, and `pieces` is how many there are.
+- The counts of inward corners, chords and matched pairs are the area's own, and both equations hold.
+  `holes` is worked out from the equation for rectangles, so that it's the area's own is only tested.
+- Any boxes or mask for the same area give the same answer.
+- A sound polygon of that area gives the same rectangles, chords and counts, except that for `holes`
+  this is only tested.
+
+The claims are at the top of `partition` and `partition_area`, and in proved.stet. Their words, such as
+*sound*, *inside* and *chord*, are defined in src/terms.stet and src/proofs/spans.stet, without the
+package's code. The lemmas are in src/proofs/, where minimum.stet has the argument that no partition
+has fewer.
 
 **Where the proofs stop:**
 
 - A ring surrounds a point if a ray from that point crosses the ring an odd number of times.
 - "No partition has fewer" is about rectangles whose corners are whole numbers.
-- They suppose that memory and time don't run out, and that Stet's sorts and its SortedMap keep
-  their own claims.
+- They suppose that memory and time don't run out, and that Stet's sorts, SortedMap and UnionFind
+  keep their own claims.
 - Code under `must not panic` can't call `partition`, because Stet's SortedMap doesn't pass that
-  line. A caller can prove `claim never panics` instead.
+  line. A caller can prove `claim never panics` instead. Neither works for `partition_area`.
 
 **Checked on every call,** as a second line of defense: the exact cover, the choice of chords and the
-equations. It's proved that these checks always pass.
+equations. It's proved that these checks always pass. For an area, only the choice of chords is checked.
 
 **Only tested:**
 
-- How a `Problem` prints.
+- How a `Problem` or an `AreaProblem` prints.
+- An area's count of holes, and that `partition_area` doesn't panic. Its answers are compared with flood
+  fills and an exhaustive search on all 65,536 masks of 4 by 4 cells, and on random masks and boxes of
+  an 8 by 8 grid. The boxes are also stretched to Int's limits.
 - That the definitions mean what SPEC.md does. The answers are compared with a plain model and an
   exhaustive search on all 9,870 polygons of a 4 by 4 grid, and on random ones of an 8 by 8 grid.
   The refusals are compared with a model that walks each ring.
@@ -115,3 +186,16 @@ cross. These times are from bench/main.stet, which peaked at 310 MB.
 | A full lattice of holes | 0.07 s | 1.6 s |
 | Holes at a random half of a lattice's places | 0.5 s | 16 s |
 | Holes at a random twentieth of them | 3.4 s | 181 s |
+
+An area takes the same for its corners, once they're found. For b boxes and cut-outs, finding them takes
+O((b + n) log b) time and O(b + n) memory, however large the coordinates are and however often the boxes
+cross. A mask is read once, and each run of filled cells in a row becomes a box. These times are from
+bench/areas/main.stet, which peaked at about 150 MB.
+
+| Area | Time |
+|-|-:|
+| A 1,000 by 1,000 mask with a random 5% empty | 9 s |
+| A 1,000 by 1,000 checkerboard | 2 s |
+| 100,000 separate boxes that share no coordinate | 1.7 s |
+| The 100,000 boxes (i, i, i + 1000000, i + 1000000) | 0.7 s |
+| 100,000 strips that cross 2.5 billion times, with all but one cut out | 0.4 s |
