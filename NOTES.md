@@ -1,11 +1,13 @@
 # Notes
 
 ## Open questions
-- A box's coordinates are "whole numbers of any size". That's taken to mean any Int, as for a
-  polygon, and not numbers beyond 64 bits.
+- Should upright cuts ever cost extra rectangles? The ticket says that they run vertically, but an H
+  on its side takes 5 rectangles that way, and 3 along its horizontal chords. Rule 2 is kept, so an
+  upright answer has a level cut where the fewest rectangles need one, and nowhere else.
 
 ## Rules that must always hold
-An *area* is given as boxes less cut-outs, or as a mask.
+An *area* is given as boxes less cut-outs, or as a mask. The rules hold whether or not I ask for
+*upright* cuts.
 
 1. The rectangles cover all of my polygon or area and nothing else, and no two of them overlap.
 2. There's no way to cut it into fewer rectangles, and the counts add up to their number.
@@ -14,16 +16,19 @@ An *area* is given as boxes less cut-outs, or as a mask.
 5. A plain rectangle comes back as itself.
 6. A sound polygon is never refused, and I never get rectangles for one that isn't sound.
 7. The counts and the pieces are the area's own.
-8. The answer depends on the area alone. Any boxes or mask for the same area give the same answer,
-   and a sound polygon of that area gives the same rectangles, chords and counts.
+8. The answer depends on the area alone, and on whether I ask for upright cuts. Any boxes or mask for
+   the same area give the same answer, and a sound polygon of that area gives the same rectangles,
+   chords and counts.
 9. An area is refused only for a box or a cut-out whose least x or y exceeds its greatest, or for a
    row whose length differs from row 0's.
 
 ## Other rules
-- Coordinates are whole numbers.
+- Coordinates are whole numbers of 64 bits, for boxes as for polygons.
 - A polygon whose rings touch themselves or each other is refused, even if they only share a corner.
 - Where several partitions have the fewest rectangles, vertical chords are preferred to horizontal
-  ones, and the remaining inward corners are cut horizontally.
+  ones. The remaining inward corners are cut horizontally, or vertically if I ask for upright cuts.
+- Upright cuts have the same chosen chords, counts and refusals as ordinary ones. Each stops at an
+  edge or at a chosen chord, and one that joins two inward corners is a chosen chord.
 - Rectangles come back in order of their least y, and then their least x, across all of an area's
   pieces. So do chords.
 - Only one problem is reported. Slanted edges are looked for first, then short rings, then edges that
