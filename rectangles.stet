@@ -19,7 +19,7 @@ import ./src/shapes { Region }
 import ./src/terms {
   allows_at_most, are_joined, are_numbered_in_order, can_be_chosen, covers, covers_exactly,
   has_chords, has_first_problem, has_problem, has_inward_corners, is_ascending, is_cut_along,
-  is_first_problem, is_in_outline_only, is_most_pairs, is_plain, is_slanted, is_sound,
+  is_first_problem, is_in_outline_only, is_most_pairs, is_plain, is_slanted, is_sound, lists_panels,
   needs_at_least, prefers_vertical,
 }
 
@@ -75,7 +75,9 @@ pub data Counts {
 
 // Returns the fewest rectangles that cover the polygon exactly, with no overlap. As a second line
 // of defense it also checks its own answer, though it's proved that those checks always pass.
-pub fn partition(polygon: Polygon) -> Partition fails Problem {
+//
+// Each inward corner that has no chosen chord is cut horizontally, or vertically if `upright`.
+pub fn partition(polygon: Polygon, upright: Bool = false) -> Partition fails Problem {
   spec region = Region.polygon(polygon)
 
   // Every call comes to an end, with an answer or a Problem.
@@ -123,11 +125,15 @@ pub fn partition(polygon: Polygon) -> Partition fails Problem {
     every chord in result.chords { is_cut_along(result.rectangles, chord) }
   }
 
-  // Each rectangle is as wide as the walls and the chosen vertical chords allow, and as tall as
-  // that width lasts. So the other cuts are horizontal.
-  claim if succeeds {
+  // By default, each rectangle is as wide as the walls and the chosen vertical chords allow, and as
+  // tall as that width lasts. So the other cuts are horizontal.
+  claim if succeeds and not upright {
     Layout { region, chords: result.chords }.lists_blocks(result.rectangles)
   }
+
+  // An upright one is as tall as the edges and the chosen horizontal chords allow, and as wide as
+  // that height lasts. So the other cuts are vertical.
+  claim if succeeds and upright { lists_panels(result.rectangles, region, result.chords) }
 
   // The rectangles and the chords are each in order of their least y, and then their least x.
   claim if succeeds {
@@ -152,7 +158,7 @@ pub fn partition(polygon: Polygon) -> Partition fails Problem {
   claim if fails problem { is_first_problem(problem, polygon) }
 
   boundary = Boundary.of(polygon)
-  cut = cut_up(boundary, Boundary.image_of(polygon))
+  cut = cut_up(boundary, Boundary.image_of(polygon), upright)
   if not cover.is_exact(cut.rectangles, polygon) {
     panic("the rectangles don't cover the polygon exactly")
   }
@@ -163,8 +169,8 @@ pub fn partition(polygon: Polygon) -> Partition fails Problem {
 }
 
 // Returns the fewest rectangles that cover the area exactly, with no overlap. It may have separate
-// pieces, islands inside holes, and parts that meet at a corner.
-pub fn partition_area(area: Area) -> AreaPartition fails AreaProblem {
+// pieces, islands inside holes, and parts that meet at a corner. `upright` is as for `partition`.
+pub fn partition_area(area: Area, upright: Bool = false) -> AreaPartition fails AreaProblem {
   spec region = Region.area(area)
 
   claim terminates
@@ -189,9 +195,11 @@ pub fn partition_area(area: Area) -> AreaPartition fails AreaProblem {
     every chord in result.chords { is_cut_along(result.rectangles, chord) }
   }
 
-  claim if succeeds {
+  claim if succeeds and not upright {
     Layout { region, chords: result.chords }.lists_blocks(result.rectangles)
   }
+
+  claim if succeeds and upright { lists_panels(result.rectangles, region, result.chords) }
 
   claim if succeeds {
     is_ascending(result.rectangles.map(piece => (piece.min_y, piece.min_x)))
@@ -221,6 +229,7 @@ pub fn partition_area(area: Area) -> AreaPartition fails AreaProblem {
   cut = cut_up(
     Boundary.of_floor(floor, proof_only(region)),
     Boundary.image_of_floor(floor, proof_only(region)),
+    upright,
   )
   proof exact_cover_is_disjoint(cut.rectangles, region)
   grouped = Pieces.of(cut.rectangles)

@@ -13,7 +13,7 @@ import ./shapes { Chord, Rectangle }
 import ./slicing
 import ./terms {
   allows_at_most, can_be_chosen, covers_exactly, has_chords, has_inward_corners, is_ascending,
-  is_cut_along, is_most_pairs, needs_at_least, prefers_vertical,
+  is_cut_along, is_most_pairs, lists_panels, needs_at_least, prefers_vertical,
 }
 
 // All of an answer but its holes and its pieces.
@@ -27,7 +27,7 @@ pub data Cutting {
 }
 
 // `image` is the boundary with x and y swapped. `partition` says in words what these claims do.
-pub fn cut_up(boundary: Boundary, image: Boundary) -> Cutting {
+pub fn cut_up(boundary: Boundary, image: Boundary, upright: Bool) -> Cutting {
   proved require is_image_of(image.region, boundary.region)
 
   spec region = boundary.region
@@ -40,7 +40,12 @@ pub fn cut_up(boundary: Boundary, image: Boundary) -> Cutting {
   claim allows_at_most(region, result.chords.size)
   claim prefers_vertical(result.chords, region)
   claim every chord in result.chords { is_cut_along(result.rectangles, chord) }
-  claim Layout { region, chords: result.chords }.lists_blocks(result.rectangles)
+  claim if upright {
+    lists_panels(result.rectangles, region, result.chords)
+  } else {
+    Layout { region, chords: result.chords }.lists_blocks(result.rectangles)
+  }
+
   claim is_ascending(result.rectangles.map(piece => (piece.min_y, piece.min_x)))
   claim is_ascending(result.chords.map(chord => (chord.from.y, chord.from.x)))
   claim has_inward_corners(region, result.inward_corners)
@@ -63,7 +68,13 @@ pub fn cut_up(boundary: Boundary, image: Boundary) -> Cutting {
     panic("the chosen chords aren't a largest set")
   }
 
-  rectangles = slicing.slice(boundary, chosen)
+  // Upright cuts keep the same chords. Any horizontal ones are needed for the fewest rectangles.
+  rectangles = if upright {
+    slicing.slice_upright(image, chosen)
+  } else {
+    slicing.slice(boundary, chosen)
+  }
+
   spec layout = Layout { region, chords: chosen }
   proof blocks_cover_exactly(layout, rectangles)
   prove every chord in chosen { is_cut_along(rectangles, chord) } by {

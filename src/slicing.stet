@@ -64,6 +64,15 @@ pub fn slice(boundary: Boundary, chords: [Chord]) -> List<Rectangle> {
   rectangles
 }
 
+// The same with vertical cuts, which are the horizontal ones of `image`. That's the boundary with x
+// and y swapped.
+pub fn slice_upright(image: Boundary, chords: [Chord]) -> List<Rectangle> {
+  var rectangles =
+    slice(image, chords.map(chord => chord.transposed())).map(rectangle => rectangle.transposed())
+  rectangles.sort_by(rectangle => (rectangle.min_y, rectangle.min_x))
+  rectangles
+}
+
 // Returns the faces of all the ends that are level with `ends[start]`, which is the first of them.
 fn row_from(ends: [WallEnd], start: Int) -> List<Face> {
   proved require 0 <= start < ends.size and every at in 0..start { ends[at].y < ends[start].y }

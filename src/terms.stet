@@ -330,6 +330,36 @@ pub spec fn is_cut_along(rectangles: [Rectangle], chord: Chord) -> Bool {
   }
 }
 
+// Whether the cell (x, y) and the one below it are inside, with none of the chords between them.
+pub spec fn is_joined_below(region: Region, chords: [Chord], x: Int, y: Int) -> Bool {
+  is_filled(region, x, y)
+    and is_filled(region, x, y - 1)
+    and not any chord in chords { chord.from.y == y and chord.from.x <= x < chord.to.x }
+}
+
+// The cells at `x` from `bottom` to `top` are inside, and reach from one edge or chord to the next.
+pub spec fn is_column(region: Region, chords: [Chord], x: Int, bottom: Int, top: Int) -> Bool {
+  is_filled(region, x, bottom)
+    and not is_joined_below(region, chords, x, bottom)
+    and not is_joined_below(region, chords, x, top)
+    and every y in bottom + 1..top { is_joined_below(region, chords, x, y) }
+}
+
+// It's as tall as the edges and the chords allow, and as wide as that height lasts.
+pub spec fn is_panel(region: Region, chords: [Chord], piece: Rectangle) -> Bool {
+  Rectangle { min_x, min_y, max_x, max_y } = piece
+  (every x in min_x..max_x { is_column(region, chords, x, min_y, max_y) })
+    and not is_column(region, chords, min_x - 1, min_y, max_y)
+    and not is_column(region, chords, max_x, min_y, max_y)
+}
+
+// The list has each panel once, and nothing else.
+pub spec fn lists_panels(pieces: [Rectangle], region: Region, chords: [Chord]) -> Bool {
+  every panel: Rectangle {
+    pieces.count(piece => piece == panel) == Int(is_panel(region, chords, panel))
+  }
+}
+
 // No more than `limit` of the region's chords can be chosen.
 pub spec fn allows_at_most(region: Region, limit: Int) -> Bool {
   every chords: List<Chord> {

@@ -1,20 +1,7 @@
 // Worked examples of boxes and masks.
 
-import rectangles { Area, AreaPartition, Counts, Polygon, Rectangle, partition, partition_area }
-import ./samples { horizontal, mask, rectangle, vertical }
-
-const zeros = Counts {
-  inward_corners: 0,
-  holes: 0,
-  horizontal_chords: 0,
-  vertical_chords: 0,
-  matched_pairs: 0,
-  chosen_chords: 0,
-}
-
-fn rectangles_of(boxes: [(Int, Int, Int, Int)]) -> List<Rectangle> {
-  boxes.map(box => rectangle(box.0, box.1, box.2, box.3))
-}
+import rectangles { Area, AreaPartition, Counts, Polygon, partition, partition_area }
+import ./samples { horizontal, mask, rectangles_of, vertical, zeros }
 
 test "the room gets one answer as boxes, a mask, its own rectangles and a polygon" {
   parts = [(0, 0, 6, 1), (0, 1, 1, 2), (2, 1, 6, 2), (0, 2, 4, 4)]

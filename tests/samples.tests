@@ -1,6 +1,7 @@
 // Shapes that several test files use.
 
 import random { Rng }
+import rectangles { Counts }
 import /src/shapes { Area, Chord, Point, Rectangle }
 
 pub const ell: List<(Int, Int)> = [(0, 0), (4, 0), (4, 2), (2, 2), (2, 4), (0, 4)]
@@ -20,6 +21,15 @@ pub const plus: List<(Int, Int)> = [
   (1, 1),
 ]
 
+pub const zeros = Counts {
+  inward_corners: 0,
+  holes: 0,
+  horizontal_chords: 0,
+  vertical_chords: 0,
+  matched_pairs: 0,
+  chosen_chords: 0,
+}
+
 // Returns a square, counterclockwise from its lower left corner.
 pub fn box(x: Int, y: Int, side: Int) -> List<(Int, Int)> {
   [(x, y), (x + side, y), (x + side, y + side), (x, y + side)]
@@ -27,6 +37,10 @@ pub fn box(x: Int, y: Int, side: Int) -> List<(Int, Int)> {
 
 pub fn rectangle(min_x: Int, min_y: Int, max_x: Int, max_y: Int) -> Rectangle {
   Rectangle { min_x, min_y, max_x, max_y }
+}
+
+pub fn rectangles_of(boxes: [(Int, Int, Int, Int)]) -> List<Rectangle> {
+  boxes.map(box => rectangle(box.0, box.1, box.2, box.3))
 }
 
 pub fn horizontal(y: Int, min_x: Int, max_x: Int) -> Chord {
