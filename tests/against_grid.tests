@@ -1,6 +1,8 @@
 import random { Rng }
-import rectangles { Area, Chord, Counts, Partition, Point, Polygon, partition, partition_area }
-import ./grid { Grid }
+import rectangles {
+  Area, AreaPartition, Chord, Counts, Partition, Point, Polygon, partition, partition_area,
+}
+import ./grid { Grid, steps_of }
 import ./samples { rectangle, share_a_point }
 
 fn is_vertical(chord: Chord) -> Bool { chord.from.x == chord.to.x }
@@ -16,16 +18,33 @@ fn best_choice(chords: [Chord]) -> (Int, Int) {
 }
 
 fn expect_best_partition(shape: Grid, polygon: Polygon) {
-  cut = partition(polygon)
-  expect_best(shape, cut, polygon.holes.size, 1)
-
-  same = partition_area(shape.mask())
-  expect cut == Partition { rectangles: same.rectangles, chords: same.chords, counts: same.counts }
+  fewest = shape.fewest_rectangles()
+  for upright in [false, true] {
+    cut = partition(polygon, upright)
+    expect_best(shape, cut, fewest, polygon.holes.size, 1)
+    if upright { expect_upright(shape, cut, partition(polygon)) }
+    expect cut == without_pieces(partition_area(shape.mask(), upright))
+  }
 }
 
 fn expect_best_of_area(shape: Grid, area: Area) {
-  cut = partition_area(area)
-  pieces = shape.groups(true)
+  (flat, upright) = (partition_area(area), partition_area(area, upright: true))
+  (pieces, holes) = (shape.groups(true), shape.groups(false).size - 1)
+  fewest = shape.fewest_rectangles()
+  for cut in [flat, upright] {
+    expect_in_order(cut, pieces)
+    expect_best(shape, without_pieces(cut), fewest, holes, pieces.size)
+  }
+
+  expect_upright(shape, without_pieces(upright), without_pieces(flat))
+}
+
+fn without_pieces(cut: AreaPartition) -> Partition {
+  Partition { rectangles: cut.rectangles, chords: cut.chords, counts: cut.counts }
+}
+
+// The model lists its pieces by their first cells, which is the order of their first rectangles.
+fn expect_in_order(cut: AreaPartition, pieces: [List<Point>]) {
   expect cut.pieces == pieces.size and cut.piece_of.size == cut.rectangles.size
   for index, part in cut.rectangles {
     expect pieces[cut.piece_of[index]].has(Point { x: part.min_x, y: part.min_y })
@@ -33,12 +52,28 @@ fn expect_best_of_area(shape: Grid, area: Area) {
 
   expect cut.chords.map(chord => (chord.from.y, chord.from.x)).is_sorted()
   expect cut.rectangles.map(part => (part.min_y, part.min_x)).is_sorted()
-  plain = Partition { rectangles: cut.rectangles, chords: cut.chords, counts: cut.counts }
-  expect_best(shape, plain, shape.groups(false).size - 1, pieces.size)
 }
 
-fn expect_best(shape: Grid, cut: Partition, holes: Size, pieces: Size) {
-  expect cut.rectangles.size == shape.fewest_rectangles()
+fn expect_upright(shape: Grid, cut: Partition, flat: Partition) {
+  expect cut.chords == flat.chords and cut.counts == flat.counts
+
+  seams = shape.seams(cut.rectangles)
+  expect seams == shape.upright_cuts(cut.chords)
+
+  // A cut that joins two inward corners is a chosen chord.
+  chords = shape.chords()
+  for chord in chords {
+    expect steps_of(chord).all(step => seams.has(step)) == cut.chords.has(chord)
+  }
+
+  // Without any one of the level cuts, fewer chords could be chosen.
+  for level in cut.chords.filter(chord => not is_vertical(chord)) {
+    expect best_choice(chords.filter(chord => chord != level)).0 < cut.chords.size
+  }
+}
+
+fn expect_best(shape: Grid, cut: Partition, fewest: Int, holes: Size, pieces: Size) {
+  expect cut.rectangles.size == fewest
 
   var uncovered = shape
   for piece in cut.rectangles {
@@ -136,11 +171,12 @@ test "spacing the grid's lines unevenly only stretches the rectangles" (seed: u3
     polygon.holes.map(hole => hole.map(point => (xs[point.x], ys[point.y]))),
   )
 
-  expected = partition(polygon).rectangles.map(piece => {
+  upright = each(false, true)
+  expected = partition(polygon, upright).rectangles.map(piece => {
     rectangle(xs[piece.min_x], ys[piece.min_y], xs[piece.max_x], ys[piece.max_y])
   })
 
-  expect partition(stretched).rectangles == expected
+  expect partition(stretched, upright).rectangles == expected
 }
 
 test "every mask of 4 by 4 cells gets a best partition, and its own counts and pieces" {
@@ -187,20 +223,22 @@ test "boxes and cut-outs get their mask's answer, however far apart the grid's l
   }
 
   expect_best_of_area(shape, Area.of_boxes(boxes, cut_outs))
-  cut = partition_area(shape.mask())
-  expect partition_area(Area.of_boxes(boxes, cut_outs)) == cut
 
   (low, high) = (Int.min_value(), Int.max_value())
   at = [low, low + 1, low / 2, -1, 0, 7, high / 2, high - 1, high]
-  stretched = partition_area(
-    Area.of_boxes(
-      boxes.map(box => (at[box.0], at[box.1], at[box.2], at[box.3])),
-      cut_outs.map(box => (at[box.0], at[box.1], at[box.2], at[box.3])),
-    )
+  far_apart = Area.of_boxes(
+    boxes.map(box => (at[box.0], at[box.1], at[box.2], at[box.3])),
+    cut_outs.map(box => (at[box.0], at[box.1], at[box.2], at[box.3])),
   )
 
-  expect stretched.counts == cut.counts and stretched.piece_of == cut.piece_of
-  expect stretched.rectangles == cut.rectangles.map(
-    part => rectangle(at[part.min_x], at[part.min_y], at[part.max_x], at[part.max_y])
-  )
+  for upright in [false, true] {
+    cut = partition_area(shape.mask(), upright)
+    expect partition_area(Area.of_boxes(boxes, cut_outs), upright) == cut
+
+    stretched = partition_area(far_apart, upright)
+    expect stretched.counts == cut.counts and stretched.piece_of == cut.piece_of
+    expect stretched.rectangles == cut.rectangles.map(
+      part => rectangle(at[part.min_x], at[part.min_y], at[part.max_x], at[part.max_y])
+    )
+  }
 }

@@ -1,7 +1,7 @@
 // A slow, plain model of the package, on shapes that are made of unit cells. It's written from the
 // spec, and shares only types with the real code.
 
-import rectangles { Area, Chord, Point, Polygon }
+import rectangles { Area, Chord, Point, Polygon, Rectangle }
 
 // Bit `y * side + x` is set if the cell whose lower left corner is (x, y) is in the shape.
 pub data Grid { side: Int, cells: u64 } where 1 <= side <= 8
@@ -103,6 +103,54 @@ pub fn Grid.chords(self) -> List<Chord> {
   }
 
   chords
+}
+
+// Returns the sides of cells that upright cuts run along, as unit steps. Those are the chosen
+// chords, and a cut straight up or down from each other inward corner, to an edge or a chord.
+pub fn Grid.upright_cuts(self, chosen: [Chord]) -> Set<Chord> {
+  var cuts = Set.of(chosen.flat_map(steps_of))
+  stops = Set.of(cuts.keys().flat_map(step => [step.from, step.to]))
+  for corner in @inward_corners() {
+    for dy in [1, -1] {
+      var at = corner
+      while not stops.has(at) {
+        next = Point { x: at.x, y: at.y + dy }
+        step = Chord { from: min(at, next), to: max(at, next) }
+        if not @is_inside(step) { break }
+        cuts.add(step)
+        at = next
+      }
+    }
+  }
+
+  cuts
+}
+
+// Returns the unit steps at which one of the rectangles is against another.
+pub fn Grid.seams(self, rectangles: [Rectangle]) -> Set<Chord> {
+  var seams = Set<Chord>()
+  for part in rectangles {
+    from = Point { x: part.min_x, y: part.min_y }
+    bottom = Chord { from, to: Point { ..from, x: part.max_x } }
+    left = Chord { from, to: Point { ..from, y: part.max_y } }
+    seams.extend((steps_of(bottom) + steps_of(left)).filter(step => @is_inside(step)))
+  }
+
+  seams
+}
+
+// Whether the shape is on both sides of a unit step.
+fn Grid.is_inside(self, step: Chord) -> Bool {
+  @has(step.from.x, step.from.y) and @has(step.to.x - 1, step.to.y - 1)
+}
+
+pub fn steps_of(line: Chord) -> List<Chord> {
+  Chord { from, to } = line
+  (dx, dy) = ((to.x - from.x).sign(), (to.y - from.y).sign())
+  List.filled_by(to.x - from.x + to.y - from.y, done => {
+    start = Point { x: from.x + done * dx, y: from.y + done * dy }
+    Chord { from: start, to: Point { x: start.x + dx, y: start.y + dy } }
+  })
 }
 
 // Tries every way to cut the shape along grid lines. It knows nothing of chords.

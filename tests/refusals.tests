@@ -87,6 +87,11 @@ fn random_ring(edit rng: Rng) -> List<Point> {
   ring
 }
 
+fn upright_refusal(polygon: Polygon) -> Problem? {
+  _ = partition(polygon, upright: true) catch problem { return problem }
+  none
+}
+
 test "a polygon is refused exactly if it's unsound, and for a true reason" {
   set_time_limit(120s)
 
@@ -104,11 +109,12 @@ test "a polygon is refused exactly if it's unsound, and for a true reason" {
 
     _ = partition(polygon) catch problem {
       expect not is_sound(polygon) and is_true_of(problem, polygon)
+      expect upright_refusal(polygon) == problem
       outcomes.add("{problem}")
       continue
     }
 
-    expect is_sound(polygon)
+    expect is_sound(polygon) and upright_refusal(polygon) is none
     outcomes.add("accepted with {polygon.holes.size} holes")
   }
 
