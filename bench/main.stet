@@ -43,12 +43,15 @@ fn sieve(rows: Int, percent_kept: Int) -> Polygon {
 }
 
 fn measure(name: Str, polygon: Polygon) {
-  start = Clock.monotonic()
-  cut = partition(polygon)
-  elapsed = Clock.monotonic() - start
-
   corners = polygon.outline.size + polygon.holes.sum(hole => hole.size)
-  Console.print("{name}: {corners} corners, {cut.rectangles.size} rectangles, {elapsed.ms()} ms")
+  for upright in [false, true] {
+    start = Clock.monotonic()
+    cut = partition(polygon, upright)
+    elapsed = Clock.monotonic() - start
+
+    label = if upright { "{name}, upright" } else { "{name}" }
+    Console.print("{label}: {corners} corners, {cut.rectangles.size} rectangles, {elapsed.ms()} ms")
+  }
 }
 
 fn main() -> u8 {

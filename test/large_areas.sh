@@ -1,5 +1,5 @@
 #!/bin/sh
-# Runs the largest areas through an optimized build. They take about 15 s in all, so the time limit
+# Runs the largest areas through an optimized build. They take about 25 s in all, so the time limit
 # only catches work that has grown out of proportion.
 set -eu
 folder=$(mktemp -d)
@@ -10,8 +10,13 @@ timeout 180 "$folder/areas" > "$folder/timed"
 sed 's/, [0-9]* ms$//' "$folder/timed" > "$folder/counts"
 diff - "$folder/counts" <<END
 mask 5% empty: 48282 rectangles, 11 pieces, 40602 holes
+mask 5% empty, upright: 48282 rectangles, 11 pieces, 40602 holes
 checkerboard: 500000 rectangles, 500000 pieces, 0 holes
+checkerboard, upright: 500000 rectangles, 500000 pieces, 0 holes
 separate: 100000 rectangles, 100000 pieces, 0 holes
+separate, upright: 100000 rectangles, 100000 pieces, 0 holes
 diagonal: 199999 rectangles, 1 pieces, 0 holes
+diagonal, upright: 199999 rectangles, 1 pieces, 0 holes
 hidden lattice: 1 rectangles, 1 pieces, 0 holes
+hidden lattice, upright: 1 rectangles, 1 pieces, 0 holes
 END

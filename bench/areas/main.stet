@@ -34,12 +34,16 @@ fn hidden_lattice(count: Int) -> Area {
 }
 
 fn measure(name: Str, area: Area) {
-  start = Clock.monotonic()
-  cut = partition_area(area)
-  elapsed = Clock.monotonic() - start
-  Console.print(
-    "{name}: {cut.rectangles.size} rectangles, {cut.pieces} pieces, {cut.counts.holes} holes, {elapsed.ms()} ms"
-  )
+  for upright in [false, true] {
+    start = Clock.monotonic()
+    cut = partition_area(area, upright)
+    elapsed = Clock.monotonic() - start
+
+    label = if upright { "{name}, upright" } else { "{name}" }
+    Console.print(
+      "{label}: {cut.rectangles.size} rectangles, {cut.pieces} pieces, {cut.counts.holes} holes, {elapsed.ms()} ms"
+    )
+  }
 }
 
 fn main() {
