@@ -3,36 +3,40 @@
 import ./rectangles { Area, AreaPartition, Counts, Partition, Polygon, partition, partition_area }
 import ./src/proofs/sameness {
   blocks_agree, choice_has_room, choices_agree, chord_counts_agree, corner_counts_agree,
-  is_best_choice, lists_blocks_in_order, numberings_agree, pair_counts_agree,
+  is_best_choice, lists_blocks_in_order, lists_panels_in_order, numberings_agree, pair_counts_agree,
+  panels_agree,
 }
 import ./src/proofs/spans { Layout }
 import ./src/shapes { Region }
 import ./src/terms { has_chords, has_inward_corners, have_same_cells, is_most_pairs }
 
 // Any boxes or mask for the same area give the same answer.
-pub proof fn area_alone_decides(a: Area, b: Area) {
+pub proof fn area_alone_decides(a: Area, b: Area, upright: Bool) {
   require have_same_cells(:area(a), :area(b))
 
-  claim if partition_area(a) returns ours and partition_area(b) returns theirs { ours == theirs }
+  claim if partition_area(a, upright) returns ours and partition_area(b, upright) returns theirs {
+    ours == theirs
+  }
 
-  if partition_area(a) returns ours and partition_area(b) returns theirs {
-    answers_agree(:area(a), :area(b), without_pieces(ours), without_pieces(theirs))
+  if partition_area(a, upright) returns ours and partition_area(b, upright) returns theirs {
+    answers_agree(:area(a), :area(b), without_pieces(ours), without_pieces(theirs), upright)
     numberings_agree(ours.piece_of, theirs.piece_of, ours.pieces, theirs.pieces, ours.piece_of.size)
   }
 }
 
 // A sound polygon of the same area gives the same rectangles, chords and counts.
 // - The holes are only proved the same if the area is one piece. That it is one is only tested.
-pub proof fn polygon_agrees(polygon: Polygon, area: Area) {
+pub proof fn polygon_agrees(polygon: Polygon, area: Area, upright: Bool) {
   require have_same_cells(:polygon(polygon), :area(area))
 
-  claim if partition(polygon) returns ours and partition_area(area) returns theirs {
+  claim if partition(polygon, upright) returns ours
+      and partition_area(area, upright) returns theirs {
     differ_only_in_holes(ours, without_pieces(theirs))
       and ours.counts.holes - 1 == theirs.counts.holes - theirs.pieces
   }
 
-  if partition(polygon) returns ours and partition_area(area) returns theirs {
-    answers_agree(:polygon(polygon), :area(area), ours, without_pieces(theirs))
+  if partition(polygon, upright) returns ours and partition_area(area, upright) returns theirs {
+    answers_agree(:polygon(polygon), :area(area), ours, without_pieces(theirs), upright)
   }
 }
 
@@ -44,9 +48,13 @@ pub spec fn differ_only_in_holes(a: Partition, b: Partition) -> Bool {
   a == Partition { ..b, counts: Counts { ..b.counts, holes: a.counts.holes } }
 }
 
-spec fn is_answer(cut: Partition, region: Region) -> Bool {
+spec fn is_answer(cut: Partition, region: Region, upright: Bool) -> Bool {
   is_best_choice(cut.chords, region)
-    and lists_blocks_in_order(cut.rectangles, Layout { region, chords: cut.chords })
+    and (if upright {
+      lists_panels_in_order(cut.rectangles, region, cut.chords)
+    } else {
+      lists_blocks_in_order(cut.rectangles, Layout { region, chords: cut.chords })
+    })
     and has_inward_corners(region, cut.counts.inward_corners)
     and has_chords(region, true, cut.counts.horizontal_chords)
     and has_chords(region, false, cut.counts.vertical_chords)
@@ -54,20 +62,25 @@ spec fn is_answer(cut: Partition, region: Region) -> Bool {
     and cut.counts.chosen_chords == cut.chords.size
 }
 
-proof fn answers_agree(a: Region, b: Region, ours: Partition, theirs: Partition) {
-  require have_same_cells(a, b), is_answer(ours, a), is_answer(theirs, b)
+proof fn answers_agree(a: Region, b: Region, ours: Partition, theirs: Partition, upright: Bool) {
+  require have_same_cells(a, b), is_answer(ours, a, upright), is_answer(theirs, b, upright)
 
   claim differ_only_in_holes(ours, theirs)
 
   (first, second) = (ours.counts, theirs.counts)
   choice_has_room(a, ours.chords, first.inward_corners)
   choices_agree(a, b, ours.chords, theirs.chords)
-  blocks_agree(
-    Layout { region: a, chords: ours.chords },
-    Layout { region: b, chords: theirs.chords },
-    ours.rectangles,
-    theirs.rectangles,
-  )
+  if upright {
+    panels_agree(a, b, ours.chords, ours.rectangles, theirs.rectangles)
+  } else {
+    blocks_agree(
+      Layout { region: a, chords: ours.chords },
+      Layout { region: b, chords: theirs.chords },
+      ours.rectangles,
+      theirs.rectangles,
+    )
+  }
+
   corner_counts_agree(a, b, first.inward_corners, second.inward_corners)
   chord_counts_agree(a, b, true, first.horizontal_chords, second.horizontal_chords)
   chord_counts_agree(a, b, false, first.vertical_chords, second.vertical_chords)

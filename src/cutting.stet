@@ -9,6 +9,7 @@ import ./proofs/minimum { formula_is_lower_bound }
 import ./proofs/pairs { partners_are_most }
 import ./proofs/regions { is_image_of }
 import ./proofs/spans { Layout, blocks_cover_exactly }
+import ./proofs/upright { panels_are_as_good }
 import ./shapes { Chord, Rectangle }
 import ./slicing
 import ./terms {
@@ -70,22 +71,24 @@ pub fn cut_up(boundary: Boundary, image: Boundary, upright: Bool) -> Cutting {
 
   // Upright cuts keep the same chords. Any horizontal ones are needed for the fewest rectangles.
   rectangles = if upright {
-    slicing.slice_upright(image, chosen)
+    slicing.slice_upright(image, chosen, proof_only(region))
   } else {
     slicing.slice(boundary, chosen)
   }
 
-  spec layout = Layout { region, chords: chosen }
-  proof blocks_cover_exactly(layout, rectangles)
-  prove every chord in chosen { is_cut_along(rectangles, chord) } by {
-    chords_are_cut(layout, rectangles, chord)
+  proof if upright {
+    panels_are_as_good(boundary, image, chosen, rectangles)
+  } else {
+    layout = Layout { region, chords: chosen }
+    blocks_cover_exactly(layout, rectangles)
+    blocks_fit_formula(boundary, layout, rectangles)
+    prove every chord in chosen { is_cut_along(rectangles, chord) } by {
+      chords_are_cut(layout, rectangles, chord)
+    }
   }
 
   corners = boundary.inward_corners()
-  proof {
-    formula_is_lower_bound(boundary, corners.map(corner => corner.point), chosen.size)
-    blocks_fit_formula(boundary, layout, rectangles)
-  }
+  proof formula_is_lower_bound(boundary, corners.map(corner => corner.point), chosen.size)
 
   Cutting {
     rectangles,

@@ -11,9 +11,11 @@ import ./faces {
   Face, WallEnd, are_left_to_right, has_face, is_change, list_changes, unpaired, wall_ends,
 }
 import ./maps { put_entry }
+import ./proofs/regions { is_image_of }
 import ./proofs/spans { Layout, cell_is_in_span, look_in_span, spans_are_apart, stack_grows }
-import ./shapes { Chord, Rectangle }
-import ./terms { can_be_chosen, is_ascending }
+import ./proofs/upright { blocks_make_panels, choice_is_mirrored }
+import ./shapes { Chord, Rectangle, Region }
+import ./terms { can_be_chosen, is_ascending, lists_panels }
 
 part proofs/slicing
 
@@ -66,9 +68,22 @@ pub fn slice(boundary: Boundary, chords: [Chord]) -> List<Rectangle> {
 
 // The same with vertical cuts, which are the horizontal ones of `image`. That's the boundary with x
 // and y swapped.
-pub fn slice_upright(image: Boundary, chords: [Chord]) -> List<Rectangle> {
-  var rectangles =
-    slice(image, chords.map(chord => chord.transposed())).map(rectangle => rectangle.transposed())
+pub fn slice_upright(
+  image: Boundary,
+  chords: [Chord],
+  region: ProofOnly<Region>,
+) -> List<Rectangle> {
+  proved require is_image_of(image.region, region) and can_be_chosen(chords, region)
+
+  claim never panics
+  claim terminates
+  claim lists_panels(result, region, chords)
+  claim is_ascending(result.map(piece => (piece.min_y, piece.min_x)))
+
+  proof choice_is_mirrored(image.region, region, chords)
+  blocks = slice(image, chords.map(chord => chord.transposed()))
+  proof blocks_make_panels(image.region, region, chords, blocks)
+  var rectangles = blocks.map(block => block.transposed())
   rectangles.sort_by(rectangle => (rectangle.min_y, rectangle.min_x))
   rectangles
 }

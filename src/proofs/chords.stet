@@ -49,22 +49,6 @@ proof fn ray_finds_chord(boundary: Boundary, origin: Point, hit: Size?) {
   }
 }
 
-proof fn chord_is_mirrored(image: Region, region: Region, chord: Chord) {
-  require is_image_of(image, region)
-
-  claim if not is_horizontal(chord) {
-    is_chord_of(image, chord.transposed()) == is_chord_of(region, chord)
-  }
-
-  x = chord.from.x
-  prove every y in chord.from.y..chord.to.y {
-    is_filled(image, y, x) == is_filled(region, x, y)
-      and is_filled(image, y, x - 1) == is_filled(region, x - 1, y)
-  } by {
-    cell_is_mirrored(image, region, x, y)
-  }
-}
-
 pub proof fn chords_are_parallel(horizontals: [Chord], verticals: [Chord], region: Region) {
   require lists_chords(horizontals, region, true), lists_chords(verticals, region, false)
 

@@ -1,8 +1,8 @@
 // What the proofs about cutting need to know of a region, however it was given.
 
 import ./nesting
-import ../shapes { Region }
-import ../terms { is_filled, is_sound }
+import ../shapes { Chord, Region }
+import ../terms { is_chord_of, is_filled, is_sound }
 
 // If it's a polygon, it's a sound one.
 pub spec fn can_be_cut(region: Region) -> Bool {
@@ -30,6 +30,19 @@ pub proof fn cell_is_mirrored(image: Region, region: Region, x: Int, y: Int) {
 
   nothing_is_off_grid(region, x, y)
   nothing_is_off_grid(image, y, x)
+}
+
+pub proof fn chord_is_mirrored(image: Region, region: Region, chord: Chord) {
+  require is_image_of(image, region)
+
+  claim is_chord_of(image, chord.transposed()) == is_chord_of(region, chord)
+
+  Chord { from, to } = chord
+  prove every x in from.x - 1..to.x + 1 {
+    every y in from.y - 1..to.y + 1 { is_filled(image, y, x) == is_filled(region, x, y) }
+  } by {
+    cell_is_mirrored(image, region, x, y)
+  }
 }
 
 pub proof fn nothing_is_off_grid(region: Region, x: Int, y: Int) {
