@@ -40,6 +40,39 @@ pub proof fn polygon_agrees(polygon: Polygon, area: Area, upright: Bool) {
   }
 }
 
+// Asking for upright cuts changes a polygon's rectangles, and nothing else.
+pub proof fn upright_keeps_polygon_answer(polygon: Polygon) {
+  claim if partition(polygon) fails ours and partition(polygon, upright: true) fails theirs {
+    ours == theirs
+  }
+
+  claim if partition(polygon) returns ours and partition(polygon, upright: true) returns theirs {
+    ours.chords == theirs.chords and ours.counts == theirs.counts
+  }
+
+  if partition(polygon) returns ours and partition(polygon, upright: true) returns theirs {
+    chords_and_counts_agree(:polygon(polygon), :polygon(polygon), ours, theirs)
+  }
+}
+
+// The same, of an area.
+// - That it has as many pieces, and so as many holes, is only tested.
+pub proof fn upright_keeps_area_answer(area: Area) {
+  claim if partition_area(area) fails ours and partition_area(area, upright: true) fails theirs {
+    ours == theirs
+  }
+
+  claim if partition_area(area) returns ours
+      and partition_area(area, upright: true) returns theirs {
+    ours.chords == theirs.chords
+      and ours.counts == Counts { ..theirs.counts, holes: ours.counts.holes }
+  }
+
+  if partition_area(area) returns ours and partition_area(area, upright: true) returns theirs {
+    chords_and_counts_agree(:area(area), :area(area), without_pieces(ours), without_pieces(theirs))
+  }
+}
+
 pub spec fn without_pieces(cut: AreaPartition) -> Partition {
   Partition { rectangles: cut.rectangles, chords: cut.chords, counts: cut.counts }
 }
@@ -48,13 +81,8 @@ pub spec fn differ_only_in_holes(a: Partition, b: Partition) -> Bool {
   a == Partition { ..b, counts: Counts { ..b.counts, holes: a.counts.holes } }
 }
 
-spec fn is_answer(cut: Partition, region: Region, upright: Bool) -> Bool {
+spec fn has_chords_and_counts(cut: Partition, region: Region) -> Bool {
   is_best_choice(cut.chords, region)
-    and (if upright {
-      lists_panels_in_order(cut.rectangles, region, cut.chords)
-    } else {
-      lists_blocks_in_order(cut.rectangles, Layout { region, chords: cut.chords })
-    })
     and has_inward_corners(region, cut.counts.inward_corners)
     and has_chords(region, true, cut.counts.horizontal_chords)
     and has_chords(region, false, cut.counts.vertical_chords)
@@ -62,14 +90,36 @@ spec fn is_answer(cut: Partition, region: Region, upright: Bool) -> Bool {
     and cut.counts.chosen_chords == cut.chords.size
 }
 
+spec fn is_answer(cut: Partition, region: Region, upright: Bool) -> Bool {
+  has_chords_and_counts(cut, region)
+    and if upright {
+      lists_panels_in_order(cut.rectangles, region, cut.chords)
+    } else {
+      lists_blocks_in_order(cut.rectangles, Layout { region, chords: cut.chords })
+    }
+}
+
+proof fn chords_and_counts_agree(a: Region, b: Region, ours: Partition, theirs: Partition) {
+  require have_same_cells(a, b), has_chords_and_counts(ours, a), has_chords_and_counts(theirs, b)
+
+  spec (first, second) = (ours.counts, theirs.counts)
+
+  claim ours.chords == theirs.chords and first == Counts { ..second, holes: first.holes }
+
+  choice_has_room(a, ours.chords, first.inward_corners)
+  choices_agree(a, b, ours.chords, theirs.chords)
+  corner_counts_agree(a, b, first.inward_corners, second.inward_corners)
+  chord_counts_agree(a, b, true, first.horizontal_chords, second.horizontal_chords)
+  chord_counts_agree(a, b, false, first.vertical_chords, second.vertical_chords)
+  pair_counts_agree(a, b, first.matched_pairs, second.matched_pairs)
+}
+
 proof fn answers_agree(a: Region, b: Region, ours: Partition, theirs: Partition, upright: Bool) {
   require have_same_cells(a, b), is_answer(ours, a, upright), is_answer(theirs, b, upright)
 
   claim differ_only_in_holes(ours, theirs)
 
-  (first, second) = (ours.counts, theirs.counts)
-  choice_has_room(a, ours.chords, first.inward_corners)
-  choices_agree(a, b, ours.chords, theirs.chords)
+  chords_and_counts_agree(a, b, ours, theirs)
   if upright {
     panels_agree(a, b, ours.chords, ours.rectangles, theirs.rectangles)
   } else {
@@ -80,9 +130,4 @@ proof fn answers_agree(a: Region, b: Region, ours: Partition, theirs: Partition,
       theirs.rectangles,
     )
   }
-
-  corner_counts_agree(a, b, first.inward_corners, second.inward_corners)
-  chord_counts_agree(a, b, true, first.horizontal_chords, second.horizontal_chords)
-  chord_counts_agree(a, b, false, first.vertical_chords, second.vertical_chords)
-  pair_counts_agree(a, b, first.matched_pairs, second.matched_pairs)
 }
