@@ -49,8 +49,6 @@ proof fn cover_is_mirrored(image: Region, region: Region, pieces: [Rectangle]) {
     mirrored.count(piece => covers(piece, cell)) == Int(is_filled(image, cell.x, cell.y))
   } by {
     cell_is_mirrored(image, region, cell.y, cell.x)
-    prove mirrored.count(piece => covers(piece, cell))
-      == pieces.count(piece => covers(piece, cell.transposed()))
   }
 }
 
@@ -73,11 +71,7 @@ proof fn column_is_span(
       and is_filled(region, x, y) == layout.has(y, x)
   } by {
     cell_is_mirrored(image, region, x, y)
-    cell_is_mirrored(image, region, x, y - 1)
-    unfold layout.is_cut(y, x)
   }
-
-  unfold layout.is_span(bottom, top, x)
 }
 
 proof fn panel_is_block(image: Region, region: Region, chords: [Chord], panel: Rectangle) {
@@ -93,8 +87,6 @@ proof fn panel_is_block(image: Region, region: Region, chords: [Chord], panel: R
   } by {
     column_is_span(image, region, chords, x, min_y, max_y)
   }
-
-  unfold layout.is_stack(min_y, max_y, min_x, max_x)
 }
 
 pub proof fn blocks_make_panels(
@@ -113,8 +105,6 @@ pub proof fn blocks_make_panels(
     panels.count(piece => piece == panel) == Int(is_panel(region, chords, panel))
   } by {
     panel_is_block(image, region, chords, panel)
-    prove panels.count(piece => piece == panel)
-      == blocks.count(piece => piece == panel.transposed())
   }
 }
 
@@ -129,8 +119,6 @@ proof fn panels_make_blocks(image: Region, region: Region, chords: [Chord], pane
     blocks.count(piece => piece == block) == Int(layout.is_block(block))
   } by {
     panel_is_block(image, region, chords, block.transposed())
-    prove blocks.count(piece => piece == block)
-      == panels.count(piece => piece == block.transposed())
   }
 }
 
@@ -145,9 +133,6 @@ proof fn seeds_are_mirrored(image: Boundary, boundary: Boundary) {
   lists_seeds(boundary)
   prove every seed in seeds_of(image.edges) { is_seed(boundary.region, seed.transposed()) } by {
     cell_is_mirrored(image.region, boundary.region, seed.y, seed.x)
-    cell_is_mirrored(image.region, boundary.region, seed.y - 1, seed.x)
-    cell_is_mirrored(image.region, boundary.region, seed.y, seed.x - 1)
-    cell_is_mirrored(image.region, boundary.region, seed.y - 1, seed.x - 1)
   }
 
   pigeonhole(seeds_of(image.edges), seed => seed.transposed(), seeds_of(boundary.edges))
@@ -174,9 +159,10 @@ pub proof fn panels_are_as_good(
   panels_make_blocks(image.region, region, chords, panels)
 
   blocks_cover_exactly(layout, blocks)
-  prove is_image_of(region, image.region)
+
+  // Swapping x and y a second time leads back to the region and its panels.
+  prove is_image_of(region, image.region) and blocks.map(block => block.transposed()) == panels
   cover_is_mirrored(region, image.region, blocks)
-  prove blocks.map(block => block.transposed()) == panels
 
   prove every index, chord in chords { is_cut_along(panels, chord) } by {
     chords_are_cut(layout, blocks, layout.chords[index])
