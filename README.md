@@ -1,7 +1,8 @@
 # rectangles
 
 A Stet package that cuts a right-angled polygon with holes into the fewest possible rectangles. It
-does the same for [boxes or a mask](#boxes-and-masks).
+does the same for [boxes or a mask](#boxes-and-masks), and can make the cuts
+[upright](#upright-cuts).
 
 Add it to a program with `stet add PATH/TO/THIS/FOLDER local/rectangles`, and then:
 
@@ -110,9 +111,41 @@ Filled parts are one *piece* if they're joined along edges, and pieces are numbe
 of their first rectangles. Empty parts are joined by a corner too, and a *hole* is a joined empty region
 that doesn't reach the outside. A point where filled parts meet only diagonally isn't an inward corner.
 
+## Upright cuts
+
+Rectangles mostly come out wide and flat. For columns, pass `upright: true` to `partition` or
+`partition_area`.
+
+```stet
+import local/rectangles { Polygon, partition }
+
+fn main() {
+  wall = Polygon.of([(0, 0), (4, 0), (4, 2), (2, 2), (2, 10), (0, 10)])
+  for piece in partition(wall, upright: true).rectangles {
+    Console.print("({piece.min_x}, {piece.min_y}) to ({piece.max_x}, {piece.max_y})")
+  }
+}
+```
+
+```text
+(0, 0) to (2, 10)
+(2, 0) to (4, 2)
+```
+
+The chords are chosen just as without it, with vertical ones preferred. Each inward corner that's left
+is then cut straight up or down, to an edge or a chosen chord. So each rectangle is as tall as those
+allow, and as wide as that height lasts. A cut that joins two inward corners is a chosen chord.
+
+**You still get the fewest rectangles, so a level seam stays where they need one.** The mask `###`,
+`.#.`, `###` comes back as its 3 rows, and not as 5 columns. Each such seam is a horizontal chord in
+`chords`, so you can tell where they are.
+
+The chords, the counts and the refusals are the same either way. So are the rules for the order of the
+rectangles and the numbering of the pieces.
+
 ## What's proved, checked and tested
 
-**Proved,** of `partition` and for every polygon:
+**Proved,** of `partition` and for every polygon, with or without upright cuts:
 
 - It always comes to an end, and never panics.
 - A sound polygon gets an answer, and any other is refused. The `Problem` is true of the polygon, and
@@ -125,14 +158,17 @@ that doesn't reach the outside. A point where filled parts meet only diagonally 
   rectangle. They never cross or share an endpoint, and no larger set of the polygon's chords could
   have been chosen.
 - Vertical chords are preferred: each one that's in any largest set is chosen.
-- Each rectangle is as wide as the edges and the chosen vertical chords allow, and as tall as that
-  width lasts. So the other cuts are horizontal.
+- By default, each rectangle is as wide as the edges and the chosen vertical chords allow, and as tall
+  as that width lasts. So the other cuts are horizontal.
+- With upright cuts, each is as tall as the edges and the chosen horizontal chords allow, and as wide as
+  that height lasts. So the other cuts are vertical.
+- Asking for upright cuts doesn't change a refusal, the chords or the counts.
 - The counts of inward corners, holes and chords are the polygon's own, and satisfy both equations
   above. `matched_pairs` is the most pairs of meeting chords that can be made with no chord in two.
 - The rectangles and the chords are each in order of their least y, and then their least x.
 
-**Proved,** of `partition_area`, for all boxes and masks. It always comes to an end. That it never
-panics is only tested, and the rest holds of each call that doesn't.
+**Proved,** of `partition_area`, for all boxes and masks, with or without upright cuts. It always comes
+to an end. That it never panics is only tested, and the rest holds of each call that doesn't.
 
 - An area is refused just if it has one of the three problems, and the first is named.
 - The rectangles cover exactly the area, with no overlap, and no partition has fewer.
@@ -144,6 +180,8 @@ panics is only tested, and the rest holds of each call that doesn't.
 - Any boxes or mask for the same area give the same answer.
 - A sound polygon of that area gives the same rectangles, chords and counts, except that for `holes`
   this is only tested.
+- Asking for upright cuts doesn't change a refusal, the chords or the counts, except that for `holes`
+  and `pieces` this is only tested.
 
 The claims are at the top of `partition` and `partition_area`, and in proved.stet. Their words, such as
 *sound*, *inside* and *chord*, are defined in src/terms.stet and src/proofs/spans.stet, without the
@@ -171,13 +209,17 @@ equations. It's proved that these checks always pass. For an area, only the choi
 - That the definitions mean what SPEC.md does. The answers are compared with a plain model and an
   exhaustive search on all 9,870 polygons of a 4 by 4 grid, and on random ones of an 8 by 8 grid.
   The refusals are compared with a model that walks each ring.
+- That an upright cut which joins two inward corners is always a chosen chord, and that each level seam
+  is a chord that every largest set has. All of those grids are also cut upright, and their seams are
+  compared with a model that draws each cut.
 
 The bounds on time and memory below aren't proved.
 
 ## Speed
 
 For n corners it takes O(n^1.5 log² n) time at worst, and O(n log n) memory, however many chords
-cross. These times are from bench/main.stet, which peaked at 310 MB.
+cross. Upright cuts take about as long as ordinary ones, here and for areas. These times are from
+bench/main.stet, which peaked at 310 MB.
 
 | Shape | 100,000 corners | 1,000,000 corners |
 |-|-:|-:|
