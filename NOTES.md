@@ -27,8 +27,6 @@ An *area* is given as boxes less cut-outs, or as a mask. The rules hold whether 
 - A polygon whose rings touch themselves or each other is refused, even if they only share a corner.
 - Where several partitions have the fewest rectangles, vertical chords are preferred to horizontal
   ones. The remaining inward corners are cut horizontally, or vertically if I ask for upright cuts.
-- Upright cuts have the same chosen chords, counts and refusals as ordinary ones. Each stops at an
-  edge or at a chosen chord, and one that joins two inward corners is a chosen chord.
 - Rectangles come back in order of their least y, and then their least x, across all of an area's
   pieces. So do chords.
 - Only one problem is reported. Slanted edges are looked for first, then short rings, then edges that
