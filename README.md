@@ -145,43 +145,46 @@ rectangles and the numbering of the pieces.
 
 ## What's proved, checked and tested
 
-**Proved,** of `partition` and for every polygon, with or without upright cuts:
+All of this covers calls with and without upright cuts.
 
-- It always comes to an end, and never panics.
-- A sound polygon gets an answer, and any other is refused. The `Problem` is true of the polygon, and
-  none is true that NOTES.md says is looked for earlier.
-- The rectangles cover all that's inside the outline and outside the holes, and nothing else, with
-  no overlap.
+**Proved for every polygon and every area:**
+
+- The rectangles cover exactly the shape that you gave, with no overlap.
 - No partition has fewer rectangles.
-- A plain rectangle comes back as itself.
 - Each chosen chord runs through the inside from one inward corner to another, and through no
-  rectangle. They never cross or share an endpoint, and no larger set of the polygon's chords could
-  have been chosen.
+  rectangle. Chosen chords never cross or share an endpoint, and no more could have been chosen.
 - Vertical chords are preferred: each one that's in any largest set is chosen.
 - By default, each rectangle is as wide as the edges and the chosen vertical chords allow, and as tall
-  as that width lasts. So the other cuts are horizontal.
+  as that width lasts. So the only vertical cuts are chosen chords.
 - With upright cuts, each is as tall as the edges and the chosen horizontal chords allow, and as wide as
-  that height lasts. So the other cuts are vertical.
-- Asking for upright cuts doesn't change a refusal, the chords or the counts.
-- The counts of inward corners, holes and chords are the polygon's own, and satisfy both equations
-  above. `matched_pairs` is the most pairs of meeting chords that can be made with no chord in two.
+  that height lasts. So the only level seams are chosen chords.
 - The rectangles and the chords are each in order of their least y, and then their least x.
+- The counts of inward corners, chords and matched pairs are right, and the equations above hold.
+- Asking for upright cuts doesn't change a refusal, the chords or those counts.
+- Every call comes to an end.
 
-**Proved,** of `partition_area`, for all boxes and masks, with or without upright cuts. It always comes
-to an end. That it never panics is only tested, and the rest holds of each call that doesn't.
+**Also proved for polygons:**
+
+- `partition` never panics.
+- A polygon is refused just if it has one of the five problems, and it really has the one that's named.
+  If any edges are slanted, the first is named. NOTES.md gives the order of the other problems.
+- A plain rectangle comes back as itself.
+- The count of holes is right.
+
+**Also proved for areas:**
 
 - An area is refused just if it has one of the three problems, and the first is named.
-- The rectangles cover exactly the area, with no overlap, and no partition has fewer.
-- All that's said above about the chosen chords, the other cuts and the order holds here too.
 - Two rectangles are in the same piece just if shared edges lead from one to the other. The pieces are
   numbered in the order of their first rectangles, and `pieces` is how many there are.
-- The counts of inward corners, chords and matched pairs are the area's own, and both equations hold.
-  `holes` is worked out from the equation for rectangles, so that it's the area's own is only tested.
 - Any boxes or mask for the same area give the same answer.
-- A sound polygon of that area gives the same rectangles, chords and counts, except that for `holes`
-  this is only tested.
-- Asking for upright cuts doesn't change a refusal, the chords or the counts, except that for `holes`
-  and `pieces` this is only tested.
+- A sound polygon of that area gives the same rectangles and chords, and the same counts of inward
+  corners, chords and matched pairs.
+
+**Two gaps for areas:**
+
+- It's only tested that `partition_area` doesn't panic. The proofs are about the calls that don't.
+- It's only tested that `holes` is right. It isn't counted, but worked out from the equation for
+  rectangles, so that equation is no check on it.
 
 The claims are at the top of `partition` and `partition_area`, and in proved.stet. Their words, such as
 *sound*, *inside* and *chord*, are defined in src/terms.stet and src/proofs/spans.stet, without the
@@ -190,12 +193,12 @@ has fewer.
 
 **Where the proofs stop:**
 
-- A ring surrounds a point if a ray from that point crosses the ring an odd number of times.
+- A point counts as inside a ring if a ray from it crosses the ring an odd number of times.
 - "No partition has fewer" is about rectangles whose corners are whole numbers.
-- They suppose that memory and time don't run out, and that Stet's sorts, SortedMap and UnionFind
-  keep their own claims.
-- Code under `must not panic` can't call `partition`, because Stet's SortedMap doesn't pass that
-  line. A caller can prove `claim never panics` instead. Neither works for `partition_area`.
+- The proofs suppose that memory and time don't run out, and that Stet's library, such as its sorts,
+  SortedMap and UnionFind, works as it says.
+- Code under `must not panic` can't call either function. A caller of `partition` can prove
+  `claim never panics` instead, but a caller of `partition_area` can't.
 
 **Checked on every call,** as a second line of defense: the exact cover, the choice of chords and the
 equations. It's proved that these checks always pass. For an area, only the choice of chords is checked.
@@ -203,15 +206,15 @@ equations. It's proved that these checks always pass. For an area, only the choi
 **Only tested:**
 
 - How a `Problem` or an `AreaProblem` prints.
-- An area's count of holes, and that `partition_area` doesn't panic. Its answers are compared with flood
-  fills and an exhaustive search on all 65,536 masks of 4 by 4 cells, and on random masks and boxes of
-  an 8 by 8 grid. The boxes are also stretched to Int's limits.
+- The two gaps for areas. The answers are compared with flood fills and an exhaustive search on all
+  65,536 masks of 4 by 4 cells, and on random masks and boxes of an 8 by 8 grid. The boxes are also
+  stretched to Int's limits.
 - That the definitions mean what SPEC.md does. The answers are compared with a plain model and an
   exhaustive search on all 9,870 polygons of a 4 by 4 grid, and on random ones of an 8 by 8 grid.
   The refusals are compared with a model that walks each ring.
-- That an upright cut which joins two inward corners is always a chosen chord, and that each level seam
-  is a chord that every largest set has. All of those grids are also cut upright, and their seams are
-  compared with a model that draws each cut.
+- That upright cuts leave a level seam only where the fewest rectangles need it, that a cut which joins
+  two inward corners is always a chosen chord, and that an area has as many pieces either way. All of
+  those grids are also cut upright, and their seams are compared with a model that draws each cut.
 
 The bounds on time and memory below aren't proved.
 
