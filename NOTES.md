@@ -1,9 +1,7 @@
 # Notes
 
 ## Open questions
-- Should upright cuts ever cost extra rectangles? The ticket says that they run vertically, but an H
-  on its side takes 5 rectangles that way, and 3 along its horizontal chords. Rule 2 is kept, so an
-  upright answer has a level cut where the fewest rectangles need one, and nowhere else.
+None.
 
 ## Rules that must always hold
 An *area* is given as boxes less cut-outs, or as a mask. The rules hold whether or not I ask for

@@ -101,6 +101,21 @@ test "boxes that cross are cut along their vertical chords" {
     }
 }
 
+test "a mask with scattered holes is cut along a chord each way" {
+  cut = partition_area(mask([".######", "#####.#", "##.####", "#######", "####.##"]))
+  expect cut.chords == [horizontal(1, 1, 5), vertical(5, 2, 4)]
+  expect cut.rectangles == rectangles_of([
+    (1, 0, 7, 1),
+    (0, 1, 5, 2),
+    (6, 1, 7, 2),
+    (0, 2, 2, 3),
+    (3, 2, 5, 3),
+    (5, 2, 7, 5),
+    (0, 3, 5, 4),
+    (0, 4, 4, 5),
+  ])
+}
+
 test "coordinates can be huge, and a box or a cut-out with no width changes nothing" {
   n = 4_000_000_000_000_000_000
   (low, high) = each((-n, n), (Int.min_value(), Int.max_value()))

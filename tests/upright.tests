@@ -106,6 +106,14 @@ test "an H on its side keeps the level chords that the fewest rectangles need" {
   expect cut.rectangles == rectangles_of([(0, 0, 3, 1), (1, 1, 2, 2), (0, 2, 3, 3)])
 }
 
+// Vertical cuts alone would take seven.
+test "a wall with two windows at the same height keeps its level seams" {
+  cut = partition_area(Area.of_boxes([(0, 0, 10, 6)], [(2, 2, 4, 4), (6, 2, 8, 4)]), upright: true)
+  expect cut.chords == [horizontal(2, 4, 6), horizontal(4, 4, 6)]
+  expect cut.rectangles
+    == rectangles_of([(0, 0, 2, 6), (2, 0, 8, 2), (8, 0, 10, 6), (4, 2, 6, 4), (2, 4, 8, 6)])
+}
+
 test "an upright cut stops at a chosen chord" {
   cut = partition_area(mask(["#####", ".###.", ".#..."]), upright: true)
   expect cut.chords == [horizontal(1, 1, 4)]
