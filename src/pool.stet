@@ -59,6 +59,10 @@ pub spec fn Pool.size(self) -> Int {
   @members.count(number => number is not none)
 }
 
+pub spec fn Pool.is_full(self) -> Bool {
+  every number in 0..@verticals.size { @has(number) }
+}
+
 // Whether the pool has no chord that meets this one.
 pub spec fn Pool.misses(self, horizontal: Chord) -> Bool {
   every number, vertical in @verticals { not (@has(number) and meet(horizontal, vertical)) }
@@ -89,6 +93,16 @@ pub fn Pool.of(verticals: [Chord], take numbers: List<Int>) -> Pool {
     verticals: proof_only(verticals),
     numbers: proof_only(numbers),
   }
+}
+
+pub fn Pool.of_all(verticals: [Chord]) -> Pool {
+  proved require every chord in verticals { is_upright_chord(chord) }
+
+  claim never panics
+  claim terminates
+  claim result.verticals == verticals and result.is_full()
+
+  Pool.of(verticals, List.filled_by(verticals.size, index => index))
 }
 
 spec fn are_limits(limits: [Int], verticals: [Chord], numbers: [Int]) -> Bool {
@@ -352,4 +366,82 @@ fn Pool.skip_taken(edit self, from: Int) -> Int {
   }
 
   position
+}
+
+// The entries `start..end`.
+pub data Group { start: Size, end: Size }
+
+// Returns the number of each entry's chord. None may have been taken.
+pub fn Pool.entry_numbers(self) -> List<Int> {
+  proved require @is_full()
+
+  claim never panics
+  claim @has_entry_numbers(result)
+
+  prove every member, number in @numbers { @members[member] is not none } by { prove @has(number) }
+
+  @entries.map(entry => @members[entry.member] else panic("the pool is full"))
+}
+
+pub spec fn Pool.has_entry_numbers(self, numbers: [Int]) -> Bool {
+  numbers.size == @entries.size
+    and every position, entry in @entries { @numbers.get(entry.member) == numbers[position] }
+}
+
+// The chord of each entry in the group meets this one.
+pub spec fn Pool.all_meet(self, group: Group, horizontal: Chord) -> Bool {
+  group.start <= group.end <= @entries.size and every position in group.start..group.end {
+    @numbers.get(@entries[position].member) is some(number)
+      and @verticals.get(number) is some(vertical)
+      and meet(horizontal, vertical)
+  }
+}
+
+// Replaces `groups` with O(log n) of them, which have an entry for each chord that meets
+// `horizontal`, whether or not it has been taken.
+pub fn Pool.find_groups(self, edit groups: List<Group>, horizontal: Chord) {
+  proved require is_horizontal(horizontal)
+
+  claim never panics
+  claim terminates
+  claim every group in groups { @all_meet(group, horizontal) }
+
+  groups.clear()
+  spec leaf = leaf_of(@limits, horizontal.from.y)
+  var node = leaf_at(@limits, horizontal.from.y)
+  while node > 0 {
+    invariant 0 <= node <= leaf and (node == 0 or is_over(node, leaf))
+    invariant every group in groups { @all_meet(group, horizontal) }
+
+    group = @group_in_node(node, horizontal)
+    if group.start < group.end {
+      prove every position in group.start..group.end {
+        meet(horizontal, @verticals[@numbers[@entries[position].member]])
+      } by {
+        entry_meets(self, horizontal, position)
+      }
+
+      groups.push(group)
+    }
+
+    proof parent_is_over(node, leaf)
+    node /= 2
+  }
+}
+
+// Returns the node's entries that are within the chord's reach.
+fn Pool.group_in_node(self, node: Int, horizontal: Chord) -> Group {
+  proved require 0 < node < 2 * (@limits.size + 1)
+
+  claim never panics
+  claim result.end <= @entries.size and every position in result.start..result.end {
+    is_wanted(@entries[position], node, horizontal)
+  }
+
+  first = @starts[node]
+  entries = @entries[first..@starts[node + 1]]
+  Group {
+    start: first + entries.partition_point(entry => entry.x < horizontal.from.x),
+    end: first + entries.partition_point(entry => entry.x <= horizontal.to.x),
+  }
 }
