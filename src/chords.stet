@@ -4,7 +4,10 @@
 import ./boundary { Boundary, opens_left }
 import ./matching { are_parallel }
 import ./pool { is_upright_chord }
-import ./proofs/regions { chord_is_mirrored, is_image_of, nothing_is_at_top, nothing_is_off_grid }
+import ./proofs/regions {
+  can_be_cut, chord_is_mirrored, is_image_of, nothing_is_at_right, nothing_is_at_top,
+  nothing_is_off_grid,
+}
 import ./shapes { Chord, Point, Region }
 import ./terms { is_chord_of, is_horizontal, is_filled, is_inward_corner, lists_chords }
 import ./tracing { edges_never_overlap, is_true_edge, ray_is_clear }

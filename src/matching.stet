@@ -3,7 +3,9 @@
 // A horizontal chord can only meet vertical ones, so the chords form a bipartite graph. Each pair
 // in a matching has to lose one of its chords, and by König's theorem, nothing more need be lost if
 // the matching is a largest one. That's found by Hopcroft and Karp's method, in O(√n) rounds.
+// Lattices and speckles can take hundreds of those, so an auction does most of their work.
 
+import ./auction
 import ./choice { apart_never_meet, is_matching, none_meet }
 import ./layers { Matching, are_layers, is_reached }
 import ./pool { Pool, is_upright_chord }
@@ -16,7 +18,9 @@ part proofs/matching
 pub data Selection { chosen: List<Chord>, partners: List<Int?> }
 
 pub spec fn are_parallel(horizontals: [Chord], verticals: [Chord]) -> Bool {
-  (every chord in horizontals { is_horizontal(chord) })
+  (every chord in horizontals {
+    is_horizontal(chord) and is_upright_chord(chord.transposed())
+  })
     and (every chord in verticals { is_upright_chord(chord) })
     and none_meet(horizontals)
     and none_meet(verticals)
@@ -47,7 +51,7 @@ pub fn select(horizontals: [Chord], verticals: [Chord]) -> Selection {
     == horizontals.size + verticals.size - result.partners.count(partner => partner is not none)
   claim keeps_verticals(result.chosen, horizontals, verticals)
 
-  all_verticals = Pool.of(verticals, List.filled_by(verticals.size, index => index))
+  var all_verticals = Pool.of_all(verticals)
   var matching = Matching {
     horizontals,
     verticals,
@@ -55,17 +59,47 @@ pub fn select(horizontals: [Chord], verticals: [Chord]) -> Selection {
     unmatched: List.filled_by(horizontals.size, index => index),
   }
 
+  // Setting up an auction costs about two full rounds, so it waits until slow ones have cost that.
+  var patience = 2 * verticals.size
   loop {
-    decreases matching.unmatched.size
+    invariant all_verticals.verticals == verticals and all_verticals.is_full()
+    decreases (Int(patience > 0), matching.unmatched.size)
 
     layers = matching.reach(copy all_verticals)
-    if not grow(edit matching, layers) {
+    (reached, ends) = count_reached(matching, layers)
+    if ends == 0 {
       proof partners_differ(matching)
       chosen = independent_chords(matching, layers)
       proof unreached_are_enough(matching, layers, chosen)
       return Selection { chosen, partners: matching.partners }
     }
+
+    starts = matching.unmatched.size
+    grow(edit matching, layers)
+
+    // A round is slow if it adds under two thirds of the pairs that its starts and ends allow.
+    is_slow = 3 * (starts - matching.unmatched.size) < 2 * min(starts, ends)
+    if is_slow and patience > 0 {
+      // Even a round that reaches few chords has to copy the pool.
+      patience -= reached + verticals.size / 8
+      if patience <= 0 {
+        // The auction uses the pool up, so that both needn't be in memory at once.
+        auction.improve(edit matching, all_verticals)
+        all_verticals = Pool.of_all(verticals)
+      }
+    }
   }
+}
+
+// Returns how many chords the layers have, and how many of those are unmatched.
+fn count_reached(matching: Matching, layers: [List<Int>]) -> (Size, Size) {
+  proved require matching.pairs_meet() and are_layers(layers, matching.verticals)
+
+  claim never panics
+  claim (result.1 == 0) == are_all_matched(matching, layers)
+
+  reached = layers.flat_map(layer => layer)
+  (reached.size, reached.count(vertical => matching.partners[vertical] is none))
 }
 
 spec fn are_all_matched(matching: Matching, layers: [List<Int>]) -> Bool {
@@ -76,23 +110,19 @@ spec fn are_all_matched(matching: Matching, layers: [List<Int>]) -> Bool {
   }
 }
 
-// Adds a pair for each separate path that it finds through the layers. Returns false if there's
-// none.
-fn grow(edit matching: Matching, layers: [List<Int>]) -> Bool {
+// Adds a pair for each separate path that it finds through the layers.
+fn grow(edit matching: Matching, layers: [List<Int>]) {
   proved require matching.is_valid()
     and are_layers(layers, matching.verticals)
     and matching.reaches_all(layers)
+    and not are_all_matched(matching, layers)
 
   claim never panics
   claim terminates
   claim matching.is_valid()
     and matching.horizontals == old matching.horizontals
     and matching.verticals == old matching.verticals
-  claim if result {
-    matching.unmatched.size < old matching.unmatched.size
-  } else {
-    matching == old matching and are_all_matched(matching, layers)
-  }
+  claim matching.unmatched.size < old matching.unmatched.size
 
   var pools = List<Pool>()
   for depth, layer in layers {
@@ -144,8 +174,6 @@ fn grow(edit matching: Matching, layers: [List<Int>]) -> Bool {
       pools_are_empty(matching, layers, pools, depth, vertical)
     }
   }
-
-  matching.unmatched.size < starts.size
 }
 
 // Each pool has only chords from its own layer.

@@ -38,11 +38,7 @@ fn largest_matching_size(horizontals: [Chord], verticals: [Chord]) -> Int {
   network.maximum_matching().count(partner => partner is not none) / 2
 }
 
-test "the chosen chords don't meet, and each pair of a largest matching loses one" (seed: u32) {
-  var rng = random.new(seed)
-  count = rng.below(40)
-  horizontals = parallel_chords(edit rng, count, horizontal)
-  verticals = parallel_chords(edit rng, count, vertical)
+fn expect_largest_choice(horizontals: [Chord], verticals: [Chord]) {
   selection = select(horizontals, verticals)
 
   pair_count = largest_matching_size(horizontals, verticals)
@@ -52,4 +48,30 @@ test "the chosen chords don't meet, and each pair of a largest matching loses on
     expect horizontals.has(chord) or verticals.has(chord)
     expect not selection.chosen[..index].any(other => share_a_point(chord, other))
   }
+}
+
+test "the chosen chords don't meet, and each pair of a largest matching loses one" (seed: u32) {
+  var rng = random.new(seed)
+  count = rng.below(40)
+  horizontals = parallel_chords(edit rng, count, horizontal)
+  verticals = parallel_chords(edit rng, count, vertical)
+  expect_largest_choice(horizontals, verticals)
+}
+
+test "that holds for a shifted lattice too, whose slow rounds lead to an auction" {
+  var horizontals = List<Chord>(), verticals = List<Chord>()
+  side = 96
+  for x in 0..side {
+    for y in 0..side {
+      if (x + 3 * y) % 8 != 0 { continue }
+
+      // These go from the hole at (x, y) to four of its neighbors.
+      if x + 3 < side and y > 0 { horizontals.push(horizontal(y, x + 1, x + 3)) }
+      if x + 5 < side and y + 1 < side { horizontals.push(horizontal(y + 1, x + 1, x + 5)) }
+      if y + 3 < side and x > 0 { verticals.push(vertical(x, y + 1, y + 3)) }
+      if y + 5 < side and x + 1 < side { verticals.push(vertical(x + 1, y + 1, y + 5)) }
+    }
+  }
+
+  expect_largest_choice(horizontals, verticals)
 }

@@ -51,8 +51,14 @@ proof fn ray_finds_chord(boundary: Boundary, origin: Point, hit: Size?) {
 
 pub proof fn chords_are_parallel(horizontals: [Chord], verticals: [Chord], region: Region) {
   require lists_chords(horizontals, region, true), lists_chords(verticals, region, false)
+  require can_be_cut(region)
 
   claim are_parallel(horizontals, verticals)
+
+  prove every chord in horizontals { is_upright_chord(chord.transposed()) } by {
+    nothing_is_at_right(region, chord.to.y)
+    nothing_is_at_right(region, chord.to.y - 1)
+  }
 
   prove every chord in verticals { is_upright_chord(chord) } by {
     nothing_is_at_top(region, chord.to.x)
