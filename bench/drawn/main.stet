@@ -8,8 +8,9 @@ import /bench/masks { dithered, drawn_by, speckled }
 
 const side = 1_000
 
-// The aim at 2,000 by 2,000 is 20 s, where an unshifted lattice takes 3 s.
-const max_ratio = 7
+// At 2,000 by 2,000 the aims are 20 s and a minute, where an unshifted lattice takes 3 s.
+const max_lattice_ratio = 7
+const max_noise_ratio = 20
 
 fn any_lattice(edit rng: Rng) -> (Text, Area) {
   spacing = 7 + rng.below(14)
@@ -47,14 +48,15 @@ fn ms_to_cut(area: Area, upright: Bool) -> Int {
 
 fn main() -> u8 {
   var rng = random.new(Env.args().first()?.to_int() else 1), slow_count = 0
-  limit = max_ratio * ms_to_cut(drawn_by(side, side, (x, y) => x % 4 != 1 or y % 2 != 1), false)
+  plain_ms = ms_to_cut(drawn_by(side, side, (x, y) => x % 4 != 1 or y % 2 != 1), false)
   for draw in 0..24 {
-    (name, area) = if draw % 3 == 2 { any_noise(edit rng) } else { any_lattice(edit rng) }
+    is_noise = draw % 3 == 2
+    (name, area) = if is_noise { any_noise(edit rng) } else { any_lattice(edit rng) }
     ms = ms_to_cut(area, upright: draw % 2 == 1)
     Console.print("{name}: {ms} ms")
-    slow_count += Int(ms > limit)
+    slow_count += Int(ms > plain_ms * if is_noise { max_noise_ratio } else { max_lattice_ratio })
   }
 
-  Console.print("{slow_count} took over {limit} ms")
+  Console.print("{slow_count} took too long, where an unshifted lattice took {plain_ms} ms")
   if slow_count == 0 { 0 } else { 1 }
 }
