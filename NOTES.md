@@ -33,4 +33,8 @@ An *area* is given as boxes less cut-outs, or as a mask. The rules hold whether 
 - A box that's reversed one way is refused even if it has no width or height the other way.
 - Filled parts are one piece if they're joined along edges, and empty parts are joined by corners
   too. A point where filled parts meet only diagonally isn't an inward corner.
+- Beyond the mask itself, a mask's memory goes by the area's corners, even if no two neighboring rows
+  are alike.
+- At 2,000 by 2,000, a lattice of holes should take under 20 s, whatever its shift and spacing. A
+  dithered or speckled mask of a photo's size should take under a minute.
 - For boxes, time and memory go by their number and the area's corners, never by the coordinates.

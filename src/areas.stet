@@ -35,19 +35,21 @@ pub fn floor_of(area: Area) -> Floor fails AreaProblem {
 
 fn is_reversed(box: Bounds) -> Bool { box.min_x > box.max_x or box.min_y > box.max_y }
 
-// Returns a box for each run of filled cells in a row.
+// Returns a box for each stack of like runs of filled cells. The area has a corner along the bottom
+// of each, so their number goes by its corners and not by its size.
 fn filled_runs(rows: [List<Bool>]) -> List<Bounds> {
   claim every cell: Point {
     (any box in result { is_in_box(box, cell.x, cell.y) }) == is_in_mask(rows, cell.x, cell.y)
   }
 
-  var boxes = List<Bounds>()
+  var boxes = List<Bounds>(), open = Deque<Int>()
   for y, row in rows {
     var start = 0
     for x, is_set in row {
       // The cells from `start` to `x` are filled, and have no box yet.
       invariant 0 <= start <= x and every at in start..x { row[at] }
       invariant start == x or (x < row.size and row[x])
+      invariant are_stacks(boxes, open)
       invariant every cell: Point {
         (any box in boxes { is_in_box(box, cell.x, cell.y) })
           == ((cell.y < y or (cell.y == y and cell.x < start)) and is_in_mask(rows, cell.x, cell.y))
@@ -55,7 +57,12 @@ fn filled_runs(rows: [List<Bool>]) -> List<Bounds> {
 
       if is_set and x + 1 < row.size and row[x + 1] { continue }
       if is_set {
-        boxes.push(Bounds { min_x: start, min_y: y, max_x: x + 1, max_y: y + 1 })
+        add_run(edit boxes, edit open, Bounds {
+          min_x: start,
+          min_y: y,
+          max_x: x + 1,
+          max_y: y + 1,
+        })
       }
 
       start = x + 1
@@ -63,4 +70,38 @@ fn filled_runs(rows: [List<Bool>]) -> List<Bounds> {
   }
 
   boxes
+}
+
+// Extends the box that the run sits exactly on, or else adds one. `open` has the indexes of the
+// boxes that may still be extended, in the order in which the runs will come to them.
+fn add_run(edit boxes: List<Bounds>, edit open: Deque<Int>, run: Bounds) {
+  proved require are_stacks(boxes, open) and run.min_y < run.max_y
+
+  claim terminates
+  claim are_stacks(boxes, open)
+  claim every cell: Point {
+    (any box in boxes { is_in_box(box, cell.x, cell.y) })
+      == (is_in_box(run, cell.x, cell.y) or any box in old boxes { is_in_box(box, cell.x, cell.y) })
+  }
+
+  while open.first() is some(index) {
+    invariant boxes == old boxes and are_stacks(boxes, open)
+    decreases open.size
+
+    box = boxes[index]
+    if (box.max_y, box.min_x) > (run.min_y, run.min_x) { break }
+    _ = open.pop_front()
+    if box.max_y == run.min_y and box.min_x == run.min_x and box.max_x == run.max_x {
+      boxes[index].max_y = run.max_y
+      open.push_back(index)
+      return
+    }
+  }
+
+  open.push_back(boxes.size)
+  boxes.push(run)
+}
+
+spec fn are_stacks(boxes: [Bounds], open: Deque<Int>) -> Bool {
+  (every box in boxes { box.min_y < box.max_y }) and every index in open { 0 <= index < boxes.size }
 }

@@ -53,7 +53,8 @@ fn bounds_of(boxes: [(Int, Int, Int, Int)]) -> List<Bounds> {
 }
 
 // Builds the area that has the square from (x, y) to (x + 1, y + 1) wherever `rows[y][x]` is true.
-pub fn Area.of_mask(rows: [List<Bool>]) -> Area {
+// The rows are only copied if the caller goes on to use them.
+pub fn Area.of_mask(take rows: List<List<Bool>>) -> Area {
   claim result is :mask(kept) and kept == rows
 
   :mask(rows)

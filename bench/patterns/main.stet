@@ -13,6 +13,7 @@ fn area_named(name: Str) -> Area? {
     "dithered" => dithered(2_000, 1_000)
     "speckled" => speckled(1_000, 1_000, 20)
     "photo" => speckled(3_840, 2_160, 20)
+    "stripes" => drawn_by(2_000, 2_000, (x, _) => x % 2 == 0)
     else => none
   }
 }
