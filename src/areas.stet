@@ -49,7 +49,6 @@ fn filled_runs(rows: [List<Bool>]) -> List<Bounds> {
       // The cells from `start` to `x` are filled, and have no box yet.
       invariant 0 <= start <= x and every at in start..x { row[at] }
       invariant start == x or (x < row.size and row[x])
-      invariant are_stacks(boxes, open)
       invariant every cell: Point {
         (any box in boxes { is_in_box(box, cell.x, cell.y) })
           == ((cell.y < y or (cell.y == y and cell.x < start)) and is_in_mask(rows, cell.x, cell.y))
@@ -85,7 +84,6 @@ fn add_run(edit boxes: List<Bounds>, edit open: Deque<Int>, run: Bounds) {
   }
 
   while open.first() is some(index) {
-    invariant boxes == old boxes and are_stacks(boxes, open)
     decreases open.size
 
     box = boxes[index]

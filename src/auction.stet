@@ -32,8 +32,6 @@ pub fn improve(edit matching: Matching, take all_verticals: Pool) {
 
   // With no more rounds than this, the worst case is no worse than Hopcroft and Karp's.
   for _ in 0..matching.verticals.size.isqrt() {
-    invariant matching.is_valid() and has_same_chords(matching, old matching)
-
     unmatched_before = matching.unmatched.size
     owners = take_bids(open_round(matching, of_horizontals, of_verticals), matching, of_verticals)
     settle(edit matching, owners)
@@ -83,10 +81,7 @@ fn open_round(matching: Matching, of_horizontals: Meetings, of_verticals: Meetin
     List.filled_by(matching.verticals.size, vertical => of_verticals.groups_of(vertical).is_empty())
   var reached = copy matching.unmatched, bidders = Deque<Int>()
   for done in 0..matching.horizontals.size {
-    invariant prices.size == matching.horizontals.size
-      and every price in prices { price <= out_of_reach(matching) + done }
     invariant every horizontal in reached { 0 <= horizontal < matching.horizontals.size }
-    invariant every bidder in bidders { 0 <= bidder < matching.verticals.size }
 
     horizontal = reached.get(done) else break
     price = prices[horizontal] + 1

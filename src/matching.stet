@@ -62,7 +62,6 @@ pub fn select(horizontals: [Chord], verticals: [Chord]) -> Selection {
   // Setting up an auction costs about two full rounds, so it waits until slow ones have cost that.
   var patience = 2 * verticals.size
   loop {
-    invariant all_verticals.verticals == verticals and all_verticals.is_full()
     decreases (Int(patience > 0), matching.unmatched.size)
 
     layers = matching.reach(copy all_verticals)

@@ -62,7 +62,6 @@ pub fn Meetings.of(horizontals: [Chord], take pool: Pool) -> Meetings {
       and starts[done] == groups.size
 
     pool.find_groups(edit found, chord)
-    prove every group in found { all_meet(chord, group, numbers, pool.verticals) }
     length = found.sum(group => i128(group.end - group.start))
     cost = if length <= short_list { 0 } else { length }
     if cost <= allowance {

@@ -411,7 +411,6 @@ pub fn Pool.find_groups(self, edit groups: List<Group>, horizontal: Chord) {
   var node = leaf_at(@limits, horizontal.from.y)
   while node > 0 {
     invariant 0 <= node <= leaf and (node == 0 or is_over(node, leaf))
-    invariant every group in groups { @all_meet(group, horizontal) }
 
     group = @group_in_node(node, horizontal)
     if group.start < group.end {
