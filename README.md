@@ -90,7 +90,7 @@ the room takes 4 rectangles
   greatest x, greatest y), in any Ints. They may overlap, touch, repeat and come in any order, and one
   with no width or no height changes nothing. The cut-outs can be left out.
 - **`Area.of_mask`** takes rows of Bools. If `rows[y][x]` is true, the area has the square from (x, y)
-  to (x + 1, y + 1).
+  to (x + 1, y + 1). It takes the rows over, and only copies them if you go on to use them.
 
 It fails only with an `AreaProblem`, which prints as, say, "row 2 isn't the same length as row 0". The
 first is named, and boxes come before cut-outs.
@@ -216,31 +216,51 @@ equations. It's proved that these checks always pass. For an area, only the choi
   two inward corners is always a chosen chord, and that an area has as many pieces either way. All of
   those grids are also cut upright, and their seams are compared with a model that draws each cut.
 
-The bounds on time and memory below aren't proved.
+The bounds on time and memory below aren't proved. The scripts in test/ time lattices and noisy masks,
+some drawn at random, and tests/memory.tests limits the memory for masks with few corners.
 
 ## Speed
 
 For n corners it takes O(n^1.5 log² n) time at worst, and O(n log n) memory, however many chords
-cross. Upright cuts take about as long as ordinary ones, here and for areas. These times are from
-bench/main.stet, which peaked at 310 MB.
+cross. Upright cuts take about as long as ordinary ones, here and for areas. These times are single
+runs of the programs in bench/. The polygons peaked at 340 MB.
 
 | Shape | 100,000 corners | 1,000,000 corners |
 |-|-:|-:|
-| A staircase, with no chords | 0.03 s | 0.3 s |
-| A toothed square, whose long chords all cross | 0.05 s | 0.7 s |
-| A full lattice of holes | 0.07 s | 1.6 s |
-| Holes at a random half of a lattice's places | 0.5 s | 16 s |
-| Holes at a random twentieth of them | 3.4 s | 181 s |
+| A staircase, with no chords | 0.03 s | 0.4 s |
+| A toothed square, whose long chords all cross | 0.05 s | 0.9 s |
+| An unshifted lattice of holes | 0.08 s | 1.3 s |
+| A shifted one, with a hole wherever x + 3y is a multiple of 8 | | 2.4 s |
+| Holes at a random half of a lattice's places | 0.2 s | 6.5 s |
+| Holes at a random twentieth of them | 0.4 s | 12 s |
 
 An area takes the same for its corners, once they're found. For b boxes and cut-outs, finding them takes
 O((b + n) log b) time and O(b + n) memory, however large the coordinates are and however often the boxes
-cross. A mask is read once, and each run of filled cells in a row becomes a box. These times are from
-bench/areas/main.stet, which peaked at about 150 MB.
+cross. A mask is read once, and becomes O(n) boxes. So beyond the mask itself, its memory goes by its
+corners. The peaks here include the mask.
+
+| Mask | Size | Time | Peak |
+|-|-|-:|-:|
+| Vertical stripes, each one cell wide | 2,000 by 2,000 | 0.01 s | 5 MB |
+| Empty where x + 3y is a multiple of 8, or its mirror image | 2,000 by 2,000 | 9 s | 450 MB |
+| The same with 11, or with x + 5y and 13 | 1,000 by 1,000 | 1 s | 100 MB |
+| An evenly dithered gray, 10% empty | 2,000 by 2,000 | 10 s | 380 MB |
+| A random 5% empty | 1,000 by 1,000 | 0.7 s | 56 MB |
+| A random 5% empty | 3,840 by 2,160 | 11 s | 400 MB |
+
+At 2,000 by 2,000, the slowest lattice with any shift and a spacing from 4 to 17 took 13 s. These other
+areas peaked at about 160 MB.
 
 | Area | Time |
 |-|-:|
-| A 1,000 by 1,000 mask with a random 5% empty | 9 s |
-| A 1,000 by 1,000 checkerboard | 2 s |
-| 100,000 separate boxes that share no coordinate | 1.7 s |
-| The 100,000 boxes (i, i, i + 1000000, i + 1000000) | 0.7 s |
-| 100,000 strips that cross 2.5 billion times, with all but one cut out | 0.4 s |
+| A 1,000 by 1,000 checkerboard | 1.3 s |
+| 100,000 separate boxes that share no coordinate | 1 s |
+| The 100,000 boxes (i, i, i + 1000000, i + 1000000) | 0.6 s |
+| 100,000 strips that cross 2.5 billion times, with all but one cut out | 0.3 s |
+
+**Two patterns are known to take over a minute:**
+
+- An evenly dithered gray with 20% empty takes 65 s at 3,840 by 2,160, where it has over six million
+  corners. At 2,000 by 2,000 it takes 32 s.
+- A shifted lattice is slow if it lies in the way of a great many long chords that all cross. One of
+  1,400 by 1,400, in the middle of a square with 30,000 teeth on each side, takes 98 s.

@@ -1,5 +1,5 @@
 #!/bin/sh
-# Runs the largest areas through an optimized build. They take about 25 s in all, so the time limit
+# Runs the largest areas through an optimized build. They take about 10 s in all, so the time limit
 # only catches work that has grown out of proportion.
 set -eu
 folder=$(mktemp -d)
