@@ -1,4 +1,4 @@
-import ./tests/samples { box, ell, plus, rectangle, vertical }
+import ./tests/samples { box, ell, plus, rectangle, rectangles_of, vertical, zeros }
 
 test "a plain rectangle comes back as itself" (plain: Rectangle) {
   Rectangle { min_x, min_y, max_x, max_y } = plain
@@ -19,6 +19,31 @@ test "an H is cut along its vertical chords" {
   cut = partition(Polygon.of(left + left.map(((x, y)) => (3 - x, 3 - y))))
   expect cut.chords == [vertical(1, 1, 2), vertical(2, 1, 2)]
   expect cut.rectangles == [rectangle(0, 0, 1, 3), rectangle(2, 0, 3, 3), rectangle(1, 1, 2, 2)]
+}
+
+test "an edge that joins two inward corners is no chord" {
+  // It runs clockwise, has a point partway along its base, and ends with its first point.
+  cup = Polygon.of([
+    (-3, -2),
+    (-3, 2),
+    (-1, 2),
+    (-1, 0),
+    (1, 0),
+    (1, 3),
+    (3, 3),
+    (3, -2),
+    (0, -2),
+    (-3, -2),
+  ])
+  cut = partition(cup)
+  expect cut == Partition {
+    rectangles: rectangles_of([(-3, -2, 3, 0), (-3, 0, -1, 2), (1, 0, 3, 3)]),
+    chords: [],
+    counts: Counts { ..zeros, inward_corners: 2 },
+  }
+
+  columns = rectangles_of([(-3, -2, -1, 2), (-1, -2, 1, 0), (1, -2, 3, 3)])
+  expect partition(cup, upright: true) == Partition { ..cut, rectangles: columns }
 }
 
 test "only two of a plus's four chords can be chosen" {
@@ -65,8 +90,10 @@ test "rectangles and chords come in order of y, and then of x" {
   expect cut.chords.size == 6 and cut.rectangles.size == 7
 }
 
-fn message_for(holes: [List<(Int, Int)>]) -> Text {
-  _ = partition(Polygon.of(box(0, 0, 9), holes)) catch problem { return "{problem}" }
+const square = box(0, 0, 9)
+
+fn message_for(holes: [List<(Int, Int)>], outline: [(Int, Int)] = square) -> Text {
+  _ = partition(Polygon.of(outline, holes)) catch problem { return "{problem}" }
   "accepted"
 }
 
@@ -76,6 +103,11 @@ test "each refusal says where the fault is" {
   expect message_for([box(9, 9, 1)]) == "edge 2 of the outline touches edge 0 of hole 0"
   expect message_for([box(10, 1, 1)]) == "hole 0 isn't inside the outline"
   expect message_for([box(1, 1, 3), box(2, 2, 1)]) == "hole 1 is inside hole 0"
+}
+
+test "an outline that's retraced, by itself or by a hole, is refused at its first edge" {
+  expect message_for([], square + square) == "edge 0 of the outline touches edge 4 of the outline"
+  expect message_for([square]) == "edge 0 of the outline touches edge 0 of hole 0"
 }
 
 test "of several problems, the kind that's looked for first is the one that's reported" {

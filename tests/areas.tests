@@ -83,6 +83,74 @@ test "an island in a hole is a piece, and its rectangle keeps its place in the o
   }
 }
 
+test "four cells around an empty one are four pieces, with no hole" {
+  expect partition_area(mask([".#.", "#.#", ".#."])) == AreaPartition {
+    rectangles: rectangles_of([(1, 0, 2, 1), (0, 1, 1, 2), (2, 1, 3, 2), (1, 2, 2, 3)]),
+    chords: [],
+    counts: zeros,
+    pieces: 4,
+    piece_of: [0, 1, 2, 3],
+  }
+}
+
+test "a mask can be one cell wide" {
+  expect partition_area(mask(["#", "#", ".", "#"]), upright: each(false, true)) == AreaPartition {
+    rectangles: rectangles_of([(0, 0, 1, 2), (0, 3, 1, 4)]),
+    chords: [],
+    counts: zeros,
+    pieces: 2,
+    piece_of: [0, 1],
+  }
+}
+
+const pinwheel: List<(Int, Int, Int, Int)> = [
+  (0, 0, 2, 1),
+  (2, 0, 3, 2),
+  (1, 2, 3, 3),
+  (0, 1, 1, 3),
+]
+
+test "a pinwheel and its hub make one rectangle, though no two of those boxes do" {
+  area = Area.of_boxes(pinwheel + [(1, 1, 2, 2)])
+  expect partition_area(area, upright: each(false, true)) == AreaPartition {
+    rectangles: rectangles_of([(0, 0, 3, 3)]),
+    chords: [],
+    counts: zeros,
+    pieces: 1,
+    piece_of: [0],
+  }
+}
+
+test "boxes can leave a hole with no cut-out" {
+  expect partition_area(Area.of_boxes(pinwheel)) == AreaPartition {
+    rectangles: rectangles_of([(0, 0, 3, 1), (0, 1, 1, 2), (2, 1, 3, 2), (0, 2, 3, 3)]),
+    chords: [],
+    counts: Counts { ..zeros, inward_corners: 4, holes: 1 },
+    pieces: 1,
+    piece_of: [0, 0, 0, 0],
+  }
+}
+
+test "cut-outs that cross make one hole" {
+  area = Area.of_boxes([(0, 0, 5, 5)], cut_outs: [(1, 2, 4, 3), (2, 1, 3, 4)])
+  expect partition_area(area) == AreaPartition {
+    rectangles: rectangles_of([
+      (0, 0, 5, 1),
+      (0, 1, 2, 2),
+      (3, 1, 5, 2),
+      (0, 2, 1, 3),
+      (4, 2, 5, 3),
+      (0, 3, 2, 4),
+      (3, 3, 5, 4),
+      (0, 4, 5, 5),
+    ]),
+    chords: [],
+    counts: Counts { ..zeros, inward_corners: 8, holes: 1 },
+    pieces: 1,
+    piece_of: [0, 0, 0, 0, 0, 0, 0, 0],
+  }
+}
+
 test "boxes that cross are cut along their vertical chords" {
   expect partition_area(Area.of_boxes([(3, 2, 5, 4), (0, 1, 3, 2), (1, 0, 2, 3)]))
     == AreaPartition {
