@@ -9,7 +9,7 @@
 
 import ./layers { Matching }
 import ./meetings { Meetings }
-import ./pool { Pool, is_upright_chord }
+import ./pool { Pool, is_poolable }
 
 // The prices drift from the true distances, so they're set afresh after this many bids for each
 // chord that's in reach.
@@ -21,7 +21,7 @@ data Round { prices: List<Int>, bidders: Deque<Int>, max_bids: Int }
 pub fn improve(edit matching: Matching, take all_verticals: Pool) {
   proved require matching.is_valid() and all_verticals.verticals == matching.verticals
   proved require all_verticals.is_full()
-  proved require every chord in matching.horizontals { is_upright_chord(chord.transposed()) }
+  proved require every chord in matching.horizontals { is_poolable(chord.transposed()) }
 
   claim never panics
   claim terminates
@@ -51,7 +51,7 @@ spec fn are_transposed(meetings: Meetings, matching: Matching) -> Bool {
 
 fn meetings_of_verticals(matching: Matching) -> Meetings {
   proved require matching.pairs_meet()
-  proved require every chord in matching.horizontals { is_upright_chord(chord.transposed()) }
+  proved require every chord in matching.horizontals { is_poolable(chord.transposed()) }
 
   claim never panics
   claim terminates

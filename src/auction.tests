@@ -35,15 +35,10 @@ test "bids can run the whole length of a staircase" {
 }
 
 test "a bidder gives up once its only chord costs too much" {
-  across = [horizontal(1, 0, 3), horizontal(5, 0, 3)]
-  upright = [vertical(1, 0, 2), vertical(2, 0, 2)]
-  var matching = Matching {
-    horizontals: across,
-    verticals: upright,
-    partners: [none, none],
-    unmatched: [0, 1],
-  }
+  horizontals = [horizontal(1, 0, 3), horizontal(5, 0, 3)]
+  verticals = [vertical(1, 0, 2), vertical(2, 0, 2)]
+  var matching = Matching { horizontals, verticals, partners: [none, none], unmatched: [0, 1] }
 
-  improve(edit matching, Pool.of_all(upright))
+  improve(edit matching, Pool.of_all(verticals))
   expect matching.partners == [some(0), none] and matching.unmatched == [1]
 }

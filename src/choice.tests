@@ -7,9 +7,9 @@ test "chords that cross or share an endpoint are noticed" {
 }
 
 test "only a pair that really meets lowers the bound, and a chord counts in one pair" {
-  across = [horizontal(1, 0, 3)]
-  upright = [vertical(1, 0, 2), vertical(5, 0, 2), vertical(2, 0, 2)]
-  expect upper_bound(across, upright, [0, none, none]) == 3
-  expect upper_bound(across, upright, [none, 0, none]) == 4
-  expect upper_bound(across, upright, [0, none, 0]) == 3
+  horizontals = [horizontal(1, 0, 3)]
+  verticals = [vertical(1, 0, 2), vertical(5, 0, 2), vertical(2, 0, 2)]
+  expect upper_bound(horizontals, verticals, [0, none, none]) == 3
+  expect upper_bound(horizontals, verticals, [none, 0, none]) == 4
+  expect upper_bound(horizontals, verticals, [0, none, 0]) == 3
 }

@@ -2,7 +2,7 @@
 // at an unmatched horizontal chord, goes to a chord that meets it, then to that one's partner, and
 // so on.
 
-import ./pool { Pool, can_be_pooled, is_upright_chord }
+import ./pool { Pool, can_be_pooled, is_poolable }
 import ./shapes { Chord }
 import ./terms { is_horizontal, meet }
 
@@ -17,7 +17,7 @@ pub data Matching {
 // The chords run the right ways, and partners meet.
 pub spec fn Matching.pairs_meet(self) -> Bool {
   (every chord in @horizontals { is_horizontal(chord) })
-    and (every chord in @verticals { is_upright_chord(chord) })
+    and (every chord in @verticals { is_poolable(chord) })
     and @partners.size == @verticals.size
     and every vertical, partner in @partners {
       partner is not some(horizontal) or @meets(horizontal, vertical)

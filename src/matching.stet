@@ -8,7 +8,7 @@
 import ./auction
 import ./choice { apart_never_meet, is_matching, none_meet }
 import ./layers { Matching, are_layers, is_reached }
-import ./pool { Pool, is_upright_chord }
+import ./pool { Pool, is_poolable }
 import ./shapes { Chord }
 import ./terms { is_horizontal, never_meet }
 
@@ -18,10 +18,8 @@ part proofs/matching
 pub data Selection { chosen: List<Chord>, partners: List<Int?> }
 
 pub spec fn are_parallel(horizontals: [Chord], verticals: [Chord]) -> Bool {
-  (every chord in horizontals {
-    is_horizontal(chord) and is_upright_chord(chord.transposed())
-  })
-    and (every chord in verticals { is_upright_chord(chord) })
+  (every chord in horizontals { is_horizontal(chord) and is_poolable(chord.transposed()) })
+    and (every chord in verticals { is_poolable(chord) })
     and none_meet(horizontals)
     and none_meet(verticals)
 }

@@ -9,10 +9,10 @@ test "of two chords that share an endpoint, only one is chosen" {
 }
 
 test "a chord gives way to two that cross it" {
-  across = [horizontal(1, 0, 3), horizontal(2, 0, 3)]
-  upright = [vertical(1, 0, 3), vertical(2, 0, 3)]
-  expect Set.of(select(across, upright[..1]).chosen) == Set.of(across)
-  expect Set.of(select(across[..1], upright).chosen) == Set.of(upright)
+  horizontals = [horizontal(1, 0, 3), horizontal(2, 0, 3)]
+  verticals = [vertical(1, 0, 3), vertical(2, 0, 3)]
+  expect Set.of(select(horizontals, verticals[..1]).chosen) == Set.of(horizontals)
+  expect Set.of(select(horizontals[..1], verticals).chosen) == Set.of(verticals)
 }
 
 // Each step first takes the riser on its left, so the last one in the list has to move them all.
@@ -28,8 +28,8 @@ test "a path can run the whole length of a long staircase" {
 fn largest_matching_size(horizontals: [Chord], verticals: [Chord]) -> Int {
   var pairs = List<(Int, Int)>()
   for i, across in horizontals {
-    for j, upright in verticals {
-      if share_a_point(across, upright) { pairs.push((i, horizontals.size + j)) }
+    for j, rising in verticals {
+      if share_a_point(across, rising) { pairs.push((i, horizontals.size + j)) }
     }
   }
 

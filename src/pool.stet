@@ -32,14 +32,14 @@ pub type Pool {
 
 type Entry { node: Int, x: Int, member: Int }
 
-// There's room to add 1 to its top, since a chord is never at the very top of its polygon.
-pub spec fn is_upright_chord(chord: Chord) -> Bool {
+// A pool can hold a chord that's vertical, and has room to add 1 to its top.
+pub spec fn is_poolable(chord: Chord) -> Bool {
   chord.from.x == chord.to.x and chord.to.y < Int.max_value()
 }
 
 pub spec fn can_be_pooled(verticals: [Chord], numbers: [Int]) -> Bool {
   numbers.all_distinct(number => number) and every number in numbers {
-    0 <= number < verticals.size and is_upright_chord(verticals[number])
+    0 <= number < verticals.size and is_poolable(verticals[number])
   }
 }
 
@@ -96,7 +96,7 @@ pub fn Pool.of(verticals: [Chord], take numbers: List<Int>) -> Pool {
 }
 
 pub fn Pool.of_all(verticals: [Chord]) -> Pool {
-  proved require every chord in verticals { is_upright_chord(chord) }
+  proved require every chord in verticals { is_poolable(chord) }
 
   claim never panics
   claim terminates

@@ -4,7 +4,7 @@ import ./headings { Heading, heading_of }
 import ./proofs/jordan {
   is_counterclockwise, is_simple, keeps_inside_on_one_hand, leaves_its_start, look_around,
 }
-import ./proofs/steps { has_step, is_upright, steps, steps_in }
+import ./proofs/steps { has_step, is_right_angled, steps, steps_in }
 import ./shapes { Point, edge_end }
 import ./terms { edge_count, next_point, surrounds }
 
@@ -88,7 +88,7 @@ spec fn point_at(ring: [Point], index: Int) -> Point {
 }
 
 fn add_edges(edit runs: List<Run>, ring: [Point], from: Int, to: Int, first: ProofOnly<Point>) {
-  proved require is_upright(ring) and ring.size > 0 and 0 <= from <= to <= ring.size
+  proved require is_right_angled(ring) and ring.size > 0 and 0 <= from <= to <= ring.size
   proved require is_path(runs, first, point_at(ring, from))
 
   claim is_path(runs, first, point_at(ring, to))

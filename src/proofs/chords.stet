@@ -55,12 +55,12 @@ pub proof fn chords_are_parallel(horizontals: [Chord], verticals: [Chord], regio
 
   claim are_parallel(horizontals, verticals)
 
-  prove every chord in horizontals { is_upright_chord(chord.transposed()) } by {
+  prove every chord in horizontals { is_poolable(chord.transposed()) } by {
     nothing_is_at_right(region, chord.to.y)
     nothing_is_at_right(region, chord.to.y - 1)
   }
 
-  prove every chord in verticals { is_upright_chord(chord) } by {
+  prove every chord in verticals { is_poolable(chord) } by {
     nothing_is_at_top(region, chord.to.x)
     nothing_is_at_top(region, chord.to.x - 1)
   }

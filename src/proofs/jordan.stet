@@ -4,15 +4,15 @@
 import ../headings { Heading }
 import ./steps {
   arrivals, crossings_rise_at_steps, departures, departures_are_passes, is_kept_by_steps,
-  is_same_all_around, is_upright, leaves_as_it_arrives, rows_differ_at_steps, steps, steps_beside,
-  steps_under,
+  is_same_all_around, is_right_angled, leaves_as_it_arrives, rows_differ_at_steps, steps,
+  steps_beside, steps_under,
 }
 import ../shapes { Point }
 import ../terms { edge_count, next_point, passes, surrounds }
 
 pub spec fn is_simple(ring: [Point]) -> Bool {
   opaque
-  is_upright(ring)
+  is_right_angled(ring)
     and edge_count(ring) >= 4
     and every point: Point { departures(ring, point.x, point.y) <= 1 }
 }
@@ -29,7 +29,7 @@ pub spec fn is_on_grid(x: Int, y: Int) -> Bool {
 }
 
 pub proof fn stays_on_grid(ring: [Point], x: Int, y: Int) {
-  require is_upright(ring), departures(ring, x, y) > 0
+  require is_right_angled(ring), departures(ring, x, y) > 0
 
   claim is_on_grid(x, y)
 
@@ -39,7 +39,7 @@ pub proof fn stays_on_grid(ring: [Point], x: Int, y: Int) {
 pub proof fn leaves_once(ring: [Point], x: Int, y: Int) {
   require is_simple(ring)
 
-  claim is_upright(ring)
+  claim is_right_angled(ring)
     and departures(ring, x, y) <= 1
     and arrivals(ring, x, y) == departures(ring, x, y)
 
@@ -97,7 +97,7 @@ proof fn few_edges_pass(ring: [Point], count: Int, x: Int, y: Int, far_x: Int, f
 }
 
 pub proof fn leaves_its_start(ring: [Point], index: Int) {
-  require is_upright(ring), 0 <= index < ring.size
+  require is_right_angled(ring), 0 <= index < ring.size
 
   claim if ring[index] != next_point(ring, index) {
     departures(ring, ring[index].x, ring[index].y) > 0
@@ -123,7 +123,7 @@ pub proof fn leaves_each_point(ring: [Point], index: Int) {
 }
 
 proof fn stays_put(ring: [Point], from: Int, to: Int) {
-  require is_upright(ring), 0 <= from <= to < ring.size
+  require is_right_angled(ring), 0 <= from <= to < ring.size
   require departures(ring, ring[from].x, ring[from].y) == 0
   decreases to - from
 
@@ -151,7 +151,7 @@ pub proof fn steps_part_cells(ring: [Point], x: Int, y: Int) {
 pub proof fn look_around(ring: [Point], x: Int, y: Int) {
   require is_simple(ring)
 
-  claim is_upright(ring)
+  claim is_right_angled(ring)
     and departures(ring, x, y) <= 1
     and arrivals(ring, x, y) == departures(ring, x, y)
   claim steps_beside(ring, x, y) == Int(surrounds(ring, x, y) != surrounds(ring, x - 1, y))

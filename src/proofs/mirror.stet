@@ -2,8 +2,8 @@
 // chords holds of vertical ones too.
 
 import ../problems { EdgeId, RingId }
-import ./nesting { ring_is_upright }
-import ./steps { is_upright }
+import ./nesting { ring_is_right_angled }
+import ./steps { is_right_angled }
 import ../shapes { Point, Polygon }
 import ../terms {
   crossings, has_sound_edges, is_crossed, is_in_place, is_inside, is_short, is_sound, lies_in,
@@ -23,7 +23,7 @@ pub spec fn mirrors(image: Polygon, polygon: Polygon) -> Bool {
 // The rays left and down from a cell fence off a quarter of the plane. A path crosses them an even
 // number of times, unless just one end is in that quarter.
 proof fn crossings_so_far(image: [Point], ring: [Point], count: Int, x: Int, y: Int) {
-  require mirrors_ring(image, ring), is_upright(ring), 0 <= count <= ring.size
+  require mirrors_ring(image, ring), is_right_angled(ring), 0 <= count <= ring.size
   decreases count
 
   spec total = range_list(0, count)
@@ -44,7 +44,7 @@ proof fn crossings_agree(image: Polygon, polygon: Polygon, id: RingId, x: Int, y
 
   claim crossings(ring_of(image, id), y, x) % 2 == crossings(ring_of(polygon, id), x, y) % 2
 
-  ring_is_upright(polygon, id)
+  ring_is_right_angled(polygon, id)
   crossings_so_far(ring_of(image, id), ring_of(polygon, id), ring_of(polygon, id).size, x, y)
 }
 

@@ -6,7 +6,7 @@ import ./jordan {
 }
 import ./regions { has_wall_beside }
 import ./steps {
-  crossings_rise_at_steps, departures, departures_are_passes, is_upright, steps_beside,
+  crossings_rise_at_steps, departures, departures_are_passes, is_right_angled, steps_beside,
 }
 import ../shapes { Point, Polygon }
 import ../terms {
@@ -14,10 +14,10 @@ import ../terms {
   is_slanted, is_sound, lies_in, next_point, passes, ring_of, surrounds, touch,
 }
 
-pub proof fn ring_is_upright(polygon: Polygon, id: RingId) {
+pub proof fn ring_is_right_angled(polygon: Polygon, id: RingId) {
   require has_sound_edges(polygon)
 
-  claim is_upright(ring_of(polygon, id))
+  claim is_right_angled(ring_of(polygon, id))
 
   prove every index in 0..ring_of(polygon, id).size {
     not is_slanted(polygon, EdgeId { ring: id, index })
@@ -59,7 +59,7 @@ pub proof fn ring_is_simple(polygon: Polygon, id: RingId) {
 
   claim is_simple(ring) and ring.size > 0
 
-  ring_is_upright(polygon, id)
+  ring_is_right_angled(polygon, id)
   prove every point: Point { departures(ring, point.x, point.y) <= 1 } by {
     departures_are_passes(ring, point.x, point.y)
     passes_once(polygon, id, ring.size, point)
@@ -73,7 +73,7 @@ proof fn rings_never_touch(polygon: Polygon, a: RingId, b: RingId) {
 
   claim never_touch(ring, other)
 
-  ring_is_upright(polygon, a)
+  ring_is_right_angled(polygon, a)
   prove every point: Point {
     departures(ring, point.x, point.y) == 0 or departures(other, point.x, point.y) == 0
   } by {
@@ -299,7 +299,7 @@ pub proof fn nothing_is_at_top(polygon: Polygon, x: Int) {
 
 // A ray from the right of everything crosses each ring upward as often as downward.
 proof fn crossings_so_far(ring: [Point], count: Int, y: Int) {
-  require is_upright(ring), 0 <= count <= ring.size
+  require is_right_angled(ring), 0 <= count <= ring.size
   decreases count
 
   spec total = range_list(0, count)
@@ -318,7 +318,7 @@ pub proof fn nothing_is_at_right(polygon: Polygon, y: Int) {
   prove every hole in 0..polygon.holes.size {
     not surrounds(polygon.holes[hole], Int.max_value(), y)
   } by {
-    ring_is_upright(polygon, :hole(hole))
+    ring_is_right_angled(polygon, :hole(hole))
     crossings_so_far(polygon.holes[hole], polygon.holes[hole].size, y)
   }
 

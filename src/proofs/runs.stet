@@ -1,7 +1,7 @@
 part of runs
 
 proof fn has_runs(runs: [Run], ring: [Point]) {
-  require retrace(runs, ring), is_upright(ring), edge_count(ring) >= 4
+  require retrace(runs, ring), is_right_angled(ring), edge_count(ring) >= 4
 
   claim runs.size > 0
 

@@ -5,7 +5,7 @@ import ../headings { Heading, heading_of }
 import ../shapes { Point }
 import ../terms { crossings, is_crossed, is_slanted_at, next_point, passes, surrounds }
 
-pub spec fn is_upright(ring: [Point]) -> Bool {
+pub spec fn is_right_angled(ring: [Point]) -> Bool {
   every index in 0..ring.size { not is_slanted_at(ring, index) }
 }
 
@@ -67,7 +67,7 @@ pub proof fn step_is_counted(ring: [Point], index: Int, x: Int, y: Int, heading:
 }
 
 pub proof fn departures_are_passes(ring: [Point], x: Int, y: Int) {
-  require is_upright(ring)
+  require is_right_angled(ring)
 
   claim departures(ring, x, y) == range_list(0, ring.size).count(index => passes(ring, index, x, y))
 
@@ -75,7 +75,7 @@ pub proof fn departures_are_passes(ring: [Point], x: Int, y: Int) {
 }
 
 proof fn departures_so_far(ring: [Point], count: Int, x: Int, y: Int) {
-  require is_upright(ring), 0 <= count <= ring.size
+  require is_right_angled(ring), 0 <= count <= ring.size
   decreases count
 
   spec left = steps_in(ring, 0, count, x, y, :east)
@@ -97,7 +97,7 @@ proof fn departures_so_far(ring: [Point], count: Int, x: Int, y: Int) {
 spec fn is_at(point: Point, x: Int, y: Int) -> Bool { point.x == x and point.y == y }
 
 pub proof fn leaves_as_it_arrives(ring: [Point], x: Int, y: Int) {
-  require is_upright(ring)
+  require is_right_angled(ring)
 
   claim departures(ring, x, y) == arrivals(ring, x, y)
 
@@ -113,7 +113,7 @@ pub proof fn crossings_rise_at_steps(ring: [Point], x: Int, y: Int) {
 }
 
 pub proof fn rows_differ_at_steps(ring: [Point], x: Int, y: Int) {
-  require is_upright(ring)
+  require is_right_angled(ring)
 
   claim (surrounds(ring, x, y) != surrounds(ring, x, y - 1)) == (steps_under(ring, x, y) % 2 == 1)
 
@@ -122,7 +122,7 @@ pub proof fn rows_differ_at_steps(ring: [Point], x: Int, y: Int) {
 
 // A path crosses the box between two rays an even number of times, unless just one end is in it.
 proof fn rows_so_far(ring: [Point], count: Int, x: Int, y: Int) {
-  require is_upright(ring), 0 <= count <= ring.size
+  require is_right_angled(ring), 0 <= count <= ring.size
   decreases count
 
   spec total = range_list(0, count)
@@ -154,7 +154,7 @@ pub spec fn is_kept_by_steps(ring: [Point], test: fn(Int, Int) -> Bool) -> Bool 
 
 // What no step changes is the same all around the ring.
 pub proof fn is_same_all_around(ring: [Point], test: fn(Int, Int) -> Bool, x: Int, y: Int) {
-  require is_upright(ring), is_kept_by_steps(ring, test), departures(ring, x, y) > 0
+  require is_right_angled(ring), is_kept_by_steps(ring, test), departures(ring, x, y) > 0
 
   claim ring.size > 0 and test(x, y) == test(ring[0].x, ring[0].y)
 
@@ -165,7 +165,7 @@ pub proof fn is_same_all_around(ring: [Point], test: fn(Int, Int) -> Bool, x: In
 }
 
 proof fn is_same_as_far_as(ring: [Point], test: fn(Int, Int) -> Bool, index: Int, point: Point) {
-  require is_upright(ring), is_kept_by_steps(ring, test), 0 <= index < ring.size
+  require is_right_angled(ring), is_kept_by_steps(ring, test), 0 <= index < ring.size
   require passes(ring, index, point.x, point.y) or point == next_point(ring, index)
   decreases (index, (point.x - ring[index].x).abs() + (point.y - ring[index].y).abs())
 
