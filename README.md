@@ -15,8 +15,8 @@ fn main() {
     holes: [[(1, 1), (2, 1), (2, 2), (1, 2)]],
   )
 
-  for piece in partition(room).rectangles {
-    Console.print("({piece.min_x}, {piece.min_y}) to ({piece.max_x}, {piece.max_y})")
+  for part in partition(room).rectangles {
+    Console.print("({part.min_x}, {part.min_y}) to ({part.max_x}, {part.max_y})")
   }
 }
 ```
@@ -121,8 +121,8 @@ import local/rectangles { Polygon, partition }
 
 fn main() {
   wall = Polygon.of([(0, 0), (4, 0), (4, 2), (2, 2), (2, 10), (0, 10)])
-  for piece in partition(wall, upright: true).rectangles {
-    Console.print("({piece.min_x}, {piece.min_y}) to ({piece.max_x}, {piece.max_y})")
+  for part in partition(wall, upright: true).rectangles {
+    Console.print("({part.min_x}, {part.min_y}) to ({part.max_x}, {part.max_y})")
   }
 }
 ```

@@ -2,7 +2,7 @@
 // rectangles.
 //
 //     room = Polygon.of([(0, 0), (4, 0), (4, 2), (2, 2), (2, 4), (0, 4)])
-//     for piece in partition(room).rectangles { … }
+//     for rectangle in partition(room).rectangles { … }
 
 pub module
 
@@ -89,7 +89,7 @@ pub fn partition(polygon: Polygon, upright: Bool = false) -> Partition fails Pro
   // So no rectangle reaches outside the outline or into a hole, and nothing else is left bare.
   claim every cell: Point {
     if succeeds {
-      result.rectangles.any(piece => covers(piece, cell))
+      result.rectangles.any(rectangle => covers(rectangle, cell))
         == is_in_outline_only(polygon, cell.x, cell.y)
     }
   } by {
@@ -137,7 +137,7 @@ pub fn partition(polygon: Polygon, upright: Bool = false) -> Partition fails Pro
 
   // The rectangles and the chords are each in order of their least y, and then their least x.
   claim if succeeds {
-    is_ascending(result.rectangles.map(piece => (piece.min_y, piece.min_x)))
+    is_ascending(result.rectangles.map(rectangle => (rectangle.min_y, rectangle.min_x)))
       and is_ascending(result.chords.map(chord => (chord.from.y, chord.from.x)))
   }
 
@@ -202,7 +202,7 @@ pub fn partition_area(area: Area, upright: Bool = false) -> AreaPartition fails 
   claim if succeeds and upright { lists_panels(result.rectangles, region, result.chords) }
 
   claim if succeeds {
-    is_ascending(result.rectangles.map(piece => (piece.min_y, piece.min_x)))
+    is_ascending(result.rectangles.map(rectangle => (rectangle.min_y, rectangle.min_x)))
       and is_ascending(result.chords.map(chord => (chord.from.y, chord.from.x)))
   }
 

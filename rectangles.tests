@@ -86,7 +86,7 @@ test "rectangles and chords come in order of y, and then of x" {
     box(1, 1, 1),
   ]))
   expect cut.chords.map(chord => (chord.from.y, chord.from.x)).is_sorted()
-  expect cut.rectangles.map(piece => (piece.min_y, piece.min_x)).is_sorted()
+  expect cut.rectangles.map(part => (part.min_y, part.min_x)).is_sorted()
   expect cut.chords.size == 6 and cut.rectangles.size == 7
 }
 

@@ -4,12 +4,13 @@ import rectangles { Polygon, Rectangle, partition }
 
 const letters = "ABCDEFGHIJKLMNOPQRSTUVWXYZ"
 
-fn draw(pieces: [Rectangle], width: Int, height: Int) {
+fn draw(rectangles: [Rectangle], width: Int, height: Int) {
   for y in reverse 0..height {
     var line = ""
     for x in 0..width {
-      index = pieces.find_where(
-        piece => piece.min_x <= x < piece.max_x and piece.min_y <= y < piece.max_y
+      index = rectangles.find_where(
+        rectangle => rectangle.min_x <= x < rectangle.max_x
+          and rectangle.min_y <= y < rectangle.max_y
       )
       line.add(if index is some(at) { letters[at..at + 1] } else { "." })
     }

@@ -44,16 +44,16 @@ fn rectangle_corners(rectangles: [Rectangle]) -> List<Point> {
   }
 
   var corners = List<Point>()
-  for index, piece in rectangles {
+  for index, rectangle in rectangles {
     invariant every cell: Point {
       is_odd_at(corners, cell)
         == (rectangles[..index].count(rectangle => covers(rectangle, cell)) % 2 == 1)
     }
 
-    corners.push(Point { x: piece.min_x, y: piece.min_y })
-    corners.push(Point { x: piece.min_x, y: piece.max_y })
-    corners.push(Point { x: piece.max_x, y: piece.min_y })
-    corners.push(Point { x: piece.max_x, y: piece.max_y })
+    corners.push(Point { x: rectangle.min_x, y: rectangle.min_y })
+    corners.push(Point { x: rectangle.min_x, y: rectangle.max_y })
+    corners.push(Point { x: rectangle.max_x, y: rectangle.min_y })
+    corners.push(Point { x: rectangle.max_x, y: rectangle.max_y })
   }
 
   corners

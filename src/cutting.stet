@@ -47,7 +47,7 @@ pub fn cut_up(boundary: Boundary, image: Boundary, upright: Bool) -> Cutting {
     Layout { region, chords: result.chords }.lists_blocks(result.rectangles)
   }
 
-  claim is_ascending(result.rectangles.map(piece => (piece.min_y, piece.min_x)))
+  claim is_ascending(result.rectangles.map(rectangle => (rectangle.min_y, rectangle.min_x)))
   claim is_ascending(result.chords.map(chord => (chord.from.y, chord.from.x)))
   claim has_inward_corners(region, result.inward_corners)
   claim has_chords(region, true, result.horizontal_chords)

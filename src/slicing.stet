@@ -32,7 +32,7 @@ pub fn slice(boundary: Boundary, chords: [Chord]) -> List<Rectangle> {
   claim never panics
   claim terminates
   claim Layout { region: boundary.region, chords }.lists_blocks(result)
-  claim is_ascending(result.map(piece => (piece.min_y, piece.min_x)))
+  claim is_ascending(result.map(rectangle => (rectangle.min_y, rectangle.min_x)))
 
   spec layout = Layout { region: boundary.region, chords }
   ends = wall_ends(boundary, chords)
@@ -78,7 +78,7 @@ pub fn slice_upright(
   claim never panics
   claim terminates
   claim lists_panels(result, region, chords)
-  claim is_ascending(result.map(piece => (piece.min_y, piece.min_x)))
+  claim is_ascending(result.map(rectangle => (rectangle.min_y, rectangle.min_x)))
 
   proof choice_is_mirrored(image.region, region, chords)
   blocks = slice(image, chords.map(chord => chord.transposed()))
@@ -140,7 +140,8 @@ spec fn holds_row(spans: Spans, layout: Layout, top: Int) -> Bool {
 
 spec fn lists_blocks_below(rectangles: [Rectangle], layout: Layout, y: Int) -> Bool {
   every block: Rectangle {
-    rectangles.count(piece => piece == block) == Int(layout.is_block(block) and block.max_y < y)
+    rectangles.count(rectangle => rectangle == block)
+      == Int(layout.is_block(block) and block.max_y < y)
   }
 }
 
@@ -220,7 +221,7 @@ fn close_spans(
     }
 
     invariant every block: Rectangle {
-      rectangles.count(piece => piece == block) == Int(is_closed(spans, layout, block, y))
+      rectangles.count(rectangle => rectangle == block) == Int(is_closed(spans, layout, block, y))
     }
 
     span = span_at(spans, change, proof_only(layout), proof_only(y)) else continue

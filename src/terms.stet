@@ -322,11 +322,11 @@ pub spec fn can_be_chosen(chords: [Chord], region: Region) -> Bool {
 
 // The chord runs between the rectangles, and through none of them.
 pub spec fn is_cut_along(rectangles: [Rectangle], chord: Chord) -> Bool {
-  not any piece in rectangles {
-    chord.from.x < piece.max_x
-      and piece.min_x < chord.to.x
-      and chord.from.y < piece.max_y
-      and piece.min_y < chord.to.y
+  not any rectangle in rectangles {
+    chord.from.x < rectangle.max_x
+      and rectangle.min_x < chord.to.x
+      and chord.from.y < rectangle.max_y
+      and rectangle.min_y < chord.to.y
   }
 }
 
@@ -346,17 +346,17 @@ pub spec fn is_column(region: Region, chords: [Chord], x: Int, bottom: Int, top:
 }
 
 // It's as tall as the edges and the chords allow, and as wide as that height lasts.
-pub spec fn is_panel(region: Region, chords: [Chord], piece: Rectangle) -> Bool {
-  Rectangle { min_x, min_y, max_x, max_y } = piece
+pub spec fn is_panel(region: Region, chords: [Chord], rectangle: Rectangle) -> Bool {
+  Rectangle { min_x, min_y, max_x, max_y } = rectangle
   (every x in min_x..max_x { is_column(region, chords, x, min_y, max_y) })
     and not is_column(region, chords, min_x - 1, min_y, max_y)
     and not is_column(region, chords, max_x, min_y, max_y)
 }
 
 // The list has each panel once, and nothing else.
-pub spec fn lists_panels(pieces: [Rectangle], region: Region, chords: [Chord]) -> Bool {
+pub spec fn lists_panels(rectangles: [Rectangle], region: Region, chords: [Chord]) -> Bool {
   every panel: Rectangle {
-    pieces.count(piece => piece == panel) == Int(is_panel(region, chords, panel))
+    rectangles.count(rectangle => rectangle == panel) == Int(is_panel(region, chords, panel))
   }
 }
 

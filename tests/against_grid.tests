@@ -76,9 +76,9 @@ fn expect_best(shape: Grid, cut: Partition, fewest: Int, holes: Size, pieces: Si
   expect cut.rectangles.size == fewest
 
   var uncovered = shape
-  for piece in cut.rectangles {
-    for x in piece.min_x..piece.max_x {
-      for y in piece.min_y..piece.max_y {
+  for part in cut.rectangles {
+    for x in part.min_x..part.max_x {
+      for y in part.min_y..part.max_y {
         expect uncovered.has(x, y)
         uncovered.cells ^= shape.bit(x, y)
       }
@@ -94,11 +94,11 @@ fn expect_best(shape: Grid, cut: Partition, fewest: Int, holes: Size, pieces: Si
     expect not cut.chords[..index].any(other => share_a_point(chord, other))
 
     // A chosen chord is really cut, so it doesn't pass through any rectangle.
-    expect not cut.rectangles.any(piece => {
-      chord.from.x < piece.max_x
-        and piece.min_x < chord.to.x
-        and chord.from.y < piece.max_y
-        and piece.min_y < chord.to.y
+    expect not cut.rectangles.any(part => {
+      chord.from.x < part.max_x
+        and part.min_x < chord.to.x
+        and chord.from.y < part.max_y
+        and part.min_y < chord.to.y
     })
   }
 
@@ -172,8 +172,8 @@ test "spacing the grid's lines unevenly only stretches the rectangles" (seed: u3
   )
 
   upright = each(false, true)
-  expected = partition(polygon, upright).rectangles.map(piece => {
-    rectangle(xs[piece.min_x], ys[piece.min_y], xs[piece.max_x], ys[piece.max_y])
+  expected = partition(polygon, upright).rectangles.map(part => {
+    rectangle(xs[part.min_x], ys[part.min_y], xs[part.max_x], ys[part.max_y])
   })
 
   expect partition(stretched, upright).rectangles == expected

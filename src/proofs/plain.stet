@@ -49,5 +49,5 @@ pub proof fn best_is_itself(region: Region, plain: Rectangle, best: [Rectangle])
 proof fn has_same_cell(region: Region, plain: Rectangle, best: [Rectangle], cell: Point) {
   require covers_exactly([plain], region), covers_exactly(best, region)
 
-  claim best.count(piece => covers(piece, cell)) == Int(covers(plain, cell))
+  claim best.count(rectangle => covers(rectangle, cell)) == Int(covers(plain, cell))
 }

@@ -64,15 +64,15 @@ pub spec fn Layout.is_stack(self, start: Int, end: Int, bottom: Int, top: Int) -
     and every y in bottom..top { @is_span(start, end, y) }
 }
 
-pub spec fn Layout.is_block(self, piece: Rectangle) -> Bool {
-  @is_stack(piece.min_x, piece.max_x, piece.min_y, piece.max_y)
-    and not @is_span(piece.min_x, piece.max_x, piece.max_y)
+pub spec fn Layout.is_block(self, rectangle: Rectangle) -> Bool {
+  @is_stack(rectangle.min_x, rectangle.max_x, rectangle.min_y, rectangle.max_y)
+    and not @is_span(rectangle.min_x, rectangle.max_x, rectangle.max_y)
 }
 
 // The list has each block once, and nothing else.
-pub spec fn Layout.lists_blocks(self, pieces: [Rectangle]) -> Bool {
+pub spec fn Layout.lists_blocks(self, rectangles: [Rectangle]) -> Bool {
   every block: Rectangle {
-    pieces.count(piece => piece == block) == Int(@is_block(block))
+    rectangles.count(rectangle => rectangle == block) == Int(@is_block(block))
   }
 }
 
@@ -189,16 +189,17 @@ pub proof fn blocks_are_apart(layout: Layout, a: Rectangle, b: Rectangle, cell: 
   claim a == b
 }
 
-pub proof fn lists_only_blocks(layout: Layout, pieces: [Rectangle]) {
-  require layout.lists_blocks(pieces)
+pub proof fn lists_only_blocks(layout: Layout, rectangles: [Rectangle]) {
+  require layout.lists_blocks(rectangles)
 
-  claim pieces.all_distinct(piece => piece) and every piece in pieces { layout.is_block(piece) }
+  claim rectangles.all_distinct(rectangle => rectangle)
+    and every rectangle in rectangles { layout.is_block(rectangle) }
 }
 
-proof fn blocks_cover_cell(layout: Layout, pieces: [Rectangle], cell: Point) {
-  require layout.is_valid(), layout.lists_blocks(pieces)
+proof fn blocks_cover_cell(layout: Layout, rectangles: [Rectangle], cell: Point) {
+  require layout.is_valid(), layout.lists_blocks(rectangles)
 
-  claim pieces.count(piece => covers(piece, cell)) == Int(layout.has(cell.x, cell.y))
+  claim rectangles.count(rectangle => covers(rectangle, cell)) == Int(layout.has(cell.x, cell.y))
 
   Point { x, y } = cell
   if layout.has(x, y) {
@@ -209,24 +210,24 @@ proof fn blocks_cover_cell(layout: Layout, pieces: [Rectangle], cell: Point) {
     nothing_is_at_top(layout.region, start)
     block = Rectangle { min_x: start, min_y: bottom, max_x: end, max_y: top }
     prove layout.is_block(block)
-    prove every piece in pieces { covers(piece, cell) == (piece == block) } by {
-      if covers(piece, cell) { blocks_are_apart(layout, piece, block, cell) }
+    prove every rectangle in rectangles { covers(rectangle, cell) == (rectangle == block) } by {
+      if covers(rectangle, cell) { blocks_are_apart(layout, rectangle, block, cell) }
     }
   } else {
-    prove every piece in pieces { not covers(piece, cell) } by {
-      look_in_span(layout, piece.min_x, piece.max_x, x, y)
+    prove every rectangle in rectangles { not covers(rectangle, cell) } by {
+      look_in_span(layout, rectangle.min_x, rectangle.max_x, x, y)
     }
   }
 }
 
-pub proof fn blocks_cover_exactly(layout: Layout, pieces: [Rectangle]) {
-  require layout.is_valid(), layout.lists_blocks(pieces)
+pub proof fn blocks_cover_exactly(layout: Layout, rectangles: [Rectangle]) {
+  require layout.is_valid(), layout.lists_blocks(rectangles)
 
-  claim covers_exactly(pieces, layout.region)
+  claim covers_exactly(rectangles, layout.region)
 
   prove every cell: Point {
-    pieces.count(piece => covers(piece, cell)) == Int(layout.has(cell.x, cell.y))
+    rectangles.count(rectangle => covers(rectangle, cell)) == Int(layout.has(cell.x, cell.y))
   } by {
-    blocks_cover_cell(layout, pieces, cell)
+    blocks_cover_cell(layout, rectangles, cell)
   }
 }

@@ -38,15 +38,15 @@ pub proof fn choice_is_mirrored(image: Region, region: Region, chords: [Chord]) 
   }
 }
 
-proof fn cover_is_mirrored(image: Region, region: Region, pieces: [Rectangle]) {
-  require is_image_of(image, region), covers_exactly(pieces, region)
+proof fn cover_is_mirrored(image: Region, region: Region, rectangles: [Rectangle]) {
+  require is_image_of(image, region), covers_exactly(rectangles, region)
 
-  spec mirrored = pieces.map(piece => piece.transposed())
+  spec mirrored = rectangles.map(rectangle => rectangle.transposed())
 
   claim covers_exactly(mirrored, image)
 
   prove every cell: Point {
-    mirrored.count(piece => covers(piece, cell)) == Int(is_filled(image, cell.x, cell.y))
+    mirrored.count(rectangle => covers(rectangle, cell)) == Int(is_filled(image, cell.x, cell.y))
   } by {
     cell_is_mirrored(image, region, cell.y, cell.x)
   }
@@ -102,7 +102,7 @@ pub proof fn blocks_make_panels(
   claim lists_panels(panels, region, chords)
 
   prove every panel: Rectangle {
-    panels.count(piece => piece == panel) == Int(is_panel(region, chords, panel))
+    panels.count(rectangle => rectangle == panel) == Int(is_panel(region, chords, panel))
   } by {
     panel_is_block(image, region, chords, panel)
   }
@@ -116,7 +116,7 @@ proof fn panels_make_blocks(image: Region, region: Region, chords: [Chord], pane
   claim layout.lists_blocks(blocks)
 
   prove every block: Rectangle {
-    blocks.count(piece => piece == block) == Int(layout.is_block(block))
+    blocks.count(rectangle => rectangle == block) == Int(layout.is_block(block))
   } by {
     panel_is_block(image, region, chords, block.transposed())
   }
