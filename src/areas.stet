@@ -28,7 +28,7 @@ pub fn floor_of(area: Area) -> Floor fails AreaProblem {
     }
     :mask(rows) => {
       if rows.find_where(row => row.size != rows[0].size) is some(index) { fail :uneven_row(index) }
-      Floor { boxes: filled_runs(rows), cut_outs: [] }
+      Floor { boxes: stacks_of_runs(rows), cut_outs: [] }
     }
   }
 }
@@ -37,7 +37,7 @@ fn is_reversed(box: Bounds) -> Bool { box.min_x > box.max_x or box.min_y > box.m
 
 // Returns a box for each stack of like runs of filled cells. The area has a corner along the bottom
 // of each, so their number goes by its corners and not by its size.
-fn filled_runs(rows: [List<Bool>]) -> List<Bounds> {
+fn stacks_of_runs(rows: [List<Bool>]) -> List<Bounds> {
   claim every cell: Point {
     (any box in result { is_in_box(box, cell.x, cell.y) }) == is_in_mask(rows, cell.x, cell.y)
   }

@@ -3,16 +3,16 @@
 import ./walls { Side }
 
 // The boxes or the cut-outs, on one side of the line.
-pub type Layer = left_box | left_cut_out | right_box | right_cut_out
+pub type Ingredient = left_box | left_cut_out | right_box | right_cut_out
 
-pub table layer_of(side: Side, is_cut_out: Bool) -> Layer {
+pub table ingredient_of(side: Side, is_cut_out: Bool) -> Ingredient {
   :left  | false => :left_box
   :left  | true  => :left_cut_out
   :right | false => :right_box
   :right | true  => :right_cut_out
 }
 
-// The layers that are present at one height.
+// The ingredients that are present at one height.
 pub data Mix {
   left_box: Bool = false,
   left_cut_out: Bool = false,
@@ -44,7 +44,7 @@ pub fn Mix.wall(self) -> Side? {
 // A set of mixes, with a bit for each of the 16.
 pub type Mixes { bits: u16 }
 
-// The bits of the mixes that have each layer.
+// The bits of the mixes that have each ingredient.
 const with_left_box: u16 = 0xaaaa
 const with_left_cut_out: u16 = 0xcccc
 const with_right_box: u16 = 0xf0f0
@@ -59,7 +59,7 @@ pub spec fn Mixes.has(self, mix: Mix) -> Bool {
 
 pub fn Mixes.union(self, other: Mixes) -> Mixes { Mixes { bits: @bits | other.bits } }
 
-// Adds the layers of `extra` to each mix.
+// Adds the ingredients of `extra` to each mix.
 pub fn Mixes.plus(self, extra: Mix) -> Mixes {
   var bits = @bits
   if extra.left_box { bits = (bits | (bits <<% 1)) & with_left_box }

@@ -1,5 +1,6 @@
 // A set of vertical chords, from which one that meets a given horizontal chord can be taken in
-// O(log² n) time. There can be n² / 4 pairs that meet among n chords, so they're never listed.
+// O(log² n) time. There can be n² / 4 pairs that meet among n chords, so they aren't stored one
+// by one. `find_groups` gives them as ranges of entries, which is how Meetings lists them.
 
 import ./bands {
   band_count, find_nodes_over, is_increasing, is_over, leaf_at, leaf_of, leaves_keep_order,

@@ -4,14 +4,16 @@
 // stretch in which the area has no corner, however many boxes cross or are hidden there.
 
 import ./bands { is_increasing }
-import ./mixes { Layer, Mix, Mixes, each_has_wall, only_has_it, plus_adds_to_each, union_has_both }
+import ./mixes {
+  Ingredient, Mix, Mixes, each_has_wall, only_has_it, plus_adds_to_each, union_has_both,
+}
 import ./walls { Side }
 
 // The rows of cells `low..high`.
 pub type Section {
   pub readonly low: Int,
   pub readonly high: Int,
-  // For each layer, how many ranges cover all of this section but not all of its parent.
+  // For each ingredient, how many ranges cover all of this section but not all of its parent.
   counts: [Size; 4],
   // The mixes in its rows, leaving out what its ancestors count.
   mixes: Mixes,
@@ -20,13 +22,13 @@ pub type Section {
 
 type Halves { lower: Section, upper: Section }
 
-// How many of the layer's ranges cover the row.
-pub spec fn Section.depth(self, layer: Layer, y: Int) -> Int {
+// How many of the ingredient's ranges cover the row.
+pub spec fn Section.depth(self, ingredient: Ingredient, y: Int) -> Int {
   claim result >= 0 and (result == 0 or @low <= y < @high)
 
   if not @low <= y < @high { return 0 }
-  halves = @halves else return @counts[Int(layer)]
-  @counts[Int(layer)] + halves.lower.depth(layer, y) + halves.upper.depth(layer, y)
+  halves = @halves else return @counts[Int(ingredient)]
+  @counts[Int(ingredient)] + halves.lower.depth(ingredient, y) + halves.upper.depth(ingredient, y)
 }
 
 pub spec fn Section.mix(self, y: Int) -> Mix {
@@ -62,8 +64,8 @@ pub fn Section.between(limits: [Int]) -> Section {
 
   claim result.is_valid() and result.low == limits[0] and result.high == limits[limits.size - 1]
   claim result.mixes == Mixes.only(Mix {})
-  claim every layer: Layer {
-    every y: Int { result.depth(layer, y) == 0 }
+  claim every ingredient: Ingredient {
+    every y: Int { result.depth(ingredient, y) == 0 }
   }
 
   (low, high, middle) = (limits[0], limits[limits.size - 1], limits.size / 2)
@@ -75,28 +77,28 @@ pub fn Section.between(limits: [Int]) -> Section {
   Section { ..whole, halves: Box.of(Halves { lower, upper }) }
 }
 
-// Adds the rows `from..to` to a layer if `step` is 1. If it's -1, takes back a range that was
+// Adds the rows `from..to` to an ingredient if `step` is 1. If it's -1, takes back a range that was
 // added.
-pub fn Section.change(edit self, layer: Layer, from: Int, to: Int, step: Int) {
+pub fn Section.change(edit self, ingredient: Ingredient, from: Int, to: Int, step: Int) {
   proved require @is_valid()
   decreases @high - @low
 
   claim @is_valid() and @low == old @low and @high == old @high
-  claim every each: Layer {
+  claim every each: Ingredient {
     every y: Int {
       @depth(each, y)
         == (old self).depth(each, y)
-          + if each == layer and from <= y < to and @low <= y < @high { step } else { 0 }
+          + if each == ingredient and from <= y < to and @low <= y < @high { step } else { 0 }
     }
   }
 
   if to <= @low or @high <= from { return }
   if from <= @low and @high <= to {
-    @counts[Int(layer)] += step
+    @counts[Int(ingredient)] += step
   } else {
     edit halves = @halves else panic("a range ends at limits")
-    halves.lower.change(layer, from, to, step)
-    halves.upper.change(layer, from, to, step)
+    halves.lower.change(ingredient, from, to, step)
+    halves.upper.change(ingredient, from, to, step)
   }
 
   @mixes = @gather_mixes()
@@ -104,10 +106,10 @@ pub fn Section.change(edit self, layer: Layer, from: Int, to: Int, step: Int) {
 
 fn Section.own_mix(self) -> Mix {
   Mix {
-    left_box: @counts[Int(Layer.left_box)] > 0,
-    left_cut_out: @counts[Int(Layer.left_cut_out)] > 0,
-    right_box: @counts[Int(Layer.right_box)] > 0,
-    right_cut_out: @counts[Int(Layer.right_cut_out)] > 0,
+    left_box: @counts[Int(Ingredient.left_box)] > 0,
+    left_cut_out: @counts[Int(Ingredient.left_cut_out)] > 0,
+    right_box: @counts[Int(Ingredient.right_box)] > 0,
+    right_cut_out: @counts[Int(Ingredient.right_cut_out)] > 0,
   }
 }
 
@@ -128,7 +130,7 @@ pub fn Section.mix_at(self, y: Int) -> Mix {
 }
 
 // Returns the first row from `from` on whose Mix.wall isn't `wall`, or else `high`. `above` has the
-// layers that the section's ancestors count.
+// ingredients that the section's ancestors count.
 pub fn Section.end_of_stretch(self, from: Int, wall: Side?, above: Mix = Mix {}) -> Int {
   proved require @is_valid()
 
@@ -168,7 +170,7 @@ proof fn has_its_mixes(section: Section, y: Int) {
 
     below = if y < halves.upper.low { halves.lower.mix(y) } else { halves.upper.mix(y) }
 
-    // The row's mix is in one half's set, and this section adds its own layers to it.
+    // The row's mix is in one half's set, and this section adds its own ingredients to it.
     union_has_both(halves.lower.mixes, halves.upper.mixes, below)
     plus_adds_to_each(halves.lower.mixes.union(halves.upper.mixes), below, section.own_mix())
   } else {

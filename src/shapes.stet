@@ -22,8 +22,8 @@ pub type Region = polygon(Polygon) | area(Area)
 pub data Rectangle { min_x: Int, min_y: Int, max_x: Int, max_y: Int }
   where min_x < max_x and min_y < max_y
 
-// A straight cut through a polygon's inside, from one inward corner to another. It runs toward
-// greater x or greater y.
+// A straight cut through the inside of a polygon or an area, from one inward corner to another. It
+// runs toward greater x or greater y.
 pub data Chord { from: Point, to: Point }
   where (from.x < to.x and from.y == to.y) or (from.x == to.x and from.y < to.y)
 

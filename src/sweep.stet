@@ -2,7 +2,7 @@
 // boxes and cut-outs whose area has k corners, that takes O((n + k) log n) time.
 
 import ./areas { is_floor_of }
-import ./mixes { Layer, layer_of }
+import ./mixes { Ingredient, ingredient_of }
 import ./proofs/regions { has_wall_beside, nothing_is_off_grid }
 import ./sections { Section }
 import ./shapes { Bounds, Floor, Point, Region }
@@ -129,7 +129,7 @@ spec fn has_room(section: Section, changes: [Change]) -> Bool {
 spec fn has_had(section: Section, side: Side, changes: [Change]) -> Bool {
   every is_cut_out: Bool {
     every y: Int {
-      section.depth(layer_of(side, is_cut_out), y)
+      section.depth(ingredient_of(side, is_cut_out), y)
         == changes.sum(change => share(change, is_cut_out, y))
     }
   }
@@ -172,16 +172,16 @@ fn apply(edit section: Section, side: Side, changes: [Change], start: Int, end: 
 
   for at in start..end {
     change = changes[at]
-    section.change(layer_of(side, change.is_cut_out), change.min_y, change.max_y, change.step)
+    section.change(ingredient_of(side, change.is_cut_out), change.min_y, change.max_y, change.step)
   }
 }
 
 spec fn differ_only_on(a: Section, b: Section, side: Side) -> Bool {
-  every layer: Layer {
+  every ingredient: Ingredient {
     every y: Int {
-      layer == layer_of(side, false)
-        or layer == layer_of(side, true)
-        or a.depth(layer, y) == b.depth(layer, y)
+      ingredient == ingredient_of(side, false)
+        or ingredient == ingredient_of(side, true)
+        or a.depth(ingredient, y) == b.depth(ingredient, y)
     }
   }
 }

@@ -6,7 +6,7 @@ import ./shapes { Point }
 
 pub type Side = left | right
 
-// A vertical line that has the polygon's inside on one side. It includes both of its ends.
+// A vertical line that has a region's inside on one side. It includes both of its ends.
 pub data Wall { x: Int, min_y: Int, max_y: Int, inside: Side } where min_y < max_y
 
 // Walls may meet end to end, but share no more than that.
