@@ -3,12 +3,10 @@
 import ./rectangles { Area, AreaPartition, Counts, Partition, Polygon, partition, partition_area }
 import ./src/proofs/sameness {
   blocks_agree, choice_has_room, choices_agree, chord_counts_agree, corner_counts_agree,
-  is_best_choice, lists_blocks_in_order, lists_panels_in_order, numberings_agree, pair_counts_agree,
-  panels_agree,
+  is_best_choice, lists_blocks_in_order, numberings_agree, pair_counts_agree,
 }
-import ./src/proofs/spans { Layout }
 import ./src/shapes { Region }
-import ./src/terms { has_chords, has_inward_corners, have_same_cells, is_most_pairs }
+import ./src/terms { Layout, has_chords, has_inward_corners, have_same_cells, is_most_pairs }
 
 // Any boxes or mask for the same area give the same answer.
 pub proof fn area_alone_decides(a: Area, b: Area, upright: Bool) {
@@ -92,11 +90,7 @@ spec fn has_chords_and_counts(cut: Partition, region: Region) -> Bool {
 
 spec fn is_answer(cut: Partition, region: Region, upright: Bool) -> Bool {
   has_chords_and_counts(cut, region)
-    and if upright {
-      lists_panels_in_order(cut.rectangles, region, cut.chords)
-    } else {
-      lists_blocks_in_order(cut.rectangles, Layout { region, chords: cut.chords })
-    }
+    and lists_blocks_in_order(cut.rectangles, Layout { region, chords: cut.chords, upright })
 }
 
 proof fn chords_and_counts_agree(a: Region, b: Region, ours: Partition, theirs: Partition) {
@@ -120,14 +114,10 @@ proof fn answers_agree(a: Region, b: Region, ours: Partition, theirs: Partition,
   claim differ_only_in_holes(ours, theirs)
 
   chords_and_counts_agree(a, b, ours, theirs)
-  if upright {
-    panels_agree(a, b, ours.chords, ours.rectangles, theirs.rectangles)
-  } else {
-    blocks_agree(
-      Layout { region: a, chords: ours.chords },
-      Layout { region: b, chords: theirs.chords },
-      ours.rectangles,
-      theirs.rectangles,
-    )
-  }
+  blocks_agree(
+    Layout { region: a, chords: ours.chords, upright },
+    Layout { region: b, chords: theirs.chords, upright },
+    ours.rectangles,
+    theirs.rectangles,
+  )
 }

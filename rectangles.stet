@@ -14,12 +14,11 @@ import ./src/pieces { Pieces, exact_cover_is_disjoint }
 import ./src/problems
 import ./src/proofs/nesting { holes_are_left_out }
 import ./src/proofs/plain { best_is_itself, plain_is_sound }
-import ./src/proofs/spans { Layout }
 import ./src/shapes { Region }
 import ./src/terms {
-  allows_at_most, are_joined, are_numbered_in_order, can_be_chosen, covers, covers_exactly,
+  Layout, allows_at_most, are_joined, are_numbered_in_order, can_be_chosen, covers, covers_exactly,
   has_chords, has_first_problem, has_problem, has_inward_corners, is_ascending, is_cut_along,
-  is_first_problem, is_in_outline_only, is_most_pairs, is_plain, is_slanted, is_sound, lists_panels,
+  is_first_problem, is_in_outline_only, is_most_pairs, is_plain, is_slanted, is_sound,
   needs_at_least, prefers_vertical,
 }
 
@@ -125,15 +124,10 @@ pub fn partition(polygon: Polygon, upright: Bool = false) -> Partition fails Pro
     every chord in result.chords { is_cut_along(result.rectangles, chord) }
   }
 
-  // By default, each rectangle is as wide as the walls and the chosen vertical chords allow, and as
-  // tall as that width lasts. So the other cuts are horizontal.
-  claim if succeeds and not upright {
-    Layout { region, chords: result.chords }.lists_blocks(result.rectangles)
+  // The other cuts are horizontal, or vertical if `upright`.
+  claim if succeeds {
+    Layout { region, chords: result.chords, upright }.lists_blocks(result.rectangles)
   }
-
-  // An upright one is as tall as the edges and the chosen horizontal chords allow, and as wide as
-  // that height lasts. So the other cuts are vertical.
-  claim if succeeds and upright { lists_panels(result.rectangles, region, result.chords) }
 
   // The rectangles and the chords are each in order of their least y, and then their least x.
   claim if succeeds {
@@ -195,11 +189,9 @@ pub fn partition_area(area: Area, upright: Bool = false) -> AreaPartition fails 
     every chord in result.chords { is_cut_along(result.rectangles, chord) }
   }
 
-  claim if succeeds and not upright {
-    Layout { region, chords: result.chords }.lists_blocks(result.rectangles)
+  claim if succeeds {
+    Layout { region, chords: result.chords, upright }.lists_blocks(result.rectangles)
   }
-
-  claim if succeeds and upright { lists_panels(result.rectangles, region, result.chords) }
 
   claim if succeeds {
     is_ascending(result.rectangles.map(rectangle => (rectangle.min_y, rectangle.min_x)))

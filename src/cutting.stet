@@ -8,13 +8,13 @@ import ./proofs/counting { blocks_fit_formula, chords_are_cut }
 import ./proofs/minimum { formula_is_lower_bound }
 import ./proofs/pairs { partners_are_most }
 import ./proofs/regions { is_image_of }
-import ./proofs/spans { Layout, blocks_cover_exactly }
-import ./proofs/upright { panels_are_as_good }
+import ./proofs/spans { blocks_cover_exactly }
+import ./proofs/upright { upright_is_as_good }
 import ./shapes { Chord, Rectangle }
 import ./slicing
 import ./terms {
-  allows_at_most, can_be_chosen, covers_exactly, has_chords, has_inward_corners, is_ascending,
-  is_cut_along, is_most_pairs, lists_panels, needs_at_least, prefers_vertical,
+  Layout, allows_at_most, can_be_chosen, covers_exactly, has_chords, has_inward_corners,
+  is_ascending, is_cut_along, is_most_pairs, needs_at_least, prefers_vertical,
 }
 
 // All of an answer but its holes and its pieces.
@@ -41,12 +41,7 @@ pub fn cut_up(boundary: Boundary, image: Boundary, upright: Bool) -> Cutting {
   claim allows_at_most(region, result.chords.size)
   claim prefers_vertical(result.chords, region)
   claim every chord in result.chords { is_cut_along(result.rectangles, chord) }
-  claim if upright {
-    lists_panels(result.rectangles, region, result.chords)
-  } else {
-    Layout { region, chords: result.chords }.lists_blocks(result.rectangles)
-  }
-
+  claim Layout { region, chords: result.chords, upright }.lists_blocks(result.rectangles)
   claim is_ascending(result.rectangles.map(rectangle => (rectangle.min_y, rectangle.min_x)))
   claim is_ascending(result.chords.map(chord => (chord.from.y, chord.from.x)))
   claim has_inward_corners(region, result.inward_corners)
@@ -76,10 +71,10 @@ pub fn cut_up(boundary: Boundary, image: Boundary, upright: Bool) -> Cutting {
     slicing.slice(boundary, chosen)
   }
 
+  spec layout = Layout { region, chords: chosen, upright }
   proof if upright {
-    panels_are_as_good(boundary, image, chosen, rectangles)
+    upright_is_as_good(boundary, image, layout, rectangles)
   } else {
-    layout = Layout { region, chords: chosen }
     blocks_cover_exactly(layout, rectangles)
     blocks_fit_formula(boundary, layout, rectangles)
     prove every chord in chosen { is_cut_along(rectangles, chord) } by {

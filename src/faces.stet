@@ -1,9 +1,9 @@
 // Finds the heights at which the ends of spans appear and disappear.
 
 import ./boundary { Boundary }
-import ./proofs/spans { Layout, cuts }
+import ./proofs/spans { can_be_sliced }
 import ./shapes { Chord }
-import ./terms { can_be_chosen }
+import ./terms { Layout, can_be_chosen }
 import ./tracing { Edge, count_edges_beside, is_beside }
 
 // Where a wall crosses the sweep. At a chord, one span of the inside ends and then the next starts.
@@ -64,8 +64,8 @@ pub fn wall_ends(boundary: Boundary, chords: [Chord]) -> List<WallEnd> {
         == (
           edges_with(boundary.edges, end.face, end.y)
             + edges_with(boundary.edges, end.face, end.y - 1)
-            + chords_with(chords[..done], end.face, end.y)
-            + chords_with(chords[..done], end.face, end.y - 1)
+            + chords_with(layout, chords[..done], end.face, end.y)
+            + chords_with(layout, chords[..done], end.face, end.y - 1)
         ) % 2
     }
 
@@ -96,14 +96,14 @@ spec fn edges_with(edges: [Edge], face: Face, y: Int) -> Int {
   )
 }
 
-spec fn chords_with(chords: [Chord], face: Face, y: Int) -> Int {
-  chords.count(chord => cuts(chord, face.x, y))
+spec fn chords_with(layout: Layout, chords: [Chord], face: Face, y: Int) -> Int {
+  chords.count(chord => layout.is_cut_by(chord, face.x, y))
 }
 
 proof fn one_wall_has_face(boundary: Boundary, layout: Layout, face: Face, y: Int) {
-  require layout.region == boundary.region, layout.is_valid(), y <= Int.max_value()
+  require layout.region == boundary.region, can_be_sliced(layout), y <= Int.max_value()
 
-  claim edges_with(boundary.edges, face, y) + chords_with(layout.chords, face, y)
+  claim edges_with(boundary.edges, face, y) + chords_with(layout, layout.chords, face, y)
     == Int(has_face(layout, face, y))
 
   x = face.x
@@ -116,7 +116,7 @@ proof fn one_wall_has_face(boundary: Boundary, layout: Layout, face: Face, y: In
     == Int(layout.has(x, y) != layout.has(x - 1, y) and layout.has(x, y) == face.starts_span)
   prove every j in 0..layout.chords.size {
     every i in 0..j {
-      not (cuts(layout.chords[i], x, y) and cuts(layout.chords[j], x, y))
+      not (layout.is_cut_by(layout.chords[i], x, y) and layout.is_cut_by(layout.chords[j], x, y))
     }
   }
 }

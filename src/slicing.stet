@@ -12,10 +12,12 @@ import ./faces {
 }
 import ./maps { put_entry }
 import ./proofs/regions { is_image_of }
-import ./proofs/spans { Layout, cell_is_in_span, look_in_span, spans_are_apart, stack_grows }
-import ./proofs/upright { blocks_make_panels, choice_is_mirrored }
+import ./proofs/spans {
+  can_be_sliced, cell_is_in_span, look_in_span, span_end, span_start, spans_are_apart, stack_grows,
+}
+import ./proofs/upright { blocks_are_mirrored, choice_is_mirrored, mirrored_layout }
 import ./shapes { Chord, Rectangle, Region }
-import ./terms { can_be_chosen, is_ascending, lists_panels }
+import ./terms { Layout, can_be_chosen, is_ascending }
 
 part proofs/slicing
 
@@ -75,14 +77,16 @@ pub fn slice_upright(
 ) -> List<Rectangle> {
   proved require is_image_of(image.region, region) and can_be_chosen(chords, region)
 
+  spec layout = Layout { region, chords, upright: true }
+
   claim never panics
   claim terminates
-  claim lists_panels(result, region, chords)
+  claim layout.lists_blocks(result)
   claim is_ascending(result.map(rectangle => (rectangle.min_y, rectangle.min_x)))
 
   proof choice_is_mirrored(image.region, region, chords)
   blocks = slice(image, chords.map(chord => chord.transposed()))
-  proof blocks_make_panels(image.region, region, chords, blocks)
+  proof blocks_are_mirrored(layout, mirrored_layout(image.region, chords), blocks)
   var rectangles = blocks.map(block => block.transposed())
   rectangles.sort_by(rectangle => (rectangle.min_y, rectangle.min_x))
   rectangles
@@ -163,8 +167,8 @@ spec fn cell_of(face: Face) -> Int {
 spec fn is_new(layout: Layout, face: Face, y: Int) -> Bool {
   has_face(layout, face, y)
     and not layout.is_span(
-      layout.span_start(cell_of(face), y),
-      layout.span_end(cell_of(face), y),
+      span_start(layout, cell_of(face), y),
+      span_end(layout, cell_of(face), y),
       y - 1,
     )
 }
@@ -183,8 +187,8 @@ spec fn holds_lasting(spans: Spans, layout: Layout, y: Int) -> Bool {
 // The face is an end of a span of the row `y`, which has left the map.
 spec fn is_freed(spans: Spans, layout: Layout, face: Face, y: Int) -> Bool {
   has_face(layout, face, y)
-    and layout.span_start(cell_of(face), y) >= Int.min_value()
-    and spans.get(start_at(layout.span_start(cell_of(face), y))) is none
+    and span_start(layout, cell_of(face), y) >= Int.min_value()
+    and spans.get(start_at(span_start(layout, cell_of(face), y))) is none
 }
 
 // Turns each span that has a change in it into a rectangle. Returns those spans' ends and the
@@ -196,7 +200,7 @@ fn close_spans(
   y: Int,
   layout: ProofOnly<Layout>,
 ) -> List<Face> {
-  proved require layout.is_valid()
+  proved require can_be_sliced(layout)
     and is_swept(spans, rectangles, layout, y)
     and are_left_to_right(changes)
   proved require every face: Face { changes.has(face) == is_change(layout, face, y) }
@@ -286,7 +290,7 @@ fn last_at_most(map: Spans, limit: Face) -> (Face, Span)? {
 
 // Starts a span between each pair of faces.
 fn open_spans(edit spans: Spans, faces: [Face], y: Int, layout: ProofOnly<Layout>) {
-  proved require layout.is_valid()
+  proved require can_be_sliced(layout)
     and holds_lasting(spans, layout, y)
     and lists_new(faces, layout, y)
   proved require 2 * spans.size + faces.size <= Size.max_items()

@@ -330,36 +330,6 @@ pub spec fn is_cut_along(rectangles: [Rectangle], chord: Chord) -> Bool {
   }
 }
 
-// Whether the cell (x, y) and the one below it are inside, with none of the chords between them.
-pub spec fn is_joined_below(region: Region, chords: [Chord], x: Int, y: Int) -> Bool {
-  is_filled(region, x, y)
-    and is_filled(region, x, y - 1)
-    and not any chord in chords { chord.from.y == y and chord.from.x <= x < chord.to.x }
-}
-
-// The cells at `x` from `bottom` to `top` are inside, and reach from one edge or chord to the next.
-pub spec fn is_column(region: Region, chords: [Chord], x: Int, bottom: Int, top: Int) -> Bool {
-  is_filled(region, x, bottom)
-    and not is_joined_below(region, chords, x, bottom)
-    and not is_joined_below(region, chords, x, top)
-    and every y in bottom + 1..top { is_joined_below(region, chords, x, y) }
-}
-
-// It's as tall as the edges and the chords allow, and as wide as that height lasts.
-pub spec fn is_panel(region: Region, chords: [Chord], rectangle: Rectangle) -> Bool {
-  Rectangle { min_x, min_y, max_x, max_y } = rectangle
-  (every x in min_x..max_x { is_column(region, chords, x, min_y, max_y) })
-    and not is_column(region, chords, min_x - 1, min_y, max_y)
-    and not is_column(region, chords, max_x, min_y, max_y)
-}
-
-// The list has each panel once, and nothing else.
-pub spec fn lists_panels(rectangles: [Rectangle], region: Region, chords: [Chord]) -> Bool {
-  every panel: Rectangle {
-    rectangles.count(rectangle => rectangle == panel) == Int(is_panel(region, chords, panel))
-  }
-}
-
 // No more than `limit` of the region's chords can be chosen.
 pub spec fn allows_at_most(region: Region, limit: Int) -> Bool {
   every chords: List<Chord> {
@@ -395,6 +365,93 @@ pub spec fn is_most_pairs(region: Region, count: Int) -> Bool {
     and every pairs: List<(Chord, Chord)> {
       if can_be_paired(pairs, region) { pairs.size <= count }
     }
+}
+
+// A region and its chosen chords, seen as *lines* of cells. Those are its rows, or its columns if
+// the cuts are `upright`. The edges and the chords divide each line into *spans*. A *block* is a
+// stack of equal spans in neighboring lines, which can grow at neither end.
+//
+// So an ordinary block is as wide as the edges and the vertical chords allow, and as tall as that
+// width lasts. An upright one is the same, with x and y swapped.
+pub spec data Layout { region: Region, chords: List<Chord>, upright: Bool = false }
+
+// Whether the region has the cell that's at this place along the line.
+pub spec fn Layout.has(self, at: Int, line: Int) -> Bool {
+  if @upright { is_filled(@region, line, at) } else { is_filled(@region, at, line) }
+}
+
+// Whether the chord runs between that cell and the one before it.
+pub spec fn Layout.is_cut_by(self, chord: Chord, at: Int, line: Int) -> Bool {
+  if @upright {
+    chord.from.y == at and chord.from.x <= line < chord.to.x
+  } else {
+    chord.from.x == at and chord.from.y <= line < chord.to.y
+  }
+}
+
+pub spec fn Layout.is_cut(self, at: Int, line: Int) -> Bool {
+  opaque
+  any chord in @chords { @is_cut_by(chord, at, line) }
+}
+
+// Whether the cell and the one before it are in the same span.
+pub spec fn Layout.is_joined(self, at: Int, line: Int) -> Bool {
+  @has(at - 1, line) and @has(at, line) and not @is_cut(at, line)
+}
+
+pub spec fn Layout.starts_span(self, at: Int, line: Int) -> Bool {
+  @has(at, line) and not @is_joined(at, line)
+}
+
+pub spec fn Layout.ends_span(self, at: Int, line: Int) -> Bool {
+  @has(at - 1, line) and not @is_joined(at, line)
+}
+
+pub spec fn Layout.is_span(self, start: Int, end: Int, line: Int) -> Bool {
+  opaque
+
+  claim if result {
+    start < end and @starts_span(start, line) and @ends_span(end, line)
+  }
+
+  start < end
+    and @starts_span(start, line)
+    and @ends_span(end, line)
+    and every at in start + 1..end { @is_joined(at, line) }
+}
+
+// The span is in each of the lines `from..to`, and not in the one before them.
+pub spec fn Layout.is_stack(self, start: Int, end: Int, from: Int, to: Int) -> Bool {
+  opaque
+
+  claim if result {
+    from < to
+      and @is_span(start, end, from)
+      and @is_span(start, end, to - 1)
+      and not @is_span(start, end, from - 1)
+  }
+
+  from < to
+    and not @is_span(start, end, from - 1)
+    and every line in from..to { @is_span(start, end, line) }
+}
+
+// Where the rectangle starts and ends along the lines, and then across them.
+pub spec fn Layout.extent_of(self, rectangle: Rectangle) -> (Int, Int, Int, Int) {
+  Rectangle { min_x, min_y, max_x, max_y } = rectangle
+  if @upright { (min_y, max_y, min_x, max_x) } else { (min_x, max_x, min_y, max_y) }
+}
+
+pub spec fn Layout.is_block(self, rectangle: Rectangle) -> Bool {
+  (start, end, from, to) = @extent_of(rectangle)
+  @is_stack(start, end, from, to) and not @is_span(start, end, to)
+}
+
+// The list has each block once, and nothing else.
+pub spec fn Layout.lists_blocks(self, rectangles: [Rectangle]) -> Bool {
+  every block: Rectangle {
+    rectangles.count(rectangle => rectangle == block) == Int(@is_block(block))
+  }
 }
 
 pub spec fn is_ascending(keys: [(Int, Int)]) -> Bool {

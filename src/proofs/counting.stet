@@ -2,20 +2,20 @@
 
 import ../boundary { Boundary }
 import ./minimum { is_seed, lists_seeds, seeds_of }
-import ./spans { Layout, blocks_are_apart, lists_only_blocks, look_in_span }
+import ./spans { blocks_are_apart, can_be_sliced, lists_only_blocks, look_in_span, span_end }
 import ../shapes { Chord, Point, Rectangle }
-import ../terms { is_chord_of, is_cut_along, is_horizontal, is_inward_corner, is_on }
+import ../terms { Layout, is_chord_of, is_cut_along, is_horizontal, is_inward_corner, is_on }
 
 // A block's seed is on its bottom, at the first place where its span differs from the one below.
 spec fn seed_of(layout: Layout, block: Rectangle) -> Point {
   Rectangle { min_x, min_y, max_x, .. } = block
   if not layout.starts_span(min_x, min_y - 1) { return Point { x: min_x, y: min_y } }
-  Point { x: min(max_x, layout.span_end(min_x, min_y - 1)), y: min_y }
+  Point { x: min(max_x, span_end(layout, min_x, min_y - 1)), y: min_y }
 }
 
 // What a chosen vertical chord above a point or below it says about the point.
 proof fn look_at_cuts(layout: Layout, point: Point) {
-  require layout.is_valid()
+  require can_be_sliced(layout)
 
   spec (x, y) = (point.x, point.y)
 
@@ -29,7 +29,7 @@ proof fn look_at_cuts(layout: Layout, point: Point) {
 }
 
 proof fn block_has_seed(layout: Layout, block: Rectangle) {
-  require layout.is_valid(), layout.is_block(block)
+  require can_be_sliced(layout), layout.is_block(block)
 
   spec seed = seed_of(layout, block)
 
@@ -46,7 +46,7 @@ proof fn block_has_seed(layout: Layout, block: Rectangle) {
 
 // From a block's lower left corner to its seed, the rows above and below are alike.
 proof fn look_at_bottom(layout: Layout, block: Rectangle, x: Int) {
-  require layout.is_valid(), layout.is_block(block)
+  require can_be_sliced(layout), layout.is_block(block)
 
   spec seed = seed_of(layout, block)
   spec y = block.min_y
@@ -60,7 +60,7 @@ proof fn look_at_bottom(layout: Layout, block: Rectangle, x: Int) {
 }
 
 proof fn seeds_differ(layout: Layout, a: Rectangle, b: Rectangle) {
-  require layout.is_valid(), layout.is_block(a), layout.is_block(b)
+  require can_be_sliced(layout), layout.is_block(a), layout.is_block(b)
 
   claim if seed_of(layout, a) == seed_of(layout, b) { a == b }
 
@@ -75,7 +75,7 @@ proof fn seeds_differ(layout: Layout, a: Rectangle, b: Rectangle) {
 }
 
 pub proof fn blocks_fit_formula(boundary: Boundary, layout: Layout, blocks: [Rectangle]) {
-  require layout.region == boundary.region, layout.is_valid(), layout.lists_blocks(blocks)
+  require layout.region == boundary.region, can_be_sliced(layout), layout.lists_blocks(blocks)
 
   claim blocks.size + layout.chords.size <= boundary.inward_count() + boundary.euler_number()
 
@@ -99,7 +99,7 @@ pub proof fn blocks_fit_formula(boundary: Boundary, layout: Layout, blocks: [Rec
 }
 
 pub proof fn chords_are_cut(layout: Layout, blocks: [Rectangle], chord: Chord) {
-  require layout.is_valid(), layout.lists_blocks(blocks), layout.chords.has(chord)
+  require can_be_sliced(layout), layout.lists_blocks(blocks), layout.chords.has(chord)
 
   claim is_cut_along(blocks, chord)
 

@@ -2,12 +2,11 @@
 
 import ../choice { apart_never_meet }
 import ./regions { nothing_is_off_grid }
-import ./spans { Layout }
 import ../shapes { Chord, Point, Rectangle, Region }
 import ../terms {
-  allows_at_most, are_numbered_in_order, can_be_chosen, has_chords, has_inward_corners,
-  have_same_cells, is_ascending, is_chord_of, is_column, is_filled, is_horizontal, is_inward_corner,
-  is_most_pairs, is_panel, lists_chords, lists_inward_corners, lists_panels, meet, prefers_vertical,
+  Layout, allows_at_most, are_numbered_in_order, can_be_chosen, has_chords, has_inward_corners,
+  have_same_cells, is_ascending, is_chord_of, is_filled, is_horizontal, is_inward_corner,
+  is_most_pairs, lists_chords, lists_inward_corners, meet, prefers_vertical,
 }
 
 proof fn cell_is_same(a: Region, b: Region, x: Int, y: Int) {
@@ -163,18 +162,19 @@ pub proof fn choices_agree(a: Region, b: Region, ours: [Chord], theirs: [Chord])
 }
 
 proof fn block_is_same(a: Layout, b: Layout, block: Rectangle) {
-  require have_same_cells(a.region, b.region), a.chords == b.chords
+  require have_same_cells(a.region, b.region), a.chords == b.chords, a.upright == b.upright
 
   claim a.is_block(block) == b.is_block(block)
 
-  Rectangle { min_x, min_y, max_x, max_y } = block
-  prove every y in min_y - 1..max_y + 1 {
-    a.is_span(min_x, max_x, y) == b.is_span(min_x, max_x, y)
+  (start, end, from, to) = a.extent_of(block)
+  prove every line in from - 1..to + 1 {
+    a.is_span(start, end, line) == b.is_span(start, end, line)
   } by {
-    prove every x in min_x - 1..max_x + 1 {
-      a.has(x, y) == b.has(x, y) and a.is_cut(x, y) == b.is_cut(x, y)
+    prove every at in start - 1..end + 1 {
+      a.has(at, line) == b.has(at, line) and a.is_cut(at, line) == b.is_cut(at, line)
     } by {
-      cell_is_same(a.region, b.region, x, y)
+      cell_is_same(a.region, b.region, at, line)
+      cell_is_same(a.region, b.region, line, at)
     }
   }
 }
@@ -196,7 +196,7 @@ proof fn blocks_never_tie(blocks: [Rectangle], layout: Layout) {
 }
 
 pub proof fn blocks_agree(a: Layout, b: Layout, ours: [Rectangle], theirs: [Rectangle]) {
-  require have_same_cells(a.region, b.region), a.chords == b.chords
+  require have_same_cells(a.region, b.region), a.chords == b.chords, a.upright == b.upright
   require lists_blocks_in_order(ours, a), lists_blocks_in_order(theirs, b)
 
   claim ours == theirs
@@ -206,55 +206,6 @@ pub proof fn blocks_agree(a: Layout, b: Layout, ours: [Rectangle], theirs: [Rect
   }
 
   blocks_never_tie(ours, a)
-  same_members_sorted(ours, theirs, (c, d) => starts_before(c, d))
-}
-
-proof fn panel_is_same(a: Region, b: Region, chords: [Chord], panel: Rectangle) {
-  require have_same_cells(a, b)
-
-  claim is_panel(a, chords, panel) == is_panel(b, chords, panel)
-
-  Rectangle { min_x, min_y, max_x, max_y } = panel
-  prove every x in min_x - 1..max_x + 1 {
-    is_column(a, chords, x, min_y, max_y) == is_column(b, chords, x, min_y, max_y)
-  } by {
-    prove every y in min_y - 1..max_y + 1 { is_filled(a, x, y) == is_filled(b, x, y) } by {
-      cell_is_same(a, b, x, y)
-    }
-  }
-}
-
-pub spec fn lists_panels_in_order(panels: [Rectangle], region: Region, chords: [Chord]) -> Bool {
-  lists_panels(panels, region, chords)
-    and is_ascending(panels.map(panel => (panel.min_y, panel.min_x)))
-}
-
-proof fn panels_never_tie(panels: [Rectangle], region: Region, chords: [Chord]) {
-  require lists_panels_in_order(panels, region, chords)
-
-  claim every j in 0..panels.size {
-    every i in 0..j { starts_before(panels[i], panels[j]) }
-  }
-}
-
-pub proof fn panels_agree(
-  a: Region,
-  b: Region,
-  chords: [Chord],
-  ours: [Rectangle],
-  theirs: [Rectangle],
-) {
-  require have_same_cells(a, b)
-  require lists_panels_in_order(ours, a, chords), lists_panels_in_order(theirs, b, chords)
-
-  claim ours == theirs
-
-  prove every panel: Rectangle { ours.has(panel) == theirs.has(panel) } by {
-    panel_is_same(a, b, chords, panel)
-  }
-
-  panels_never_tie(ours, a, chords)
-  panels_never_tie(theirs, b, chords)
   same_members_sorted(ours, theirs, (c, d) => starts_before(c, d))
 }
 

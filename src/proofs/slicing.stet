@@ -1,7 +1,7 @@
 part of slicing
 
 proof fn sweep_starts(spans: Spans, layout: Layout) {
-  require spans.is_valid(), every key: Face { spans.get(key) is none }
+  require not layout.upright, spans.is_valid(), every key: Face { spans.get(key) is none }
 
   claim is_swept(spans, [], layout, Int.min_value())
 
@@ -51,7 +51,7 @@ proof fn sweep_skips(
   from: Int,
   to: Int,
 ) {
-  require is_swept(spans, rectangles, layout, from), list_changes(ends, layout)
+  require not layout.upright, is_swept(spans, rectangles, layout, from), list_changes(ends, layout)
   require Int.min_value() <= from <= to <= Int.max_value() + 1,
     every end in ends { not from <= end.y < to }
   decreases to - from
@@ -73,9 +73,9 @@ proof fn sweep_skips(
 }
 
 proof fn face_is_end(layout: Layout, face: Face, y: Int) {
-  require layout.is_valid()
+  require can_be_sliced(layout)
 
-  spec (start, end) = (layout.span_start(cell_of(face), y), layout.span_end(cell_of(face), y))
+  spec (start, end) = (span_start(layout, cell_of(face), y), span_end(layout, cell_of(face), y))
 
   claim if has_face(layout, face, y) {
     layout.is_span(start, end, y)
@@ -95,7 +95,7 @@ proof fn one_span_closes(
   change: Face,
   y: Int,
 ) {
-  require layout.is_valid(), are_stacks(before, layout, y), before.get(span.start) == span
+  require can_be_sliced(layout), are_stacks(before, layout, y), before.get(span.start) == span
   require every key: Face {
     after.get(key) == if key == span.start { none } else { before.get(key) }
   }
@@ -127,7 +127,7 @@ proof fn one_span_closes(
 }
 
 proof fn closing_is_done(spans: Spans, layout: Layout, changes: [Face], y: Int) {
-  require layout.is_valid(),
+  require can_be_sliced(layout),
     are_stacks(spans, layout, y),
     every face: Face { changes.has(face) == is_change(layout, face, y) }
   require every start: Int {
@@ -161,17 +161,17 @@ proof fn closing_is_done(spans: Spans, layout: Layout, changes: [Face], y: Int) 
     face_is_end(layout, face, y - 1)
     spans_are_apart(
       layout,
-      layout.span_start(x, y - 1),
-      layout.span_end(x, y - 1),
-      layout.span_start(x, y),
-      layout.span_end(x, y),
+      span_start(layout, x, y - 1),
+      span_end(layout, x, y - 1),
+      span_start(layout, x, y),
+      span_end(layout, x, y),
       y,
     )
   }
 }
 
 proof fn ends_are_new(layout: Layout, start: Int, end: Int, y: Int) {
-  require layout.is_valid(),
+  require can_be_sliced(layout),
     layout.is_span(start, end, y),
     Int.min_value() <= start,
     end <= Int.max_value()
@@ -183,7 +183,7 @@ proof fn ends_are_new(layout: Layout, start: Int, end: Int, y: Int) {
 
 // A span's two ends are next to each other in the list, since it has no face between them.
 proof fn pair_is_span(faces: [Face], layout: Layout, at: Int, y: Int) {
-  require layout.is_valid(),
+  require can_be_sliced(layout),
     lists_new(faces, layout, y),
     0 <= at < faces.size,
     at == 0 or not faces[at - 1].starts_span
@@ -193,7 +193,8 @@ proof fn pair_is_span(faces: [Face], layout: Layout, at: Int, y: Int) {
     and not faces[at + 1].starts_span
     and layout.is_stack(faces[at].x, faces[at + 1].x, y, y + 1)
 
-  (start, end) = (layout.span_start(cell_of(faces[at]), y), layout.span_end(cell_of(faces[at]), y))
+  (start, end) =
+    (span_start(layout, cell_of(faces[at]), y), span_end(layout, cell_of(faces[at]), y))
   face_is_end(layout, faces[at], y)
   ends_are_new(layout, start, end, y)
   if faces.find(start_at(start)) is some(first)

@@ -1,15 +1,14 @@
-// The proof that upright cuts are as good as horizontal ones. A region's panels are the blocks of
-// its image with x and y swapped, so what's proved of blocks carries over.
+// The proof that upright cuts are as good as ordinary ones. A region's upright blocks are the
+// ordinary blocks of its image with x and y swapped, so what's proved of those carries over.
 
 import ../boundary { Boundary }
 import ./counting { blocks_fit_formula, chords_are_cut }
 import ./minimum { is_seed, lists_seeds, seeds_of }
 import ./regions { cell_is_mirrored, chord_is_mirrored, is_image_of }
-import ./spans { Layout, blocks_cover_exactly }
+import ./spans { blocks_cover_exactly }
 import ../shapes { Chord, Point, Rectangle, Region }
 import ../terms {
-  can_be_chosen, covers, covers_exactly, is_chord_of, is_column, is_cut_along, is_filled,
-  is_joined_below, is_on, is_panel, lists_panels,
+  Layout, can_be_chosen, covers, covers_exactly, is_chord_of, is_cut_along, is_filled, is_on,
 }
 
 pub spec fn mirrored_layout(image: Region, chords: [Chord]) -> Layout {
@@ -52,73 +51,51 @@ proof fn cover_is_mirrored(image: Region, region: Region, rectangles: [Rectangle
   }
 }
 
-proof fn column_is_span(
-  image: Region,
-  region: Region,
-  chords: [Chord],
-  x: Int,
-  bottom: Int,
-  top: Int,
-) {
-  require is_image_of(image, region), x <= Int.max_value(), bottom < top <= Int.max_value()
+// One layout's rows are the other's columns.
+pub spec fn have_same_lines(image: Layout, layout: Layout) -> Bool {
+  image.upright != layout.upright
+    and is_image_of(image.region, layout.region)
+    and image.chords == layout.chords.map(chord => chord.transposed())
+}
 
-  spec layout = mirrored_layout(image, chords)
+proof fn span_is_mirrored(image: Layout, layout: Layout, start: Int, end: Int, line: Int) {
+  require have_same_lines(image, layout), line <= Int.max_value(), start < end <= Int.max_value()
 
-  claim is_column(region, chords, x, bottom, top) == layout.is_span(bottom, top, x)
+  claim image.is_span(start, end, line) == layout.is_span(start, end, line)
 
-  prove every y in bottom..top + 1 {
-    is_joined_below(region, chords, x, y) == layout.is_joined(y, x)
-      and is_filled(region, x, y) == layout.has(y, x)
+  prove every at in start - 1..end + 1 {
+    image.has(at, line) == layout.has(at, line)
+      and image.is_cut(at, line) == layout.is_cut(at, line)
   } by {
-    cell_is_mirrored(image, region, x, y)
+    cell_is_mirrored(image.region, layout.region, at, line)
+    cell_is_mirrored(image.region, layout.region, line, at)
   }
 }
 
-proof fn panel_is_block(image: Region, region: Region, chords: [Chord], panel: Rectangle) {
-  require is_image_of(image, region)
+proof fn block_is_mirrored(image: Layout, layout: Layout, block: Rectangle) {
+  require have_same_lines(image, layout)
 
-  spec layout = mirrored_layout(image, chords)
+  claim image.is_block(block) == layout.is_block(block.transposed())
 
-  claim is_panel(region, chords, panel) == layout.is_block(panel.transposed())
-
-  Rectangle { min_x, min_y, max_x, max_y } = panel
-  prove every x in min_x - 1..max_x + 1 {
-    is_column(region, chords, x, min_y, max_y) == layout.is_span(min_y, max_y, x)
+  (start, end, from, to) = image.extent_of(block)
+  prove every line in from - 1..to + 1 {
+    image.is_span(start, end, line) == layout.is_span(start, end, line)
   } by {
-    column_is_span(image, region, chords, x, min_y, max_y)
+    span_is_mirrored(image, layout, start, end, line)
   }
 }
 
-pub proof fn blocks_make_panels(
-  image: Region,
-  region: Region,
-  chords: [Chord],
-  blocks: [Rectangle],
-) {
-  require is_image_of(image, region), mirrored_layout(image, chords).lists_blocks(blocks)
+pub proof fn blocks_are_mirrored(image: Layout, layout: Layout, blocks: [Rectangle]) {
+  require have_same_lines(image, layout), layout.lists_blocks(blocks)
 
-  spec panels = blocks.map(block => block.transposed())
+  spec mirrored = blocks.map(block => block.transposed())
 
-  claim lists_panels(panels, region, chords)
-
-  prove every panel: Rectangle {
-    panels.count(rectangle => rectangle == panel) == Int(is_panel(region, chords, panel))
-  } by {
-    panel_is_block(image, region, chords, panel)
-  }
-}
-
-proof fn panels_make_blocks(image: Region, region: Region, chords: [Chord], panels: [Rectangle]) {
-  require is_image_of(image, region), lists_panels(panels, region, chords)
-
-  spec (layout, blocks) = (mirrored_layout(image, chords), panels.map(panel => panel.transposed()))
-
-  claim layout.lists_blocks(blocks)
+  claim image.lists_blocks(mirrored)
 
   prove every block: Rectangle {
-    blocks.count(rectangle => rectangle == block) == Int(layout.is_block(block))
+    mirrored.count(rectangle => rectangle == block) == Int(image.is_block(block))
   } by {
-    panel_is_block(image, region, chords, block.transposed())
+    block_is_mirrored(image, layout, block)
   }
 }
 
@@ -138,36 +115,36 @@ proof fn seeds_are_mirrored(image: Boundary, boundary: Boundary) {
   pigeonhole(seeds_of(image.edges), seed => seed.transposed(), seeds_of(boundary.edges))
 }
 
-pub proof fn panels_are_as_good(
+pub proof fn upright_is_as_good(
   boundary: Boundary,
   image: Boundary,
-  chords: [Chord],
-  panels: [Rectangle],
+  layout: Layout,
+  blocks: [Rectangle],
 ) {
-  spec region = boundary.region
+  spec (region, chords) = (boundary.region, layout.chords)
 
   require is_image_of(image.region, region), can_be_chosen(chords, region)
-  require lists_panels(panels, region, chords)
+  require layout.region == region, layout.upright, layout.lists_blocks(blocks)
 
-  claim covers_exactly(panels, region)
-  claim every chord in chords { is_cut_along(panels, chord) }
-  claim panels.size + chords.size <= boundary.inward_count() + boundary.euler_number()
+  claim covers_exactly(blocks, region)
+  claim every chord in chords { is_cut_along(blocks, chord) }
+  claim blocks.size + chords.size <= boundary.inward_count() + boundary.euler_number()
 
-  layout = mirrored_layout(image.region, chords)
-  blocks = panels.map(panel => panel.transposed())
+  ordinary = mirrored_layout(image.region, chords)
+  mirrored = blocks.map(block => block.transposed())
   choice_is_mirrored(image.region, region, chords)
-  panels_make_blocks(image.region, region, chords, panels)
+  blocks_are_mirrored(ordinary, layout, blocks)
 
-  blocks_cover_exactly(layout, blocks)
+  blocks_cover_exactly(ordinary, mirrored)
 
-  // Swapping x and y a second time leads back to the region and its panels.
-  prove is_image_of(region, image.region) and blocks.map(block => block.transposed()) == panels
-  cover_is_mirrored(region, image.region, blocks)
+  // Swapping x and y a second time leads back to the region and its own blocks.
+  prove is_image_of(region, image.region) and mirrored.map(block => block.transposed()) == blocks
+  cover_is_mirrored(region, image.region, mirrored)
 
-  prove every index, chord in chords { is_cut_along(panels, chord) } by {
-    chords_are_cut(layout, blocks, layout.chords[index])
+  prove every index, chord in chords { is_cut_along(blocks, chord) } by {
+    chords_are_cut(ordinary, mirrored, ordinary.chords[index])
   }
 
-  blocks_fit_formula(image, layout, blocks)
+  blocks_fit_formula(image, ordinary, mirrored)
   seeds_are_mirrored(image, boundary)
 }
