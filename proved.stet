@@ -1,12 +1,12 @@
 // The claims that compare two calls.
 
-import ./rectangles { Area, AreaPartition, Counts, Partition, Polygon, partition, partition_area }
+import ./rectangles { Area, Counts, Partition, Polygon, partition, partition_area }
 import ./src/proofs/sameness {
   blocks_agree, choice_has_room, choices_agree, chord_counts_agree, corner_counts_agree,
-  is_best_choice, lists_blocks_in_order, numberings_agree, pair_counts_agree,
+  numberings_agree, pair_counts_agree,
 }
 import ./src/shapes { Region }
-import ./src/terms { Layout, has_chords, has_inward_corners, have_same_cells, is_most_pairs }
+import ./src/terms { Layout, have_same_cells, is_answer, without_pieces }
 
 // Any boxes or mask for the same area give the same answer.
 pub proof fn area_alone_decides(a: Area, b: Area, upright: Bool) {
@@ -71,30 +71,14 @@ pub proof fn upright_keeps_area_answer(area: Area) {
   }
 }
 
-pub spec fn without_pieces(cut: AreaPartition) -> Partition {
-  Partition { rectangles: cut.rectangles, chords: cut.chords, counts: cut.counts }
-}
-
 pub spec fn differ_only_in_holes(a: Partition, b: Partition) -> Bool {
   a == Partition { ..b, counts: Counts { ..b.counts, holes: a.counts.holes } }
 }
 
-spec fn has_chords_and_counts(cut: Partition, region: Region) -> Bool {
-  is_best_choice(cut.chords, region)
-    and has_inward_corners(region, cut.counts.inward_corners)
-    and has_chords(region, true, cut.counts.horizontal_chords)
-    and has_chords(region, false, cut.counts.vertical_chords)
-    and is_most_pairs(region, cut.counts.matched_pairs)
-    and cut.counts.chosen_chords == cut.chords.size
-}
-
-spec fn is_answer(cut: Partition, region: Region, upright: Bool) -> Bool {
-  has_chords_and_counts(cut, region)
-    and lists_blocks_in_order(cut.rectangles, Layout { region, chords: cut.chords, upright })
-}
-
 proof fn chords_and_counts_agree(a: Region, b: Region, ours: Partition, theirs: Partition) {
-  require have_same_cells(a, b), has_chords_and_counts(ours, a), has_chords_and_counts(theirs, b)
+  require have_same_cells(a, b)
+  require is_answer(ours, a, false) or is_answer(ours, a, true)
+  require is_answer(theirs, b, false) or is_answer(theirs, b, true)
 
   spec (first, second) = (ours.counts, theirs.counts)
 

@@ -9,17 +9,16 @@ pub module
 import ./src/areas
 import ./src/boundary { Boundary }
 import ./src/cover
-import ./src/cutting { Cutting, cut_up }
+import ./src/cutting { cut_up }
 import ./src/pieces { Pieces, exact_cover_is_disjoint }
 import ./src/problems
 import ./src/proofs/nesting { holes_are_left_out }
 import ./src/proofs/plain { best_is_itself, plain_is_sound }
 import ./src/shapes { Region }
 import ./src/terms {
-  Layout, allows_at_most, are_joined, are_numbered_in_order, can_be_chosen, covers, covers_exactly,
-  has_chords, has_first_problem, has_problem, has_inward_corners, is_ascending, is_cut_along,
-  is_first_problem, is_in_outline_only, is_most_pairs, is_plain, is_slanted, is_sound,
-  needs_at_least, prefers_vertical,
+  are_joined, are_numbered_in_order, counts_add_up, covers, covers_exactly, has_corners_and_chords,
+  has_first_problem, has_problem, is_answer, is_first_problem, is_in_outline_only, is_plain,
+  is_slanted, is_sound, without_pieces,
 }
 
 pub type Bounds = shapes.Bounds
@@ -36,6 +35,8 @@ pub type Problem = problems.Problem
 pub type RingId = problems.RingId
 pub type EdgeId = problems.EdgeId
 pub type AreaProblem = problems.AreaProblem
+
+// The answers' types are declared here, since a caller can't give a trait to an alias.
 
 pub data Partition {
   // These are in order of min_y, and then of min_x.
@@ -83,7 +84,11 @@ pub fn partition(polygon: Polygon, upright: Bool = false) -> Partition fails Pro
   claim never panics
   claim terminates
 
-  claim if succeeds { covers_exactly(result.rectangles, region) }
+  // The rectangles are the fewest that cover it exactly, and the chords, the cuts and the counts
+  // are right. A polygon is one piece.
+  claim if succeeds { is_answer(result, region, upright) }
+  claim if succeeds { counts_add_up(result, pieces: 1) }
+  claim if succeeds { result.counts.holes == polygon.holes.size }
 
   // So no rectangle reaches outside the outline or into a hole, and nothing else is left bare.
   claim every cell: Point {
@@ -94,9 +99,6 @@ pub fn partition(polygon: Polygon, upright: Bool = false) -> Partition fails Pro
   } by {
     if succeeds { holes_are_left_out(polygon, cell.x, cell.y) }
   }
-
-  // No partition has fewer.
-  claim if succeeds { needs_at_least(region, result.rectangles.size) }
 
   // A plain rectangle comes back as itself, and so does any polygon that has a rectangle's shape.
   claim every rectangle: Rectangle {
@@ -112,33 +114,6 @@ pub fn partition(polygon: Polygon, upright: Bool = false) -> Partition fails Pro
     if succeeds { best_is_itself(region, rectangle, result.rectangles) }
   }
 
-  // The chosen chords are real ones that don't meet, and no more could have been chosen.
-  claim if succeeds { can_be_chosen(result.chords, region) }
-  claim if succeeds { allows_at_most(region, result.chords.size) }
-
-  // They include each vertical chord that's in any largest set.
-  claim if succeeds { prefers_vertical(result.chords, region) }
-
-  // The polygon is really cut along each of them.
-  claim if succeeds {
-    every chord in result.chords { is_cut_along(result.rectangles, chord) }
-  }
-
-  // The other cuts are horizontal, or vertical if `upright`.
-  claim if succeeds {
-    Layout { region, chords: result.chords, upright }.lists_blocks(result.rectangles)
-  }
-
-  // The rectangles and the chords are each in order of their least y, and then their least x.
-  claim if succeeds {
-    is_ascending(result.rectangles.map(rectangle => (rectangle.min_y, rectangle.min_x)))
-      and is_ascending(result.chords.map(chord => (chord.from.y, chord.from.x)))
-  }
-
-  // The counts are the polygon's own, and add up.
-  claim if succeeds { result.is_explained() and result.counts.describe(polygon) }
-  claim if succeeds { is_most_pairs(region, result.counts.matched_pairs) }
-
   // A polygon with a slanted edge is refused for that reason, and the edge that's named is slanted.
   claim every edge: EdgeId {
     if is_slanted(polygon, edge) { fails :slanted_edge(_) }
@@ -152,14 +127,17 @@ pub fn partition(polygon: Polygon, upright: Bool = false) -> Partition fails Pro
   claim if fails problem { is_first_problem(problem, polygon) }
 
   boundary = Boundary.of(polygon)
-  cut = cut_up(boundary, Boundary.image_of(polygon), upright)
+  var cut = cut_up(boundary, Boundary.image_of(polygon), upright)
   if not cover.is_exact(cut.rectangles, polygon) {
     panic("the rectangles don't cover the polygon exactly")
   }
 
-  counts = Counts.of(cut, polygon.holes.size)
-  if not counts.add_up_to(cut.rectangles.size) { panic("the counts don't explain the rectangles") }
-  Partition { rectangles: cut.rectangles, chords: cut.chords, counts }
+  cut.counts.holes = polygon.holes.size
+  if not cut.counts.add_up_to(cut.rectangles.size) {
+    panic("the counts don't explain the rectangles")
+  }
+
+  cut
 }
 
 // Returns the fewest rectangles that cover the area exactly, with no overlap. It may have separate
@@ -177,26 +155,10 @@ pub fn partition_area(area: Area, upright: Bool = false) -> AreaPartition fails 
 
   claim if fails problem { has_first_problem(area, problem) }
 
-  // The rectangles cover the area exactly, and no partition has fewer.
-  claim if succeeds { covers_exactly(result.rectangles, region) }
-  claim if succeeds { needs_at_least(region, result.rectangles.size) }
-
-  // The chords are chosen, the cuts are made and both are ordered just as for a polygon.
-  claim if succeeds { can_be_chosen(result.chords, region) }
-  claim if succeeds { allows_at_most(region, result.chords.size) }
-  claim if succeeds { prefers_vertical(result.chords, region) }
-  claim if succeeds {
-    every chord in result.chords { is_cut_along(result.rectangles, chord) }
-  }
-
-  claim if succeeds {
-    Layout { region, chords: result.chords, upright }.lists_blocks(result.rectangles)
-  }
-
-  claim if succeeds {
-    is_ascending(result.rectangles.map(rectangle => (rectangle.min_y, rectangle.min_x)))
-      and is_ascending(result.chords.map(chord => (chord.from.y, chord.from.x)))
-  }
+  // The answer is right just as a polygon's is, apart from `holes`.
+  // - That's worked out so that the counts add up. It's only tested that it's the area's own.
+  claim if succeeds { is_answer(without_pieces(result), region, upright) }
+  claim if succeeds { counts_add_up(without_pieces(result), result.pieces) }
 
   // Two rectangles are in one piece just if shared edges lead from one to the other.
   claim if succeeds {
@@ -206,16 +168,6 @@ pub fn partition_area(area: Area, upright: Bool = false) -> AreaPartition fails 
   }
 
   claim if succeeds { are_numbered_in_order(result.piece_of, result.pieces) }
-
-  // The counts add up, and those of corners, chords and pairs are the area's own.
-  // - The holes are worked out from the equation. That they're the area's own is only tested.
-  claim if succeeds { result.is_explained() }
-  claim if succeeds {
-    has_inward_corners(region, result.counts.inward_corners)
-      and has_chords(region, true, result.counts.horizontal_chords)
-      and has_chords(region, false, result.counts.vertical_chords)
-      and is_most_pairs(region, result.counts.matched_pairs)
-  }
 
   floor = areas.floor_of(area)
   cut = cut_up(
@@ -227,8 +179,8 @@ pub fn partition_area(area: Area, upright: Bool = false) -> AreaPartition fails 
   grouped = Pieces.of(cut.rectangles)
 
   // By Euler's formula, each cut either makes one more rectangle or opens up a hole.
-  cuts = cut.inward_corners - cut.chords.size
-  counts = Counts.of(cut, cuts - (cut.rectangles.size - grouped.count))
+  cuts = cut.counts.inward_corners - cut.chords.size
+  counts = Counts { ..cut.counts, holes: cuts - (cut.rectangles.size - grouped.count) }
   AreaPartition {
     rectangles: cut.rectangles,
     chords: cut.chords,
@@ -238,37 +190,19 @@ pub fn partition_area(area: Area, upright: Bool = false) -> AreaPartition fails 
   }
 }
 
-fn Counts.of(cut: Cutting, holes: Size) -> Counts {
-  Counts {
-    inward_corners: cut.inward_corners,
-    holes,
-    horizontal_chords: cut.horizontal_chords,
-    vertical_chords: cut.vertical_chords,
-    matched_pairs: cut.matched_pairs,
-    chosen_chords: cut.chords.size,
-  }
-}
-
 fn Counts.add_up_to(self, rectangle_count: Size) -> Bool {
   @chosen_chords + @matched_pairs == @horizontal_chords + @vertical_chords
     and rectangle_count + @chosen_chords + @holes == @inward_corners + 1
 }
 
-pub spec fn Partition.is_explained(self) -> Bool {
-  @rectangles.size == @counts.inward_corners - @counts.chosen_chords - @counts.holes + 1
-    and @chords.size == @counts.chosen_chords
-    and @chords.size == @counts.horizontal_chords + @counts.vertical_chords - @counts.matched_pairs
-}
+// Callers can use these three in their own claims.
+
+pub spec fn Partition.is_explained(self) -> Bool { counts_add_up(self, pieces: 1) }
 
 pub spec fn AreaPartition.is_explained(self) -> Bool {
-  @rectangles.size == @counts.inward_corners - @counts.chosen_chords - @counts.holes + @pieces
-    and @chords.size == @counts.chosen_chords
-    and @chords.size == @counts.horizontal_chords + @counts.vertical_chords - @counts.matched_pairs
+  counts_add_up(without_pieces(self), @pieces)
 }
 
 pub spec fn Counts.describe(self, polygon: Polygon) -> Bool {
-  @holes == polygon.holes.size
-    and has_inward_corners(:polygon(polygon), @inward_corners)
-    and has_chords(:polygon(polygon), true, @horizontal_chords)
-    and has_chords(:polygon(polygon), false, @vertical_chords)
+  @holes == polygon.holes.size and has_corners_and_chords(:polygon(polygon), self)
 }

@@ -1,5 +1,6 @@
 // Cuts a region into the fewest rectangles, given its boundary.
 
+import ../rectangles { Counts, Partition }
 import ./boundary { Boundary }
 import ./choice
 import ./chords
@@ -10,48 +11,20 @@ import ./proofs/pairs { partners_are_most }
 import ./proofs/regions { is_image_of }
 import ./proofs/spans { blocks_cover_exactly }
 import ./proofs/upright { upright_is_as_good }
-import ./shapes { Chord, Rectangle }
 import ./slicing
-import ./terms {
-  Layout, allows_at_most, can_be_chosen, covers_exactly, has_chords, has_inward_corners,
-  is_ascending, is_cut_along, is_most_pairs, needs_at_least, prefers_vertical,
-}
+import ./terms { Layout, counts_add_up, is_answer, is_cut_along }
 
-// All of an answer but its holes and its pieces.
-pub data Cutting {
-  rectangles: List<Rectangle>,
-  chords: List<Chord>,
-  inward_corners: Size,
-  horizontal_chords: Size,
-  vertical_chords: Size,
-  matched_pairs: Size,
-}
-
-// `image` is the boundary with x and y swapped. `partition` says in words what these claims do.
-pub fn cut_up(boundary: Boundary, image: Boundary, upright: Bool) -> Cutting {
+// `image` is the boundary with x and y swapped. A boundary only tells the pieces less the holes, so
+// the count of holes is left at 0 for the caller to fill in.
+pub fn cut_up(boundary: Boundary, image: Boundary, upright: Bool) -> Partition {
   proved require is_image_of(image.region, boundary.region)
 
   spec region = boundary.region
 
   claim never panics
   claim terminates
-  claim covers_exactly(result.rectangles, region)
-  claim needs_at_least(region, result.rectangles.size)
-  claim can_be_chosen(result.chords, region)
-  claim allows_at_most(region, result.chords.size)
-  claim prefers_vertical(result.chords, region)
-  claim every chord in result.chords { is_cut_along(result.rectangles, chord) }
-  claim Layout { region, chords: result.chords, upright }.lists_blocks(result.rectangles)
-  claim is_ascending(result.rectangles.map(rectangle => (rectangle.min_y, rectangle.min_x)))
-  claim is_ascending(result.chords.map(chord => (chord.from.y, chord.from.x)))
-  claim has_inward_corners(region, result.inward_corners)
-  claim has_chords(region, true, result.horizontal_chords)
-  claim has_chords(region, false, result.vertical_chords)
-  claim is_most_pairs(region, result.matched_pairs)
-  claim result.chords.size
-    == result.horizontal_chords + result.vertical_chords - result.matched_pairs
-  claim result.rectangles.size
-    == result.inward_corners - result.chords.size + boundary.euler_number()
+  claim is_answer(result, region, upright)
+  claim result.counts.holes == 0 and counts_add_up(result, boundary.euler_number())
 
   horizontals = chords.find_horizontal(boundary)
   verticals = chords.find_vertical(image, proof_only(region))
@@ -85,12 +58,14 @@ pub fn cut_up(boundary: Boundary, image: Boundary, upright: Bool) -> Cutting {
   corners = boundary.inward_corners()
   proof formula_is_lower_bound(boundary, corners.map(corner => corner.point), chosen.size)
 
-  Cutting {
-    rectangles,
-    chords: chosen,
+  counts = Counts {
     inward_corners: corners.size,
+    holes: 0,
     horizontal_chords: horizontals.size,
     vertical_chords: verticals.size,
     matched_pairs: selection.partners.count(partner => partner is not none),
+    chosen_chords: chosen.size,
   }
+
+  Partition { rectangles, chords: chosen, counts }
 }

@@ -17,7 +17,7 @@ import ./proofs/spans {
 }
 import ./proofs/upright { blocks_are_mirrored, choice_is_mirrored, mirrored_layout }
 import ./shapes { Chord, Rectangle, Region }
-import ./terms { Layout, can_be_chosen, is_ascending }
+import ./terms { Layout, can_be_chosen, lists_blocks_in_order }
 
 part proofs/slicing
 
@@ -33,8 +33,7 @@ pub fn slice(boundary: Boundary, chords: [Chord]) -> List<Rectangle> {
 
   claim never panics
   claim terminates
-  claim Layout { region: boundary.region, chords }.lists_blocks(result)
-  claim is_ascending(result.map(rectangle => (rectangle.min_y, rectangle.min_x)))
+  claim lists_blocks_in_order(result, Layout { region: boundary.region, chords })
 
   spec layout = Layout { region: boundary.region, chords }
   ends = wall_ends(boundary, chords)
@@ -81,8 +80,7 @@ pub fn slice_upright(
 
   claim never panics
   claim terminates
-  claim layout.lists_blocks(result)
-  claim is_ascending(result.map(rectangle => (rectangle.min_y, rectangle.min_x)))
+  claim lists_blocks_in_order(result, layout)
 
   proof choice_is_mirrored(image.region, region, chords)
   blocks = slice(image, chords.map(chord => chord.transposed()))

@@ -1,5 +1,7 @@
-// The terms in which the package's claims are stated. They use none of its code.
+// The terms in which the package's claims are stated. They use none of its code. The last of them
+// say what a right answer is, for polygons and areas alike.
 
+import ../rectangles { AreaPartition, Counts, Partition }
 import ./problems { AreaProblem, EdgeId, Problem, RingId }
 import ./shapes { Area, Bounds, Chord, Floor, Point, Polygon, Rectangle, Region }
 
@@ -493,4 +495,47 @@ pub spec fn are_numbered_in_order(numbers: [Size], count: Int) -> Bool {
     and every index, number in numbers {
       every lesser in 0..number { numbers[..index].has(lesser) }
     }
+}
+
+// The chords are a largest set, with the vertical ones preferred, in order of y and then of x.
+pub spec fn is_best_choice(chords: [Chord], region: Region) -> Bool {
+  can_be_chosen(chords, region)
+    and allows_at_most(region, chords.size)
+    and prefers_vertical(chords, region)
+    and is_ascending(chords.map(chord => (chord.from.y, chord.from.x)))
+}
+
+pub spec fn lists_blocks_in_order(blocks: [Rectangle], layout: Layout) -> Bool {
+  layout.lists_blocks(blocks) and is_ascending(blocks.map(block => (block.min_y, block.min_x)))
+}
+
+pub spec fn has_corners_and_chords(region: Region, counts: Counts) -> Bool {
+  has_inward_corners(region, counts.inward_corners)
+    and has_chords(region, true, counts.horizontal_chords)
+    and has_chords(region, false, counts.vertical_chords)
+}
+
+// The rectangles are the fewest that cover the region exactly. It's cut along the best choice of
+// chords, and otherwise the way that was asked for. Each count but `holes` is right.
+pub spec fn is_answer(cut: Partition, region: Region, upright: Bool) -> Bool {
+  Partition { rectangles, chords, counts } = cut
+  covers_exactly(rectangles, region)
+    and needs_at_least(region, rectangles.size)
+    and is_best_choice(chords, region)
+    and (every chord in chords { is_cut_along(rectangles, chord) })
+    and lists_blocks_in_order(rectangles, Layout { region, chords, upright })
+    and has_corners_and_chords(region, counts)
+    and is_most_pairs(region, counts.matched_pairs)
+    and counts.chosen_chords == chords.size
+}
+
+pub spec fn counts_add_up(cut: Partition, pieces: Int) -> Bool {
+  Partition { rectangles, chords, counts } = cut
+  rectangles.size == counts.inward_corners - counts.chosen_chords - counts.holes + pieces
+    and chords.size == counts.chosen_chords
+    and chords.size == counts.horizontal_chords + counts.vertical_chords - counts.matched_pairs
+}
+
+pub spec fn without_pieces(cut: AreaPartition) -> Partition {
+  Partition { rectangles: cut.rectangles, chords: cut.chords, counts: cut.counts }
 }

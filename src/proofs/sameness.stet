@@ -4,9 +4,9 @@ import ../choice { apart_never_meet }
 import ./regions { nothing_is_off_grid }
 import ../shapes { Chord, Point, Rectangle, Region }
 import ../terms {
-  Layout, allows_at_most, are_numbered_in_order, can_be_chosen, has_chords, has_inward_corners,
-  have_same_cells, is_ascending, is_chord_of, is_filled, is_horizontal, is_inward_corner,
-  is_most_pairs, lists_chords, lists_inward_corners, meet, prefers_vertical,
+  Layout, are_numbered_in_order, can_be_chosen, has_chords, has_inward_corners, have_same_cells,
+  is_best_choice, is_chord_of, is_filled, is_horizontal, is_inward_corner, is_most_pairs,
+  lists_blocks_in_order, lists_chords, lists_inward_corners, meet,
 }
 
 proof fn cell_is_same(a: Region, b: Region, x: Int, y: Int) {
@@ -99,14 +99,6 @@ pub proof fn pair_counts_agree(a: Region, b: Region, first: Int, second: Int) {
   }
 }
 
-// The chords are a largest set, with the vertical ones preferred, and are in order.
-pub spec fn is_best_choice(chords: [Chord], region: Region) -> Bool {
-  can_be_chosen(chords, region)
-    and allows_at_most(region, chords.size)
-    and prefers_vertical(chords, region)
-    and is_ascending(chords.map(chord => (chord.from.y, chord.from.x)))
-}
-
 // A list could hold one more chord, since each has two inward corners of its own.
 pub proof fn choice_has_room(region: Region, chords: [Chord], corner_count: Int) {
   require can_be_chosen(chords, region), has_inward_corners(region, corner_count)
@@ -177,10 +169,6 @@ proof fn block_is_same(a: Layout, b: Layout, block: Rectangle) {
       cell_is_same(a.region, b.region, line, at)
     }
   }
-}
-
-pub spec fn lists_blocks_in_order(blocks: [Rectangle], layout: Layout) -> Bool {
-  layout.lists_blocks(blocks) and is_ascending(blocks.map(block => (block.min_y, block.min_x)))
 }
 
 spec fn starts_before(a: Rectangle, b: Rectangle) -> Bool {
