@@ -25,7 +25,7 @@ pub fn improve(edit matching: Matching, take all_verticals: Pool) {
 
   claim never panics
   claim terminates
-  claim matching.is_valid() and has_same_chords(matching, old matching)
+  claim matching.is_valid() and matching.has_same_chords(old matching)
 
   of_horizontals = Meetings.of(matching.horizontals, all_verticals)
   of_verticals = meetings_of_verticals(matching)
@@ -37,10 +37,6 @@ pub fn improve(edit matching: Matching, take all_verticals: Pool) {
     settle(edit matching, owners)
     if matching.unmatched.size == unmatched_before { break }
   }
-}
-
-spec fn has_same_chords(a: Matching, b: Matching) -> Bool {
-  a.horizontals == b.horizontals and a.verticals == b.verticals
 }
 
 // The meetings are those of the matching's chords, with x and y swapped.
@@ -171,7 +167,7 @@ fn settle(edit matching: Matching, owners: [Int?]) {
   proved require matching.pairs_meet() and are_owners(owners, matching)
 
   claim never panics
-  claim matching.is_valid() and has_same_chords(matching, old matching)
+  claim matching.is_valid() and matching.has_same_chords(old matching)
 
   matching.partners.fill(none)
   matching.unmatched.clear()

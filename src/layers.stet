@@ -14,6 +14,10 @@ pub data Matching {
   unmatched: List<Int>,
 }
 
+pub spec fn Matching.has_same_chords(self, other: Matching) -> Bool {
+  @horizontals == other.horizontals and @verticals == other.verticals
+}
+
 // The chords run the right ways, and partners meet.
 pub spec fn Matching.pairs_meet(self) -> Bool {
   (every chord in @horizontals { is_horizontal(chord) })
@@ -91,8 +95,7 @@ pub spec fn Matching.misses_none(self, layers: [List<Int>], count: Int) -> Bool 
 
 // Returns the vertical chords that alternating paths reach, by how far away they are.
 pub fn Matching.reach(self, take unseen: Pool) -> List<List<Int>> {
-  proved require @is_valid() and unseen.verticals == @verticals
-  proved require every vertical in 0..@verticals.size { unseen.has(vertical) }
+  proved require @is_valid() and unseen.verticals == @verticals and unseen.is_full()
 
   claim never panics
   claim terminates

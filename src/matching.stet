@@ -8,6 +8,7 @@
 import ./auction
 import ./choice { apart_never_meet, is_matching, none_meet }
 import ./layers { Matching, are_layers, is_reached }
+import ./patience { Patience, Reach }
 import ./pool { Pool, is_poolable }
 import ./shapes { Chord }
 import ./terms { is_horizontal, never_meet }
@@ -49,7 +50,6 @@ pub fn select(horizontals: [Chord], verticals: [Chord]) -> Selection {
     == horizontals.size + verticals.size - result.partners.count(partner => partner is not none)
   claim keeps_verticals(result.chosen, horizontals, verticals)
 
-  var all_verticals = Pool.of_all(verticals)
   var matching = Matching {
     horizontals,
     verticals,
@@ -57,46 +57,57 @@ pub fn select(horizontals: [Chord], verticals: [Chord]) -> Selection {
     unmatched: List.filled_by(horizontals.size, index => index),
   }
 
-  // Setting up an auction costs about two full rounds, so it waits until slow ones have cost that.
-  var patience = 2 * verticals.size
+  layers = maximize(edit matching)
+  proof partners_differ(matching)
+  chosen = independent_chords(matching, layers)
+  proof unreached_are_enough(matching, layers, chosen)
+  Selection { chosen, partners: matching.partners }
+}
+
+// Runs rounds until no path ends at an unmatched chord, so that the matching is a largest one.
+// Returns the layers that the paths then reach.
+fn maximize(edit matching: Matching) -> List<List<Int>> {
+  proved require matching.is_valid() and are_parallel(matching.horizontals, matching.verticals)
+
+  claim never panics
+  claim terminates
+  claim matching.is_valid() and matching.has_same_chords(old matching)
+  claim matching.reaches_all(result) and matching.misses_none(result, result.size + 1)
+  claim are_all_matched(matching, result)
+
+  var all_verticals = Pool.of_all(matching.verticals)
+  var patience = Patience.new(matching.verticals.size)
   loop {
-    decreases (Int(patience > 0), matching.unmatched.size)
+    invariant matching.is_valid() and matching.has_same_chords(old matching)
+    invariant all_verticals.verticals == matching.verticals and all_verticals.is_full()
+    decreases (Int(not patience.has_run_out()), matching.unmatched.size)
 
     layers = matching.reach(copy all_verticals)
-    (reached, ends) = count_reached(matching, layers)
-    if ends == 0 {
-      proof partners_differ(matching)
-      chosen = independent_chords(matching, layers)
-      proof unreached_are_enough(matching, layers, chosen)
-      return Selection { chosen, partners: matching.partners }
-    }
+    reach = count_reached(matching, layers)
+    if reach.ends == 0 { return layers }
 
-    starts = matching.unmatched.size
     grow(edit matching, layers)
-
-    // A round is slow if it adds under two thirds of the pairs that its starts and ends allow.
-    is_slow = 3 * (starts - matching.unmatched.size) < 2 * min(starts, ends)
-    if is_slow and patience > 0 {
-      // Even a round that reaches few chords has to copy the pool.
-      patience -= reached + verticals.size / 8
-      if patience <= 0 {
-        // The auction uses the pool up, so that both needn't be in memory at once.
-        auction.improve(edit matching, all_verticals)
-        all_verticals = Pool.of_all(verticals)
-      }
+    if patience.runs_out_after(reach, pairs_added: reach.starts - matching.unmatched.size) {
+      // The auction uses the pool up, so that both needn't be in memory at once.
+      auction.improve(edit matching, all_verticals)
+      all_verticals = Pool.of_all(matching.verticals)
     }
   }
 }
 
-// Returns how many chords the layers have, and how many of those are unmatched.
-fn count_reached(matching: Matching, layers: [List<Int>]) -> (Size, Size) {
+fn count_reached(matching: Matching, layers: [List<Int>]) -> Reach {
   proved require matching.pairs_meet() and are_layers(layers, matching.verticals)
 
   claim never panics
-  claim (result.1 == 0) == are_all_matched(matching, layers)
+  claim result.starts == matching.unmatched.size
+  claim (result.ends == 0) == are_all_matched(matching, layers)
 
   reached = layers.flat_map(layer => layer)
-  (reached.size, reached.count(vertical => matching.partners[vertical] is none))
+  Reach {
+    starts: matching.unmatched.size,
+    verticals: reached.size,
+    ends: reached.count(vertical => matching.partners[vertical] is none),
+  }
 }
 
 spec fn are_all_matched(matching: Matching, layers: [List<Int>]) -> Bool {
@@ -116,9 +127,7 @@ fn grow(edit matching: Matching, layers: [List<Int>]) {
 
   claim never panics
   claim terminates
-  claim matching.is_valid()
-    and matching.horizontals == old matching.horizontals
-    and matching.verticals == old matching.verticals
+  claim matching.is_valid() and matching.has_same_chords(old matching)
   claim matching.unmatched.size < old matching.unmatched.size
 
   var pools = List<Pool>()
