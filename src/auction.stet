@@ -9,7 +9,7 @@
 
 import ./layers { Matching }
 import ./meetings { Meetings }
-import ./pool { Pool, is_poolable }
+import ./pool { Pool, is_poolable_transposed }
 
 // The prices drift from the true distances, so they're set afresh after this many bids for each
 // chord that's in reach.
@@ -21,14 +21,14 @@ data Round { prices: List<Int>, bidders: Deque<Int>, max_bids: Int }
 pub fn improve(edit matching: Matching, take all_verticals: Pool) {
   proved require matching.is_valid() and all_verticals.verticals == matching.verticals
   proved require all_verticals.is_full()
-  proved require every chord in matching.horizontals { is_poolable(chord.transposed()) }
+  proved require every chord in matching.horizontals { is_poolable_transposed(chord) }
 
   claim never panics
   claim terminates
   claim matching.is_valid() and matching.has_same_chords(old matching)
 
-  of_horizontals = Meetings.of(matching.horizontals, all_verticals)
-  of_verticals = meetings_of_verticals(matching)
+  of_horizontals = Meetings.of_horizontals(matching.horizontals, all_verticals)
+  of_verticals = Meetings.of_verticals(matching.verticals, matching.horizontals)
 
   // With no more rounds than this, the worst case is no worse than Hopcroft and Karp's.
   for _ in 0..matching.verticals.size.isqrt() {
@@ -39,30 +39,17 @@ pub fn improve(edit matching: Matching, take all_verticals: Pool) {
   }
 }
 
-// The meetings are those of the matching's chords, with x and y swapped.
-spec fn are_transposed(meetings: Meetings, matching: Matching) -> Bool {
-  meetings.horizontals == matching.verticals.map(chord => chord.transposed())
-    and meetings.verticals == matching.horizontals.map(chord => chord.transposed())
-}
-
-fn meetings_of_verticals(matching: Matching) -> Meetings {
-  proved require matching.pairs_meet()
-  proved require every chord in matching.horizontals { is_poolable(chord.transposed()) }
-
-  claim never panics
-  claim terminates
-  claim are_transposed(result, matching)
-
-  pool = Pool.of_all(matching.horizontals.map(chord => chord.transposed()))
-  Meetings.of(matching.verticals.map(chord => chord.transposed()), pool)
+// The meetings have a list for each of the matching's vertical chords.
+spec fn are_of_verticals(meetings: Meetings, matching: Matching) -> Bool {
+  meetings.chords == matching.verticals and meetings.others == matching.horizontals
 }
 
 // Prices each horizontal chord by the shortest alternating path to it from an unmatched one. The
 // bidders are the unmatched vertical chords that such paths reach.
 fn open_round(matching: Matching, of_horizontals: Meetings, of_verticals: Meetings) -> Round {
-  proved require matching.is_valid() and are_transposed(of_verticals, matching)
-  proved require of_horizontals.horizontals == matching.horizontals
-    and of_horizontals.verticals == matching.verticals
+  proved require matching.is_valid() and are_of_verticals(of_verticals, matching)
+  proved require of_horizontals.chords == matching.horizontals
+    and of_horizontals.others == matching.verticals
 
   claim never panics
   claim terminates
@@ -109,7 +96,7 @@ spec fn are_owners(owners: [Int?], matching: Matching) -> Bool {
 
 // Returns each horizontal chord's owner at the end of the round.
 fn take_bids(take round: Round, matching: Matching, of_verticals: Meetings) -> List<Int?> {
-  proved require matching.pairs_meet() and are_transposed(of_verticals, matching)
+  proved require matching.pairs_meet() and are_of_verticals(of_verticals, matching)
   proved require round.prices.size == matching.horizontals.size
   proved require every bidder in round.bidders { 0 <= bidder < matching.verticals.size }
 
@@ -142,8 +129,8 @@ data Bid { horizontal: Int, price: Int }
 // A bidder takes its cheapest chord. If it were outbid it would go to the next cheapest, so that
 // sets the new price.
 fn best_bid(bidder: Int, of_verticals: Meetings, prices: [Int], limit: Size) -> Bid? {
-  proved require 0 <= bidder < of_verticals.horizontals.size
-  proved require prices.size == of_verticals.verticals.size
+  proved require 0 <= bidder < of_verticals.chords.size
+  proved require prices.size == of_verticals.others.size
 
   claim never panics
   claim terminates

@@ -3,7 +3,7 @@
 
 import ./boundary { Boundary, opens_left }
 import ./matching { are_parallel }
-import ./pool { is_poolable }
+import ./pool { is_poolable, is_poolable_transposed }
 import ./proofs/regions {
   can_be_cut, chord_is_mirrored, is_image_of, nothing_is_at_right, nothing_is_at_top,
   nothing_is_off_grid,

@@ -9,7 +9,7 @@ import ./auction
 import ./choice { apart_never_meet, is_matching, none_meet }
 import ./layers { Matching, are_layers, is_reached }
 import ./patience { Patience, Reach }
-import ./pool { Pool, is_poolable }
+import ./pool { Pool, is_poolable, is_poolable_transposed }
 import ./shapes { Chord }
 import ./terms { is_horizontal, never_meet }
 
@@ -18,8 +18,10 @@ part proofs/matching
 // `partners` is a largest matching. For each vertical chord, it has a horizontal one's index.
 pub data Selection { chosen: List<Chord>, partners: List<Int?> }
 
+// Chords that run the same way never meet. The rounds put the vertical ones in pools, and the
+// auction does that with the horizontal ones too.
 pub spec fn are_parallel(horizontals: [Chord], verticals: [Chord]) -> Bool {
-  (every chord in horizontals { is_horizontal(chord) and is_poolable(chord.transposed()) })
+  (every chord in horizontals { is_poolable_transposed(chord) })
     and (every chord in verticals { is_poolable(chord) })
     and none_meet(horizontals)
     and none_meet(verticals)

@@ -1,7 +1,7 @@
-// Lists the vertical chords that each horizontal one meets, so that they can be read many times
-// with no search. The lists share their storage, so n chords take O(n log n) memory.
+// Lists the chords that each horizontal one meets, or each vertical one, so that they can be read
+// many times with no search. The lists share their storage, so n chords take O(n log n) memory.
 
-import ./pool { Group, Pool }
+import ./pool { Group, Pool, is_poolable_transposed }
 import ./shapes { Chord }
 import ./terms { is_horizontal, meet }
 
@@ -10,49 +10,48 @@ import ./terms { is_horizontal, meet }
 const short_list = 512
 
 pub type Meetings {
-  // Indexes in `verticals`, of which each group is a range.
+  // Indexes in `others`, of which each group is a range.
   numbers: List<Int>,
   groups: List<Group>,
-  // Where each horizontal chord's groups start, and lastly where they all end.
+  // Where each chord's groups start, and lastly where they all end.
   starts: List<Int>,
-  pub readonly horizontals: ProofOnly<List<Chord>>,
-  pub readonly verticals: ProofOnly<List<Chord>>,
+  // Each of `chords` has a list of the `others` that it meets. Those run the other way.
+  pub readonly chords: ProofOnly<List<Chord>>,
+  pub readonly others: ProofOnly<List<Chord>>,
 }
-  claim are_grouped(@horizontals, @starts, @groups, @numbers, @verticals)
+  claim are_grouped(@chords, @starts, @groups, @numbers, @others)
 
-spec fn all_meet(horizontal: Chord, group: Group, numbers: [Int], verticals: [Chord]) -> Bool {
+spec fn all_meet(chord: Chord, group: Group, numbers: [Int], others: [Chord]) -> Bool {
   group.start <= group.end <= numbers.size and every at in group.start..group.end {
-    0 <= numbers[at] < verticals.size and meet(horizontal, verticals[numbers[at]])
+    0 <= numbers[at] < others.size and meet(chord, others[numbers[at]])
   }
 }
 
 spec fn are_grouped(
-  horizontals: [Chord],
+  chords: [Chord],
   starts: [Int],
   groups: [Group],
   numbers: [Int],
-  verticals: [Chord],
+  others: [Chord],
 ) -> Bool {
-  starts.size == horizontals.size + 1 and every index, chord in horizontals {
+  starts.size == chords.size + 1 and every index, chord in chords {
     0 <= starts[index] <= starts[index + 1] <= groups.size
       and every at in starts[index]..starts[index + 1] {
-        all_meet(chord, groups[at], numbers, verticals)
+        all_meet(chord, groups[at], numbers, others)
       }
   }
 }
 
-pub spec fn Meetings.meets(self, horizontal: Int, vertical: Int) -> Bool {
-  0 <= horizontal < @horizontals.size
-    and 0 <= vertical < @verticals.size
-    and meet(@horizontals[horizontal], @verticals[vertical])
+pub spec fn Meetings.meets(self, index: Int, other: Int) -> Bool {
+  0 <= index < @chords.size and 0 <= other < @others.size and meet(@chords[index], @others[other])
 }
 
-pub fn Meetings.of(horizontals: [Chord], take pool: Pool) -> Meetings {
+pub fn Meetings.of_horizontals(horizontals: [Chord], take pool: Pool) -> Meetings {
   proved require pool.is_full() and every chord in horizontals { is_horizontal(chord) }
 
   claim never panics
   claim terminates
-  claim result.horizontals == horizontals and result.verticals == pool.verticals
+  claim result.chords == horizontals and result.others == pool.verticals
 
   numbers = pool.entry_numbers()
   var groups = List<Group>(), starts: List<Int> = [0], found = List<Group>()
@@ -72,29 +71,36 @@ pub fn Meetings.of(horizontals: [Chord], take pool: Pool) -> Meetings {
     starts.push(groups.size)
   }
 
-  Meetings {
-    numbers,
-    groups,
-    starts,
-    horizontals: proof_only(horizontals),
-    verticals: pool.verticals,
-  }
+  Meetings { numbers, groups, starts, chords: proof_only(horizontals), others: pool.verticals }
 }
 
-// The group is part of this horizontal chord's list.
-pub spec fn Meetings.is_group_of(self, horizontal: Int, group: Group) -> Bool {
-  0 <= horizontal < @horizontals.size
-    and all_meet(@horizontals[horizontal], group, @numbers, @verticals)
-}
-
-// Returns the parts of a horizontal chord's list, none of which is empty.
-pub fn Meetings.groups_of(self, horizontal: Int) -> [Group] {
-  proved require 0 <= horizontal < @horizontals.size
+// A pool only holds vertical chords, so this swaps x and y, which doesn't change which chords meet.
+pub fn Meetings.of_verticals(verticals: [Chord], horizontals: [Chord]) -> Meetings {
+  proved require every chord in verticals { not is_horizontal(chord) }
+  proved require every chord in horizontals { is_poolable_transposed(chord) }
 
   claim never panics
-  claim every group in result { @is_group_of(horizontal, group) }
+  claim terminates
+  claim result.chords == verticals and result.others == horizontals
 
-  @groups[@starts[horizontal]..@starts[horizontal + 1]]
+  pool = Pool.of_all(horizontals.map(chord => chord.transposed()))
+  swapped = Meetings.of_horizontals(verticals.map(chord => chord.transposed()), pool)
+  Meetings { ..swapped, chords: proof_only(verticals), others: proof_only(horizontals) }
+}
+
+// The group is part of this chord's list.
+pub spec fn Meetings.is_group_of(self, index: Int, group: Group) -> Bool {
+  0 <= index < @chords.size and all_meet(@chords[index], group, @numbers, @others)
+}
+
+// Returns the parts of a chord's list, none of which is empty.
+pub fn Meetings.groups_of(self, index: Int) -> [Group] {
+  proved require 0 <= index < @chords.size
+
+  claim never panics
+  claim every group in result { @is_group_of(index, group) }
+
+  @groups[@starts[index]..@starts[index + 1]]
 }
 
 pub fn Meetings.members(self, group: Group) -> [Int] { @numbers[group.start..group.end] }

@@ -38,6 +38,11 @@ pub spec fn is_poolable(chord: Chord) -> Bool {
   chord.from.x == chord.to.x and chord.to.y < Int.max_value()
 }
 
+// The same with x and y swapped, which is how Meetings puts horizontal chords in a pool.
+pub spec fn is_poolable_transposed(chord: Chord) -> Bool {
+  is_horizontal(chord) and chord.to.x < Int.max_value()
+}
+
 pub spec fn can_be_pooled(verticals: [Chord], numbers: [Int]) -> Bool {
   numbers.all_distinct(number => number) and every number in numbers {
     0 <= number < verticals.size and is_poolable(verticals[number])

@@ -55,7 +55,7 @@ pub proof fn chords_are_parallel(horizontals: [Chord], verticals: [Chord], regio
 
   claim are_parallel(horizontals, verticals)
 
-  prove every chord in horizontals { is_poolable(chord.transposed()) } by {
+  prove every chord in horizontals { is_poolable_transposed(chord) } by {
     nothing_is_at_right(region, chord.to.y)
     nothing_is_at_right(region, chord.to.y - 1)
   }
