@@ -2,7 +2,7 @@
 // rectangles can all be seen as patches.
 
 import sorted { SortedMap }
-import ./maps { put_entry }
+import ./maps { last_at_most, put_entry }
 import ./shapes { Point }
 
 // The pairs of whole numbers between the given bounds, which are all included.
@@ -63,7 +63,7 @@ fn sweep_upward(patches: [Patch]) -> (Size, Size)? {
       invariant holds_all_reaching(skyline, patches, index, patch.min_y)
       decreases skyline.size
 
-      (key, below) = entry_at_or_before(skyline, patch.max_x) else break
+      (key, below) = last_at_most(skyline, patch.max_x) else break
       if patches[below].max_x < patch.min_x { break }
       if patches[below].max_y >= patch.min_y { return (below, index) }
       _ = skyline.remove(key)
@@ -91,16 +91,4 @@ spec fn holds_all_reaching(map: SortedMap<Int, Int>, patches: [Patch], count: In
   every index, patch in patches {
     if index < count and patch.max_y >= y { map.get(patch.min_x) == index }
   }
-}
-
-fn entry_at_or_before(map: SortedMap<Int, Int>, limit: Int) -> (Int, Int)? {
-  proved require map.is_valid()
-
-  claim if result is some((key, value)) { key <= limit and map.get(key) == value }
-  claim every other: Int {
-    if other <= limit and map.get(other) is not none { result is some((key, _)) and other <= key }
-  }
-
-  for entry in map.iter().at_most(limit).descending() { return (entry.key, entry.value) }
-  none
 }

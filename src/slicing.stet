@@ -10,7 +10,7 @@ import ./boundary { Boundary }
 import ./faces {
   Face, WallEnd, are_left_to_right, has_face, is_change, list_changes, unpaired, wall_ends,
 }
-import ./maps { put_entry }
+import ./maps { last_at_most, put_entry }
 import ./proofs/regions { is_image_of }
 import ./proofs/spans {
   can_be_sliced, cell_is_in_span, look_in_span, span_end, span_start, spans_are_apart, stack_grows,
@@ -272,18 +272,6 @@ fn span_at(spans: Spans, face: Face, layout: ProofOnly<Layout>, y: ProofOnly<Int
 
   (_, nearest) = try last_at_most(spans, face)
   if face <= nearest.end { nearest } else { none }
-}
-
-fn last_at_most(map: Spans, limit: Face) -> (Face, Span)? {
-  proved require map.is_valid()
-
-  claim if result is some((key, value)) { key <= limit and map.get(key) == value }
-  claim every other: Face {
-    if other <= limit and map.get(other) is not none { result is some((key, _)) and other <= key }
-  }
-
-  for entry in map.iter().at_most(limit).descending() { return (entry.key, entry.value) }
-  none
 }
 
 // Starts a span between each pair of faces.

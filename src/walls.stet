@@ -1,7 +1,7 @@
 // Vertical walls, and the horizontal rays that hit them.
 
 import sorted { SortedMap }
-import ./maps { put_entry }
+import ./maps { last_at_most, put_entry }
 import ./shapes { Point }
 
 pub type Side = left | right
@@ -70,7 +70,8 @@ pub fn cast_left(walls: [Wall], origins: [Point]) -> List<Size?> {
       invariant is_front(started, walls, rising, count, origin.y) and hit is none
       decreases started.size
 
-      (x, index) = entry_before(started, origin.x) else break
+      if origin.x == Int.min_value() { break }  // No wall can be further left.
+      (x, index) = last_at_most(started, origin.x - 1) else break
       if walls[index].max_y >= origin.y {
         hit = index
         break
@@ -118,16 +119,4 @@ spec fn is_front(
         map.get(wall.x) is some(index) and walls[index].max_y >= wall.max_y
       }
     }
-}
-
-fn entry_before(map: SortedMap<Int, Int>, limit: Int) -> (Int, Int)? {
-  proved require map.is_valid()
-
-  claim if result is some((key, value)) { key < limit and map.get(key) == value }
-  claim every other: Int {
-    if other < limit and map.get(other) is not none { result is some((key, _)) and other <= key }
-  }
-
-  for entry in map.iter().less_than(limit).descending() { return (entry.key, entry.value) }
-  none
 }

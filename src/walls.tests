@@ -6,6 +6,12 @@ test "a ray hits either end of a wall, but not the wall that it starts on" {
   expect cast_left(walls, origins) == [none, 0, 0, none, none]
 }
 
+test "a ray from the least x hits nothing" {
+  x = Int.min_value()
+  walls = [Wall { x, min_y: 1, max_y: 3, inside: :right }]
+  expect cast_left(walls, [Point { x, y: 2 }, Point { x: x + 1, y: 2 }]) == [none, 0]
+}
+
 test "each ray hits the wall that a search of all of them finds" (seed: u32) {
   var rng = random.new(seed), walls = List<Wall>()
   for x in 0..8 {
