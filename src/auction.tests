@@ -1,6 +1,5 @@
-import random
 import ./shapes { Chord }
-import /tests/samples { horizontal, parallel_chords, share_a_point, vertical }
+import /tests/samples { horizontal, random_chords, share_a_point, vertical }
 
 // Each vertical chord takes the first horizontal one that it can.
 fn greedy(horizontals: [Chord], verticals: [Chord]) -> Matching {
@@ -14,10 +13,7 @@ fn greedy(horizontals: [Chord], verticals: [Chord]) -> Matching {
 }
 
 test "an auction never loses a pair" (seed: u32) {
-  var rng = random.new(seed)
-  count = rng.below(40)
-  horizontals = parallel_chords(edit rng, count, horizontal)
-  verticals = parallel_chords(edit rng, count, vertical)
+  (horizontals, verticals) = random_chords(seed)
   var matching = greedy(horizontals, verticals)
   unmatched_before = matching.unmatched
   improve(edit matching, Pool.of_all(verticals))

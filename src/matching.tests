@@ -1,6 +1,5 @@
 import graph
-import random
-import /tests/samples { horizontal, parallel_chords, share_a_point, vertical }
+import /tests/samples { horizontal, random_chords, share_a_point, vertical }
 
 expect select([], []).chosen.is_empty()
 
@@ -51,10 +50,7 @@ fn expect_largest_choice(horizontals: [Chord], verticals: [Chord]) {
 }
 
 test "the chosen chords don't meet, and each pair of a largest matching loses one" (seed: u32) {
-  var rng = random.new(seed)
-  count = rng.below(40)
-  horizontals = parallel_chords(edit rng, count, horizontal)
-  verticals = parallel_chords(edit rng, count, vertical)
+  (horizontals, verticals) = random_chords(seed)
   expect_largest_choice(horizontals, verticals)
 }
 

@@ -1,5 +1,4 @@
-import random
-import /tests/samples { horizontal, parallel_chords, share_a_point, vertical }
+import /tests/samples { horizontal, random_chords, share_a_point, vertical }
 
 fn Meetings.list(self, index: Int) -> List<Int> {
   @groups_of(index).flat_map(group => copy @members(group))
@@ -14,10 +13,7 @@ fn expect_lists(meetings: Meetings, chords: [Chord], others: [Chord]) {
 }
 
 test "each list has just the chords that a plain search finds" (seed: u32) {
-  var rng = random.new(seed)
-  count = rng.below(40)
-  horizontals = parallel_chords(edit rng, count, horizontal)
-  verticals = parallel_chords(edit rng, count, vertical)
+  (horizontals, verticals) = random_chords(seed)
   expect_lists(Meetings.of_horizontals(horizontals, Pool.of_all(verticals)), horizontals, verticals)
   expect_lists(Meetings.of_verticals(verticals, horizontals), verticals, horizontals)
 }

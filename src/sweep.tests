@@ -1,12 +1,8 @@
 import ./areas { floor_of }
 import ./shapes { Area }
-import /tests/samples { mask }
+import /tests/samples { edge, mask }
 
 fn edges_of(area: Area) -> List<Edge> { find_edges(floor_of(area), proof_only(:area(area))) }
-
-fn edge(x: Int, min_y: Int, max_y: Int, inside: Side) -> Edge {
-  Edge { wall: Wall { x, min_y, max_y, inside }, is_bottom_inward: false, is_top_inward: false }
-}
 
 test "an L has three vertical edges, however its boxes overlap or are cut" {
   area = each(

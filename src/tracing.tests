@@ -1,8 +1,4 @@
-import /tests/samples { box, ell }
-
-fn edge(x: Int, min_y: Int, max_y: Int, inside: Side) -> Edge {
-  Edge { wall: Wall { x, min_y, max_y, inside }, is_bottom_inward: false, is_top_inward: false }
-}
+import /tests/samples { box, edge, ell }
 
 test "an L has three vertical edges, whichever way its outline runs" {
   outline = each(ell, ell.reversed())

@@ -3,6 +3,8 @@
 import random { Rng }
 import rectangles { Counts }
 import /src/shapes { Area, Chord, Point, Rectangle }
+import /src/tracing { Edge }
+import /src/walls { Side, Wall }
 
 pub const ell: List<(Int, Int)> = [(0, 0), (4, 0), (4, 2), (2, 2), (2, 4), (0, 4)]
 
@@ -51,6 +53,11 @@ pub fn vertical(x: Int, min_y: Int, max_y: Int) -> Chord {
   Chord { from: Point { x, y: min_y }, to: Point { x, y: max_y } }
 }
 
+// Neither of its corners is inward.
+pub fn edge(x: Int, min_y: Int, max_y: Int, inside: Side) -> Edge {
+  Edge { wall: Wall { x, min_y, max_y, inside }, is_bottom_inward: false, is_top_inward: false }
+}
+
 // Returns up to `count` chords in a small space, no two of which meet. `make` is `horizontal` or
 // `vertical`.
 pub fn parallel_chords(edit rng: Rng, count: Int, make: fn(Int, Int, Int) -> Chord) -> List<Chord> {
@@ -62,6 +69,14 @@ pub fn parallel_chords(edit rng: Rng, count: Int, make: fn(Int, Int, Int) -> Cho
   }
 
   chords
+}
+
+// Returns some horizontal chords, and some vertical ones in the same space.
+pub fn random_chords(seed: u32) -> (List<Chord>, List<Chord>) {
+  var rng = random.new(seed)
+  count = rng.below(40)
+  horizontals = parallel_chords(edit rng, count, horizontal)
+  (horizontals, parallel_chords(edit rng, count, vertical))
 }
 
 pub fn share_a_point(a: Chord, b: Chord) -> Bool {
