@@ -13,7 +13,7 @@ import ./faces {
 import ./maps { last_at_most, put_entry }
 import ./proofs/regions { is_image_of }
 import ./proofs/spans {
-  can_be_sliced, cell_is_in_span, look_in_span, span_end, span_start, spans_are_apart, stack_grows,
+  can_be_sliced, cell_is_in_span, look_in_span, span_end, span_start, spans_are_apart,
 }
 import ./proofs/upright { blocks_are_mirrored, choice_is_mirrored, mirrored_layout }
 import ./shapes { Chord, Rectangle, Region }

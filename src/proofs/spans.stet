@@ -28,30 +28,6 @@ pub proof fn spans_are_apart(
   }
 }
 
-pub proof fn stacks_are_apart(
-  layout: Layout,
-  start: Int,
-  end: Int,
-  bottom: Int,
-  other_bottom: Int,
-  top: Int,
-) {
-  claim if layout.is_stack(start, end, bottom, top)
-      and layout.is_stack(start, end, other_bottom, top) {
-    bottom == other_bottom
-  }
-}
-
-pub proof fn stack_grows(layout: Layout, start: Int, end: Int, bottom: Int, top: Int) {
-  claim layout.is_stack(start, end, bottom, top + 1)
-    == (layout.is_span(start, end, top)
-      and if bottom == top {
-        not layout.is_span(start, end, top - 1)
-      } else {
-        layout.is_stack(start, end, bottom, top)
-      })
-}
-
 pub spec fn span_start(layout: Layout, x: Int, y: Int) -> Int {
   opaque
 
