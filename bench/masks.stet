@@ -7,6 +7,8 @@ pub fn drawn_by(width: Int, height: Int, is_filled: fn(Int, Int) -> Bool) -> Are
   Area.of_mask(List.filled_by(height, y => List.filled_by(width, x => is_filled(x, y))))
 }
 
+pub fn checkerboard(side: Int) -> Area { drawn_by(side, side, (x, y) => (x + y) % 2 == 0) }
+
 pub fn lattice(side: Int, shift: Int, spacing: Int) -> Area {
   drawn_by(side, side, (x, y) => (x + shift * y) % spacing != 0)
 }

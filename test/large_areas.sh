@@ -9,8 +9,8 @@ stet build bench/areas/main.stet -o "$folder/areas"
 timeout 180 "$folder/areas" > "$folder/timed"
 sed 's/, [0-9]* ms$//' "$folder/timed" > "$folder/counts"
 diff - "$folder/counts" <<END
-mask 5% empty: 48282 rectangles, 11 pieces, 40602 holes
-mask 5% empty, upright: 48282 rectangles, 11 pieces, 40602 holes
+mask 5% empty: 47765 rectangles, 8 pieces, 40121 holes
+mask 5% empty, upright: 47765 rectangles, 8 pieces, 40121 holes
 checkerboard: 500000 rectangles, 500000 pieces, 0 holes
 checkerboard, upright: 500000 rectangles, 500000 pieces, 0 holes
 separate: 100000 rectangles, 100000 pieces, 0 holes

@@ -1,8 +1,9 @@
 // Times the package on one large pattern, which the first argument names. If `upright` follows, it
 // asks for upright cuts.
 
-import rectangles { Area, Counts, Polygon, partition, partition_area }
+import rectangles { Area, Counts, partition, partition_area }
 import /bench/masks { dithered, drawn_by, lattice, speckled }
+import /bench/polygons { perforated_sheet }
 
 fn area_named(name: Str) -> Area? {
   match name {
@@ -18,18 +19,6 @@ fn area_named(name: Str) -> Area? {
   }
 }
 
-// A shifted lattice of holes, with a million corners.
-fn perforated_sheet() -> Polygon {
-  var holes = List<List<(Int, Int)>>()
-  for y in 1..=1_414 {
-    for x in 1..=1_414 {
-      if (x + 3 * y) % 8 == 0 { holes.push([(x, y), (x + 1, y), (x + 1, y + 1), (x, y + 1)]) }
-    }
-  }
-
-  Polygon.of([(0, 0), (1_416, 0), (1_416, 1_416), (0, 1_416)], holes)
-}
-
 fn report(rectangles: Size, counts: Counts, pieces: Size, start: MonotonicTime) {
   Console.print(
     "{rectangles} rectangles, {counts.inward_corners} inward corners, {counts.chosen_chords} chords, {counts.holes} holes, {pieces} pieces"
@@ -42,7 +31,7 @@ fn main() -> u8 {
   name = args.first() else ""
   upright = args.has("upright")
   if name == "sheet" {
-    sheet = perforated_sheet()
+    sheet = perforated_sheet(1_416)
     start = Clock.monotonic()
     cut = partition(sheet, upright)
     report(cut.rectangles.size, cut.counts, 1, start)

@@ -1,3 +1,5 @@
+import rectangles { partition }
+
 test "a staircase of 100,000 corners takes a rectangle for each step" {
   expect partition(staircase(50_000)).rectangles.size == 50_000
 }
