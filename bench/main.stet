@@ -1,33 +1,34 @@
-// Times the package on large polygons that are hard in different ways. The argument is roughly how
-// many corners each should have.
+// Times the package on a large input that inputs.stet names, or on masks that are drawn at random.
 
-import rectangles { Polygon, partition }
-import ./polygons { gear, sieve, staircase }
+import ./drawn
+import ./inputs { input_named }
+import ./timing { Timing, peak_megabytes, time_cut }
 
-fn measure(name: Str, polygon: Polygon) {
-  corners = polygon.outline.size + polygon.holes.sum(hole => hole.size)
-  for upright in [false, true] {
-    start = Clock.monotonic()
-    cut = partition(polygon, upright)
-    elapsed = Clock.monotonic() - start
+fn usage() -> u8 {
+  Log.line("usage: bench NAME [CORNERS] [upright], or bench drawn [SEED]")
+  Log.line("The names are in bench/inputs.stet, and CORNERS is at least 100.")
+  2
+}
 
-    label = if upright { "{name}, upright" } else { "{name}" }
-    Console.print("{label}: {corners} corners, {cut.rectangles.size} rectangles, {elapsed.ms()} ms")
-  }
+fn time_named(name: Str, corners: Int, upright: Bool) -> u8 {
+  if corners < 100 { return usage() }
+  input = input_named(name, corners) else return usage()
+  Timing { ms, rectangles, counts, pieces } = time_cut(input, upright)
+  Console.print(
+    "{rectangles} rectangles, {counts.inward_corners} inward corners,"
+      + " {counts.chosen_chords} chords, {counts.holes} holes, {pieces} pieces"
+  )
+  Log.line("{ms} ms, {peak_megabytes()} MB")
+  0
 }
 
 fn main() -> u8 {
-  corners = Env.args().first()?.to_int() else 0
-  if corners < 100 {
-    Log.line("usage: bench CORNERS, which is at least 100")
-    return 2
+  args = Env.args().map(arg => arg.utf8_lossy())
+  name = args.first() else return usage()
+  number = args.get(1)?.to_int()
+  if name == "drawn" {
+    return if drawn.are_all_fast(seed: number else 1) { 0 } else { 1 }
   }
 
-  measure("staircase", staircase(corners / 2))
-  measure("gear", gear(corners / 16))
-  for percent in [100, 99, 90, 50, 5] {
-    measure("sieve at {percent}%", sieve((corners * 25 / percent).isqrt(), percent))
-  }
-
-  0
+  time_named(name, corners: number else 1_000_000, upright: args.has("upright"))
 }

@@ -1,10 +1,9 @@
-// Draws lattices, dithered grays and speckles at random, and fails if any takes much longer than an
-// unshifted lattice of its size. The argument is a seed.
+// Draws lattices, dithered grays and speckles at random, to look for one that's slow.
 
 import random { Rng }
-import rectangles { Area, partition_area }
-import unix { Process }
-import /bench/masks { dithered, drawn_by, speckled }
+import rectangles { Area }
+import ./masks { dithered, drawn_by, speckled }
+import ./timing { time_cut }
 
 const side = 1_000
 
@@ -34,20 +33,15 @@ fn any_noise(edit rng: Rng) -> (Text, Area) {
   }
 }
 
-// Unlike the clock, this isn't thrown by other programs that share the machine.
-fn processor_ms() -> Int {
-  :ok(user, system, _) = Process.resource_usage() else panic("the processor time can be read")
-  (user + system) / 1_000
+fn ms_to_cut(take area: Area, upright: Bool) -> Int {
+  timing = time_cut(:area(area), upright)
+  if timing.rectangles == 0 { panic("each mask has filled cells") }
+  timing.ms
 }
 
-fn ms_to_cut(area: Area, upright: Bool) -> Int {
-  start = processor_ms()
-  if partition_area(area, upright).rectangles.is_empty() { panic("each mask has filled cells") }
-  processor_ms() - start
-}
-
-fn main() -> u8 {
-  var rng = random.new(Env.args().first()?.to_int() else 1), slow_count = 0
+// Whether none of the masks that this seed draws takes much longer than an unshifted lattice.
+pub fn are_all_fast(seed: Int) -> Bool {
+  var rng = random.new(seed), slow_count = 0
   plain_ms = ms_to_cut(drawn_by(side, side, (x, y) => x % 4 != 1 or y % 2 != 1), false)
   for draw in 0..24 {
     is_noise = draw % 3 == 2
@@ -58,5 +52,5 @@ fn main() -> u8 {
   }
 
   Console.print("{slow_count} took too long, where an unshifted lattice took {plain_ms} ms")
-  if slow_count == 0 { 0 } else { 1 }
+  slow_count == 0
 }
