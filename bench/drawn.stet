@@ -27,7 +27,7 @@ fn any_lattice(edit rng: Rng) -> (Text, Area) {
 fn any_noise(edit rng: Rng) -> (Text, Area) {
   rarity = 6 + rng.below(35)
   if rng.below(2) == 0 {
-    ("dithered, 1 in {rarity} empty", dithered(side, 10_000 / rarity))
+    ("dithered, 1 in {rarity} empty", dithered(side, side, 10_000 / rarity))
   } else {
     ("speckled, 1 in {rarity} empty", speckled(side, side, rarity))
   }

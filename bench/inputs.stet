@@ -4,7 +4,7 @@
 import rectangles { Area, Polygon }
 import ./boxes { diagonal, hidden_lattice, separate }
 import ./masks { checkerboard, dithered, drawn_by, lattice, speckled }
-import ./polygons { gear, perforated_sheet, sieve, staircase }
+import ./polygons { gear, perforated_gear, perforated_sheet, sieve, staircase }
 
 pub type Input = polygon(Polygon) | area(Area)
 
@@ -26,13 +26,17 @@ pub fn input_named(name: Str, corners: Int) -> Input? {
     "mirrored" => :area(drawn_by(2_000, 2_000, (x, y) => (1_999 - x + 3 * y) % 8 != 0))
     "elevenths" => :area(lattice(1_000, shift: 3, spacing: 11))
     "thirteenths" => :area(lattice(1_000, shift: 5, spacing: 13))
-    "dithered" => :area(dithered(2_000, gray: 1_000))
+    "dithered" => :area(dithered(2_000, 2_000, gray: 1_000))
     "speckled" => :area(speckled(1_000, 1_000, rarity: 20))
     "photo" => :area(speckled(3_840, 2_160, rarity: 20))
 
     "separate" => :area(separate(100_000))
     "diagonal" => :area(diagonal(100_000))
     "hidden-lattice" => :area(hidden_lattice(100_000))
+
+    // These two are known to take a minute or more.
+    "dithered-photo" => :area(dithered(3_840, 2_160, gray: 2_000))
+    "perforated-gear" => :polygon(perforated_gear(teeth: 30_000, side: 1_400))
     else => none
   }
 }

@@ -23,10 +23,10 @@ pub fn speckled(width: Int, height: Int, rarity: Int) -> Area {
 }
 
 // An even gray by Floyd and Steinberg's method, with about `gray` in 10,000 of the cells empty.
-pub fn dithered(side: Int, gray: Int) -> Area {
+pub fn dithered(width: Int, height: Int, gray: Int) -> Area {
   // The errors in two rows, each with a 0 beyond either end.
-  var last = List.filled(side + 2, 0), errors = List.filled(side + 2, 0)
-  drawn_by(side, side, (x, _) => {
+  var last = List.filled(width + 2, 0), errors = List.filled(width + 2, 0)
+  drawn_by(width, height, (x, _) => {
     if x == 0 { swap(edit last, edit errors) }
     value = gray + (7 * errors[x] + last[x] + 5 * last[x + 1] + 3 * last[x + 2]).floor_div(16)
     errors[x + 1] = if value < 5_000 { value } else { value - 10_000 }

@@ -16,7 +16,7 @@ pub fn staircase(steps: Int) -> Polygon {
 
 // A square with teeth on each side, in which each long horizontal chord crosses each long vertical
 // one.
-pub fn gear(teeth: Int) -> Polygon {
+pub fn gear(teeth: Int, holes: [List<(Int, Int)>] = []) -> Polygon {
   side = 2 * teeth + 1
   var edge: List<(Int, Int)> = [(0, 0)], outline = List<(Int, Int)>()
   for x in 1..side by 2 { edge.extend([(x, 0), (x, -1), (x + 1, -1), (x + 1, 0)]) }
@@ -25,7 +25,7 @@ pub fn gear(teeth: Int) -> Polygon {
     edge = edge.map(((x, y)) => (side - y, x))
   }
 
-  Polygon.of(outline)
+  Polygon.of(outline, holes)
 }
 
 // A lattice of square holes. If some are left out, the matching has to find long paths.
@@ -41,14 +41,23 @@ pub fn sieve(rows: Int, percent_kept: Int) -> Polygon {
   Polygon.of(box(0, 0, 2 * rows + 1), holes)
 }
 
-// A square with a hole at each cell clear of its edge where x + 3y is a multiple of 8.
-pub fn perforated_sheet(side: Int) -> Polygon {
+// A shifted lattice, with a hole wherever x and y are in `from..to` and x + 3y is a multiple of 8.
+fn perforations(from: Int, to: Int) -> List<List<(Int, Int)>> {
   var holes = List<List<(Int, Int)>>()
-  for y in 1..side - 1 {
-    for x in 1..side - 1 {
+  for y in from..to {
+    for x in from..to {
       if (x + 3 * y) % 8 == 0 { holes.push(box(x, y, 1)) }
     }
   }
 
-  Polygon.of(box(0, 0, side), holes)
+  holes
+}
+
+pub fn perforated_sheet(side: Int) -> Polygon {
+  Polygon.of(box(0, 0, side), perforations(1, side - 1))
+}
+
+// The lattice is a square in the middle, in the way of the gear's long chords.
+pub fn perforated_gear(teeth: Int, side: Int) -> Polygon {
+  gear(teeth, perforations(teeth - side / 2, teeth + side / 2))
 }
