@@ -41,17 +41,29 @@ pub spec fn keeps_verticals(chosen: [Chord], horizontals: [Chord], verticals: [C
   }
 }
 
+// The chosen chords don't meet, only one is lost for each pair, and vertical ones are preferred.
+pub spec fn is_best_selection(
+  selection: Selection,
+  horizontals: [Chord],
+  verticals: [Chord],
+) -> Bool {
+  Selection { chosen, partners } = selection
+  (every chord in chosen { horizontals.has(chord) or verticals.has(chord) })
+    and none_meet(chosen)
+    and is_matching(partners, horizontals, verticals)
+    and chosen.size
+      == horizontals.size + verticals.size - partners.count(partner => partner is not none)
+    and keeps_verticals(chosen, horizontals, verticals)
+}
+
 pub fn select(horizontals: [Chord], verticals: [Chord]) -> Selection {
   proved require are_parallel(horizontals, verticals)
 
   claim never panics
   claim terminates
-  claim every chord in result.chosen { horizontals.has(chord) or verticals.has(chord) }
-  claim none_meet(result.chosen) and is_matching(result.partners, horizontals, verticals)
-  claim result.chosen.size
-    == horizontals.size + verticals.size - result.partners.count(partner => partner is not none)
-  claim keeps_verticals(result.chosen, horizontals, verticals)
+  claim is_best_selection(result, horizontals, verticals)
 
+  var all_verticals = Pool.of_all(verticals)
   var matching = Matching {
     horizontals,
     verticals,
@@ -59,42 +71,37 @@ pub fn select(horizontals: [Chord], verticals: [Chord]) -> Selection {
     unmatched: List.filled_by(horizontals.size, index => index),
   }
 
-  layers = maximize(edit matching)
-  proof partners_differ(matching)
-  chosen = independent_chords(matching, layers)
-  proof unreached_are_enough(matching, layers, chosen)
-  Selection { chosen, partners: matching.partners }
-}
-
-// Runs rounds until no path ends at an unmatched chord, so that the matching is a largest one.
-// Returns the layers that the paths then reach.
-fn maximize(edit matching: Matching) -> List<List<Int>> {
-  proved require matching.is_valid() and are_parallel(matching.horizontals, matching.verticals)
-
-  claim never panics
-  claim terminates
-  claim matching.is_valid() and matching.has_same_chords(old matching)
-  claim matching.reaches_all(result) and matching.misses_none(result, result.size + 1)
-  claim are_all_matched(matching, result)
-
-  var all_verticals = Pool.of_all(matching.verticals)
-  var patience = Patience.new(matching.verticals.size)
+  // The matching is a largest one once no path ends at an unmatched chord.
+  var patience = Patience.new(verticals.size)
   loop {
-    invariant matching.is_valid() and matching.has_same_chords(old matching)
-    invariant all_verticals.verticals == matching.verticals and all_verticals.is_full()
     decreases (Int(not patience.has_run_out()), matching.unmatched.size)
 
     layers = matching.reach(copy all_verticals)
     reach = count_reached(matching, layers)
-    if reach.ends == 0 { return layers }
+    if reach.ends == 0 { return selection_from(matching, layers) }
 
     grow(edit matching, layers)
     if patience.runs_out_after(reach, pairs_added: reach.starts - matching.unmatched.size) {
       // The auction uses the pool up, so that both needn't be in memory at once.
       auction.improve(edit matching, all_verticals)
-      all_verticals = Pool.of_all(matching.verticals)
+      all_verticals = Pool.of_all(verticals)
     }
   }
+}
+
+// `layers` has what the paths of a largest matching reach.
+fn selection_from(take matching: Matching, layers: [List<Int>]) -> Selection {
+  proved require matching.is_valid() and are_parallel(matching.horizontals, matching.verticals)
+  proved require matching.reaches_all(layers) and matching.misses_none(layers, layers.size + 1)
+  proved require are_all_matched(matching, layers)
+
+  claim never panics
+  claim is_best_selection(result, old matching.horizontals, old matching.verticals)
+
+  proof partners_differ(matching)
+  chosen = independent_chords(matching, layers)
+  proof unreached_are_enough(matching, layers, chosen)
+  Selection { chosen, partners: matching.partners }
 }
 
 fn count_reached(matching: Matching, layers: [List<Int>]) -> Reach {
