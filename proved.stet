@@ -18,6 +18,8 @@ pub proof fn area_alone_decides(a: Area, b: Area, upright: Bool) {
 
   if partition_area(a, upright) returns ours and partition_area(b, upright) returns theirs {
     answers_agree(:area(a), :area(b), without_pieces(ours), without_pieces(theirs), upright)
+
+    // The same rectangles make the same pieces, which have only one numbering in order.
     numberings_agree(ours.piece_of, theirs.piece_of, ours.pieces, theirs.pieces, ours.piece_of.size)
   }
 }

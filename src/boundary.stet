@@ -13,8 +13,8 @@ import ./proofs/tallies { have_no_repeats }
 import ./shapes { Floor, Point, Polygon, Region }
 import ./sweep
 import ./terms {
-  has_ring, is_filled, is_first_problem, is_inside, is_inward_corner, is_on_floor, is_slanted,
-  is_sound, lists_inward_corners, ring_of,
+  has_ring, is_filled, is_first_problem, is_inside, is_inward_corner, is_slanted, is_sound,
+  lists_inward_corners, ring_of,
 }
 import ./tracing {
   Edge, count_edges_beside, euler_share, is_beside, is_edge_of, is_true_edge, line_the_walls,

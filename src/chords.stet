@@ -10,7 +10,7 @@ import ./proofs/regions {
 }
 import ./shapes { Chord, Point, Region }
 import ./terms { is_chord_of, is_horizontal, is_filled, is_inward_corner, lists_chords }
-import ./tracing { edges_never_overlap, is_true_edge, ray_is_clear }
+import ./tracing { edges_never_overlap, ray_is_clear }
 import ./walls { cast_left, is_first_hit }
 
 part proofs/chords

@@ -14,9 +14,7 @@ import ./shapes { Point, Polygon }
 import ./terms {
   has_ring, has_sound_edges, is_in_place, is_sound, is_true_of, lies_in, ring_of, stage, surrounds,
 }
-import ./tracing {
-  Edge, are_on_rings, edges_never_overlap, is_edge_of, line_the_walls, ray_is_clear,
-}
+import ./tracing { Edge, are_on_rings, edges_never_overlap, line_the_walls, ray_is_clear }
 import ./walls { cast_left, is_first_hit }
 
 part proofs/holes

@@ -142,25 +142,17 @@ fn grow(edit matching: Matching, layers: [List<Int>]) {
   var pools = List<Pool>()
   for depth, layer in layers {
     invariant pools.size == depth
-    invariant every done, pool in pools {
-      pool.verticals == matching.verticals
-        and every vertical: Int { pool.has(vertical) == layers[done].has(vertical) }
-    }
 
     pools.push(Pool.of(matching.verticals, layer))
   }
 
   starts = replace(edit matching.unmatched, [])
   for done, start in starts {
-    invariant matching.pairs_meet()
-      and are_within(pools, layers, matching.verticals)
-      and matching.unmatched.size <= done
     invariant matching.partners.count(partner => partner is not none)
         + matching.unmatched.size
         + starts.size
         - done
       == matching.horizontals.size
-    invariant every horizontal in matching.unmatched { 0 <= horizontal < matching.horizontals.size }
     invariant every horizontal: Int {
       matching.uses(horizontal)
         == (old matching).partners.count(partner => partner == horizontal)
@@ -380,11 +372,6 @@ fn independent_chords(matching: Matching, layers: [List<Int>]) -> List<Chord> {
           and matching.meets(partner, other) {
         is_swapped[other]
       }
-    }
-  } by {
-    if layers.find_where(layer => layer.has(vertical)) is some(depth)
-        and partners[vertical] is some(partner) {
-      prove matching.leads_to(layers, depth + 1, partner)
     }
   }
 

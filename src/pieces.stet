@@ -2,9 +2,7 @@
 
 import graph { UnionFind }
 import ./shapes { Point, Rectangle, Region }
-import ./terms {
-  abuts, are_joined, are_numbered_in_order, covers, covers_exactly, keeps_together, share_an_edge,
-}
+import ./terms { abuts, are_joined, are_numbered_in_order, covers, covers_exactly, share_an_edge }
 
 part proofs/pieces
 
@@ -92,7 +90,6 @@ fn side_by_side(rectangles: [Rectangle]) -> List<(Size, Size)> {
     if (a.max_x, a.max_y) < (b.min_x, b.max_y) { left += 1 } else { right += 1 }
   }
 
-  prove every index in 0..rectangles.size { lefts.has(index) and rights.has(index) }
   pairs
 }
 

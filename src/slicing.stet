@@ -12,9 +12,7 @@ import ./faces {
 }
 import ./maps { last_at_most, put_entry }
 import ./proofs/regions { is_image_of }
-import ./proofs/spans {
-  can_be_sliced, cell_is_in_span, look_in_span, span_end, span_start, spans_are_apart,
-}
+import ./proofs/spans { can_be_sliced, cell_is_in_span, span_end, span_start, spans_are_apart }
 import ./proofs/upright { blocks_are_mirrored, choice_is_mirrored, mirrored_layout }
 import ./shapes { Chord, Rectangle, Region }
 import ./terms { Layout, can_be_chosen, lists_blocks_in_order }

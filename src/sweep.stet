@@ -6,7 +6,7 @@ import ./mixes { Ingredient, ingredient_of }
 import ./proofs/regions { has_wall_beside, nothing_is_off_grid }
 import ./sections { Section }
 import ./shapes { Bounds, Floor, Point, Region }
-import ./terms { is_filled, is_in_box, is_on_floor }
+import ./terms { is_filled, is_in_box }
 import ./tracing { Edge, is_beside, is_true_edge, line_the_walls }
 import ./walls { Side, Wall }
 

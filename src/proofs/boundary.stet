@@ -9,13 +9,10 @@ proof fn one_edge_has_corner(boundary: Boundary, point: Point) {
 
   Point { x, y } = point
   count_edges_beside(edges, region, x, y)
-  count_edges_beside(edges, region, x, y - 1)
   prove every edge in edges {
     starts_inward(edge, point) == (is_beside(edge.wall, x, y) and is_inward_corner(region, point))
       and ends_inward(edge, point)
         == (is_beside(edge.wall, x, y - 1) and is_inward_corner(region, point))
-  } by {
-    unfold is_true_edge(edge, region)
   }
 }
 

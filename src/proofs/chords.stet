@@ -40,8 +40,6 @@ proof fn ray_finds_chord(boundary: Boundary, origin: Point, hit: Size?) {
     } by {
       ray_stays_inside(boundary, origin, hit, x)
     }
-
-    unfold is_true_edge(boundary.edges[index], region)
   } else {
     // A ray that hit nothing would still be inside when it left the grid.
     ray_stays_inside(boundary, origin, hit, Int.min_value() - 1)

@@ -4,7 +4,7 @@ import ../boundary { Boundary }
 import ./minimum { is_seed, lists_seeds, seeds_of }
 import ./spans { blocks_are_apart, can_be_sliced, lists_only_blocks, look_in_span, span_end }
 import ../shapes { Chord, Point, Rectangle }
-import ../terms { Layout, is_chord_of, is_cut_along, is_horizontal, is_inward_corner, is_on }
+import ../terms { Layout, is_cut_along, is_horizontal, is_inward_corner, is_on }
 
 // A block's seed is on its bottom, at the first place where its span differs from the one below.
 spec fn seed_of(layout: Layout, block: Rectangle) -> Point {
@@ -103,10 +103,9 @@ pub proof fn chords_are_cut(layout: Layout, blocks: [Rectangle], chord: Chord) {
 
   claim is_cut_along(blocks, chord)
 
+  // Each rectangle is a block, and a chord through one would break its spans or end its stack.
   lists_only_blocks(layout, blocks)
-  prove is_chord_of(layout.region, chord)
   prove every block in blocks { is_cut_along([block], chord) } by {
-    unfold layout.is_stack(block.min_x, block.max_x, block.min_y, block.max_y)
     point = Point { x: max(chord.from.x, block.min_x), y: max(chord.from.y, block.min_y) }
     unfold layout.is_cut(point.x, point.y)
     look_in_span(layout, block.min_x, block.max_x, point.x, point.y)

@@ -49,7 +49,6 @@ proof fn hole_sees(
   if hit is some(index) {
     (wall, id) = (edges[index].wall, rings[index])
     row = min(origin.y, wall.max_y - 1)
-    unfold is_edge_of(edges[index], ring_of(polygon, id), id)
     ring_is_simple(polygon, id)
     look_around(ring_of(polygon, id), wall.x, row)
     surrounds_nothing_further_left(ring_of(polygon, id), wall.x, row)

@@ -3,9 +3,8 @@
 
 import ../headings { Heading }
 import ./steps {
-  arrivals, crossings_rise_at_steps, departures, departures_are_passes, is_kept_by_steps,
-  is_same_all_around, is_right_angled, leaves_as_it_arrives, rows_differ_at_steps, steps,
-  steps_beside, steps_under,
+  arrivals, crossings_rise_at_steps, departures, departures_are_passes, is_same_all_around,
+  is_right_angled, leaves_as_it_arrives, rows_differ_at_steps, steps, steps_beside, steps_under,
 }
 import ../shapes { Point }
 import ../terms { edge_count, next_point, passes, surrounds }

@@ -95,10 +95,7 @@ proof fn count_seeds_at(edges: [Edge], region: Region, point: Point) {
       0
     }
 
-  if edges.last() is some(edge) {
-    count_seeds_at(edges[..edges.size - 1], region, point)
-    unfold is_true_edge(edge, region)
-  }
+  if edges.last() is some(edge) { count_seeds_at(edges[..edges.size - 1], region, point) }
 }
 
 // The row of cells, above a corner or below it, in which its vertical edge is.
@@ -199,8 +196,6 @@ proof fn owns_its_cells(rectangles: [Rectangle], region: Region, x: Int, y: Int)
   claim every index, rectangle in rectangles {
     if has_cell(rectangle, x, y) { owner(rectangles, x, y) == index }
   }
-
-  unfold owner(rectangles, x, y)
 }
 
 // What the rectangles can be like around a point. A rectangle that has two opposite cells has all

@@ -10,8 +10,8 @@ import ./steps {
 }
 import ../shapes { Point, Polygon }
 import ../terms {
-  crossings, has_ring, has_sound_edges, is_crossed, is_in_outline_only, is_inside, is_short,
-  is_slanted, is_sound, lies_in, next_point, passes, ring_of, surrounds, touch,
+  crossings, has_ring, has_sound_edges, is_crossed, is_in_outline_only, is_inside, is_slanted,
+  is_sound, lies_in, next_point, passes, ring_of, surrounds, touch,
 }
 
 pub proof fn ring_is_right_angled(polygon: Polygon, id: RingId) {

@@ -7,10 +7,6 @@ proof fn groups_are_pieces(rectangles: [Rectangle], pairs: [(Size, Size)], first
   claim every i, a in firsts {
     every j, b in firsts { (a == b) == are_joined(rectangles, i, j) }
   }
-
-  prove every labels: List<Size> {
-    if keeps_together(labels, rectangles) { agree_on(labels, pairs) }
-  }
 }
 
 pub proof fn exact_cover_is_disjoint(rectangles: [Rectangle], region: Region) {

@@ -2,8 +2,8 @@
 
 import ../shapes { Point, Polygon, Rectangle, Region }
 import ../terms {
-  covers, covers_exactly, crossings, edge_count, is_crossed, is_filled, is_inside, is_plain,
-  is_sound, needs_at_least,
+  covers, covers_exactly, crossings, edge_count, is_crossed, is_inside, is_plain, is_sound,
+  needs_at_least,
 }
 
 proof fn has_four_edges(ring: [Point], x: Int, y: Int) {

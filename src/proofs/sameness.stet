@@ -5,8 +5,8 @@ import ./regions { nothing_is_off_grid }
 import ../shapes { Chord, Point, Rectangle, Region }
 import ../terms {
   Layout, are_numbered_in_order, can_be_chosen, has_chords, has_inward_corners, have_same_cells,
-  is_best_choice, is_chord_of, is_filled, is_horizontal, is_inward_corner, is_most_pairs,
-  lists_blocks_in_order, lists_chords, lists_inward_corners, meet,
+  is_best_choice, is_chord_of, is_filled, is_inward_corner, is_most_pairs, lists_blocks_in_order,
+  lists_chords, lists_inward_corners, meet,
 }
 
 proof fn cell_is_same(a: Region, b: Region, x: Int, y: Int) {
@@ -34,8 +34,6 @@ proof fn chord_is_same(a: Region, b: Region, chord: Chord) {
   Chord { from, to } = chord
   prove every x in from.x - 1..to.x + 1 {
     every y in from.y - 1..to.y + 1 { is_filled(a, x, y) == is_filled(b, x, y) }
-  } by {
-    cell_is_same(a, b, x, y)
   }
 }
 
@@ -124,12 +122,8 @@ proof fn is_chosen_by_both(a: Region, b: Region, ours: [Chord], theirs: [Chord],
     chord_is_same(a, b, each)
   }
 
-  prove can_be_chosen(ours, b) and can_be_chosen(theirs, a)
-
   if not theirs.has(chord) {
     apart_never_meet(ours)
-    prove is_horizontal(chord)
-    prove every other in theirs { is_horizontal(other) or ours.has(other) }
     prove every other in theirs { not meet(chord, other) }
 
     prove can_be_chosen(theirs + [chord], b)
@@ -165,6 +159,7 @@ proof fn block_is_same(a: Layout, b: Layout, block: Rectangle) {
     prove every at in start - 1..end + 1 {
       a.has(at, line) == b.has(at, line) and a.is_cut(at, line) == b.is_cut(at, line)
     } by {
+      // The lines may be rows or columns.
       cell_is_same(a.region, b.region, at, line)
       cell_is_same(a.region, b.region, line, at)
     }

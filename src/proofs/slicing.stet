@@ -199,7 +199,6 @@ proof fn pair_is_span(faces: [Face], layout: Layout, at: Int, y: Int) {
   ends_are_new(layout, start, end, y)
   if faces.find(start_at(start)) is some(first)
       and faces.find(Face { x: end, starts_span: false }) is some(last) {
-    prove first < last
     prove is_new(layout, faces[first + 1], y)
 
     // A face between the two would be inside the span.

@@ -122,7 +122,6 @@ proof fn blocks_cover_cell(layout: Layout, rectangles: [Rectangle], cell: Point)
     nothing_is_off_grid(layout.region, start, bottom - 1)
     nothing_is_at_top(layout.region, start)
     block = Rectangle { min_x: start, min_y: bottom, max_x: end, max_y: top }
-    prove layout.is_block(block)
     prove every rectangle in rectangles { covers(rectangle, cell) == (rectangle == block) } by {
       if covers(rectangle, cell) { blocks_are_apart(layout, rectangle, block, cell) }
     }

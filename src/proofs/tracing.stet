@@ -80,7 +80,4 @@ pub proof fn ray_is_clear(
   claim not has_wall_beside(region, x, y)
 
   count_edges_beside(edges, region, x, y)
-  prove every at, edge in edges { not is_beside(edge.wall, x, y) } by {
-    prove edges.map(each => each.wall)[at] == edge.wall
-  }
 }

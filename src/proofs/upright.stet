@@ -67,6 +67,7 @@ proof fn span_is_mirrored(image: Layout, layout: Layout, start: Int, end: Int, l
     image.has(at, line) == layout.has(at, line)
       and image.is_cut(at, line) == layout.is_cut(at, line)
   } by {
+    // Either layout may be the upright one.
     cell_is_mirrored(image.region, layout.region, at, line)
     cell_is_mirrored(image.region, layout.region, line, at)
   }
